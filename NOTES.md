@@ -1,0 +1,23 @@
+# Notes
+
+## Open questions
+SPEC.md leaves these open. Each has the answer that the program gives today.
+
+- **Does a deletion remove a row with the same timestamp?** No. SPEC.md says "exactly the older
+  rows", so the row stays. Some databases let the deletion win.
+- **Does a page wait for its repairs?** Yes. It's returned once the stale replicas have confirmed
+  their corrections, and it fails if they don't in time. That's what makes rule 5 hold.
+- **Which replicas are consulted?** The ones that the scan names, or else all of them. A silent one
+  is never dropped or swapped for another.
+
+## Rules that must always hold
+1. I'm shown a row only after every consulted replica has answered past its key.
+2. A page has the newest version of each row that the consulted replicas hold, in key order. None
+   is skipped, none is repeated, and none that one of them knows to be deleted comes back.
+3. A short page means that the data has ended. A timeout is reported as a failure, never as a page.
+4. A range deletion removes exactly the older rows within its bounds, in whatever order they arrive.
+5. Once I've seen a page, every replica that it consulted is at least as up to date as that page.
+6. A repair never invents a row, undoes a newer write or deletes more than someone asked for.
+
+## Other rules
+- Of two versions of a row with the same timestamp, the greater value wins, compared byte by byte.
