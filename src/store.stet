@@ -1,0 +1,121 @@
+// The newest rows, and the deletions, among all the changes that a node has been given. Changes can
+// come in any order, and more than once.
+import sorted { SortedMap }
+import ./records { Changes, Deletion, Key, Row, Span }
+import ./tombstones { Tombstones }
+
+pub type Store { rows: SortedMap<Key, Row>, tombstones: Tombstones }
+  claim @rows.is_valid()
+  claim every key: Key {
+    if @rows.get(key) is some(row) { row.key == key and not @tombstones.removes(row) }
+  }
+
+pub fn Store.new() -> Store {
+  claim every row: Row { not result.holds(row) and not result.outdates(row) }
+
+  Store { rows: SortedMap(), tombstones: Tombstones.new() }
+}
+
+pub fn Store.row_count(self) -> Int { @rows.size }
+
+// Whether `row` is the current version of its key.
+pub fn Store.holds(self, row: Row) -> Bool { @rows.get(row.key) is some(held) and held == row }
+
+// Whether a newer version or a deletion makes `row` out of date.
+pub fn Store.outdates(self, row: Row) -> Bool {
+  @tombstones.removes(row) or (@rows.get(row.key) is some(held) and held.replaces(row))
+}
+
+pub fn Store.apply(edit self, changes: Changes) {
+  claim every row: Row {
+    @outdates(row) == ((old self).outdates(row) or changes.outdates(row))
+  }
+
+  claim every row: Row {
+    @holds(row) == (((old self).holds(row) or changes.rows.has(row)) and not @outdates(row))
+  }
+
+  for at, deletion in changes.deletions {
+    invariant every row: Row {
+      @outdates(row)
+        == ((old self).outdates(row) or any done in changes.deletions[..at] { done.removes(row) })
+    }
+
+    invariant every row: Row {
+      @holds(row) == ((old self).holds(row) and not @outdates(row))
+    }
+
+    @delete(deletion)
+  }
+
+  spec deleted = self
+  for at, new_row in changes.rows {
+    invariant every row: Row {
+      @outdates(row)
+        == (deleted.outdates(row) or any done in changes.rows[..at] { done.replaces(row) })
+    }
+
+    invariant every row: Row {
+      @holds(row) == ((deleted.holds(row) or changes.rows[..at].has(row)) and not @outdates(row))
+    }
+
+    @put(new_row)
+  }
+}
+
+fn Store.put(edit self, new_row: Row) {
+  claim every row: Row {
+    @outdates(row) == ((old self).outdates(row) or new_row.replaces(row))
+  }
+
+  claim every row: Row {
+    @holds(row) == (((old self).holds(row) or row == new_row) and not @outdates(row))
+  }
+
+  if not @outdates(new_row) { _ = @rows.put(new_row.key, new_row) }
+}
+
+fn Store.delete(edit self, deletion: Deletion) {
+  // A range deletion removes exactly the older rows within its bounds.
+  claim every row: Row {
+    @holds(row)
+      == ((old self).holds(row)
+        and not (deletion.span.first <= row.key <= deletion.span.last and row.time < deletion.time))
+  }
+
+  claim every row: Row {
+    @outdates(row) == ((old self).outdates(row) or deletion.removes(row))
+  }
+
+  var rest: Span? = deletion.span
+  while rest is some(span) and @first_row(span) is some(row) {
+    invariant @rows.is_valid()
+    invariant if rest is some(left) {
+      deletion.span.has(left.first) and left.last == deletion.span.last
+    }
+
+    invariant every key: Key {
+      before = (old @rows).get(key)
+      is_done = not (rest is some(left) and left.has(key))
+      is_removed = is_done and before is some(held) and deletion.removes(held)
+      @rows.get(key) == if is_removed { none } else { before }
+    }
+
+    rest = span.after(row.key)
+    if deletion.removes(row) { _ = @rows.remove(row.key) }
+  }
+
+  @tombstones.add(deletion)
+}
+
+fn Store.first_row(self, span: Span) -> Row? {
+  claim if result is some(row) { span.has(row.key) and @rows.get(row.key) == row }
+  claim every key: Key {
+    if span.has(key) and @rows.has(key) { result is some(row) and row.key <= key }
+  }
+
+  entry = try @rows.iter().at_least(span.first).first()
+  prove @rows.get(entry.key) == entry.value
+  if entry.key > span.last { return none }
+  entry.value
+}
