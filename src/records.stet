@@ -42,6 +42,11 @@ pub spec fn Changes.outdates(self, row: Row) -> Bool {
     or (any deletion in @deletions { deletion.removes(row) })
 }
 
+// Whether the keys rise, so that none is repeated.
+pub spec fn in_key_order(rows: [Row]) -> Bool {
+  every i in 1..rows.size { rows[i - 1].key < rows[i].key }
+}
+
 // Replicas can only agree if the versions of a row are in one order, with the newest last.
 pub proof fn versions_are_ordered(a: Row, b: Row, c: Row) {
   claim not (a.replaces(b) and b.replaces(a))

@@ -1,7 +1,7 @@
 // The newest rows, and the deletions, among all the changes that a node has been given. Changes can
 // come in any order, and more than once.
 import sorted { SortedMap }
-import ./records { Changes, Deletion, Key, Row, Span }
+import ./records { Changes, Deletion, Key, Row, Span, in_key_order }
 import ./tombstones { Tombstones }
 
 pub type Store { rows: SortedMap<Key, Row>, tombstones: Tombstones }
@@ -9,6 +9,14 @@ pub type Store { rows: SortedMap<Key, Row>, tombstones: Tombstones }
   claim every key: Key {
     if @rows.get(key) is some(row) { row.key == key and not @tombstones.removes(row) }
   }
+
+pub type Limit = Int where it >= 1
+
+// Asks for the first `limit` rows of a span.
+pub data Query { span: Span, limit: Limit }
+
+// All that a store has within a span. A key in the span that has no row here has none in the store.
+pub data Excerpt { span: Span, changes: Changes }
 
 pub fn Store.new() -> Store {
   claim every row: Row { not result.holds(row) and not result.outdates(row) }
@@ -61,6 +69,45 @@ pub fn Store.apply(edit self, changes: Changes) {
 
     @put(new_row)
   }
+}
+
+// Returns the start of the query's span, up to just before the first row that doesn't fit.
+pub fn Store.excerpt(self, query: Query) -> Excerpt {
+  claim result.span.first == query.span.first and result.span.last <= query.span.last
+  claim result.changes.rows.size <= query.limit and in_key_order(result.changes.rows)
+  claim if result.changes.rows.size < query.limit { result.span == query.span }
+  claim every row: Row {
+    result.changes.rows.has(row) == (result.span.has(row.key) and @holds(row))
+  }
+
+  claim every row: Row {
+    result.changes.outdates(row) == (result.span.has(row.key) and @outdates(row))
+  }
+
+  var rows = List<Row>(), span = query.span, rest: Span? = query.span
+  while rest is some(unread) and @first_row(unread) is some(next) {
+    invariant span == query.span and rows.size <= query.limit and in_key_order(rows)
+    invariant if rest is some(left) { span.has(left.first) and left.last == span.last }
+    invariant every row: Row {
+      is_done = span.has(row.key) and not (rest is some(left) and left.has(row.key))
+      rows.has(row) == (is_done and @holds(row))
+    }
+
+    if rows.size == query.limit {
+      span = Span { first: span.first, last: next.key - 1 }
+      break
+    }
+
+    rest = unread.after(next.key)
+    rows.push(next)
+  }
+
+  prove every row in rows { rows.has(row) and span.has(row.key) and @holds(row) }
+  prove every key: Key {
+    if span.has(key) and @rows.get(key) is some(row) { rows.has(row) }
+  }
+
+  Excerpt { span, changes: Changes { rows, deletions: @tombstones.within(span) } }
 }
 
 fn Store.put(edit self, new_row: Row) {

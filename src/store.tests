@@ -1,18 +1,4 @@
-import ./records { Timestamp }
-
-fn put(key: Key, time: Timestamp, value: Str = "x") -> Changes {
-  Changes { rows: [Row { key, time, value }] }
-}
-
-fn delete(first: Key, last: Key, time: Timestamp) -> Changes {
-  Changes { deletions: [Deletion { span: Span { first, last }, time }] }
-}
-
-fn store_of(writes: [Changes]) -> Store {
-  var store = Store.new()
-  for changes in writes { store.apply(changes) }
-  store
-}
+import ./samples { delete, keys_of, put, put_each, span, store_of }
 
 test "a deletion removes exactly the older rows within its bounds, before or after they arrive" {
   rows = [put(1, 1), put(2, 1), put(3, 5), put(4, 6), put(5, 4), put(6, 1)]
@@ -31,4 +17,19 @@ test "the first and last keys can be written and deleted" {
   rows = [put(lowest, 1), put(highest, 1)]
   expect store_of(rows).row_count() == 2
   expect store_of(rows + [delete(lowest, highest, 2)]).row_count() == 0
+}
+
+test "a full excerpt stops just before the next row, and cuts its deletions there" {
+  store = store_of([put_each([1, 2, 9], 5), delete(0, 20, 3)])
+  excerpt = store.excerpt(Query { span: span(1, 99), limit: 2 })
+  expect excerpt.span == span(1, 8)
+  expect keys_of(excerpt.changes.rows) == [1, 2]
+  expect excerpt.changes.deletions == delete(1, 8, 3).deletions
+}
+
+test "an excerpt covers the whole span if no row is left over" {
+  store = store_of([put_each([1, 2, 9], 5)])
+  expect store.excerpt(Query { span: span(0, 8), limit: each(2, 3) }).span == span(0, 8)
+  expect store.excerpt(Query { span: span(3, 8), limit: 1 })
+    == Excerpt { span: span(3, 8), changes: Changes {} }
 }

@@ -1,0 +1,25 @@
+// Short ways to write test data.
+import ./records { Changes, Deletion, Key, Row, Span, Timestamp }
+import ./store { Store }
+
+pub fn span(first: Key, last: Key) -> Span { Span { first, last } }
+
+pub fn put(key: Key, time: Timestamp, value: Str = "x") -> Changes {
+  Changes { rows: [Row { key, time, value }] }
+}
+
+pub fn put_each(keys: [Key], time: Timestamp) -> Changes {
+  Changes { rows: keys.map(key => Row { key, time, value: "x" }) }
+}
+
+pub fn delete(first: Key, last: Key, time: Timestamp) -> Changes {
+  Changes { deletions: [Deletion { span: Span { first, last }, time }] }
+}
+
+pub fn store_of(writes: [Changes]) -> Store {
+  var store = Store.new()
+  for changes in writes { store.apply(changes) }
+  store
+}
+
+pub fn keys_of(rows: [Row]) -> List<Key> { rows.map(row => row.key) }
