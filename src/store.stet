@@ -34,14 +34,18 @@ pub fn Store.outdates(self, row: Row) -> Bool {
   @tombstones.removes(row) or (@rows.get(row.key) is some(held) and held.replaces(row))
 }
 
-pub fn Store.apply(edit self, changes: Changes) {
-  claim every row: Row {
-    @outdates(row) == ((old self).outdates(row) or changes.outdates(row))
-  }
+// Whether this store has just the rows of `before` and `changes` that neither makes out of date.
+pub spec fn Store.is_merge_of(self, before: Store, changes: Changes) -> Bool {
+  (every row: Row {
+    @outdates(row) == (before.outdates(row) or changes.outdates(row))
+  })
+    and every row: Row {
+      @holds(row) == ((before.holds(row) or changes.rows.has(row)) and not @outdates(row))
+    }
+}
 
-  claim every row: Row {
-    @holds(row) == (((old self).holds(row) or changes.rows.has(row)) and not @outdates(row))
-  }
+pub fn Store.apply(edit self, changes: Changes) {
+  claim @is_merge_of(old self, changes)
 
   for at, deletion in changes.deletions {
     invariant every row: Row {

@@ -1,0 +1,135 @@
+// What the coordinator knows while it reads one page: what each consulted replica has answered,
+// and the merge of it all. A replica is named here by its position among those consulted.
+import ./records { Changes, Key, Row, Span, in_key_order }
+import ./store { Excerpt, Query, Store }
+
+// The rows of a span. The next page starts just after the span.
+pub data Page { span: Span, rows: List<Row> }
+
+// What one replica has sent. Its answers cover each key from the query's first to `through`.
+pub data View { known: Store, through: Key? }
+
+pub type Merge { pub readonly query: Query, pub readonly views: List<View>, merged: Store }
+  claim @views.size >= 1
+  claim every view in @views {
+    if view.through is some(key) { @query.span.has(key) }
+  }
+  claim every row: Row {
+    @merged.outdates(row) == any view in @views { view.known.outdates(row) }
+  }
+  claim every row: Row {
+    @merged.holds(row)
+      == ((any view in @views { view.known.holds(row) }) and not @merged.outdates(row))
+  }
+
+// Whether every consulted replica has answered for all of the query's keys up to and including
+// `key`.
+pub spec fn Merge.is_answered(self, key: Key) -> Bool {
+  every view in @views { view.through is some(through) and key <= through }
+}
+
+// Whether some replica sent `row`, and none sent a newer version or a deletion that removes it.
+pub spec fn Merge.is_current(self, row: Row) -> Bool {
+  (any view in @views { view.known.holds(row) })
+    and not (any view in @views { view.known.outdates(row) })
+}
+
+// All that's promised of a page.
+pub spec fn Merge.justifies(self, page: Page) -> Bool {
+  page.span.first == @query.span.first
+    and @is_answered(page.span.last)
+    and in_key_order(page.rows)
+    and (every row: Row {
+      page.rows.has(row) == (page.span.has(row.key) and @is_current(row))
+    })
+    and page.rows.size <= @query.limit
+    and (page.rows.size == @query.limit or page.span == @query.span)
+}
+
+pub fn Merge.new(query: Query, replica_count: Size) -> Merge {
+  require replica_count >= 1
+  claim result.query == query and result.views.size == replica_count
+  claim every view in result.views {
+    view.through is none
+      and every row: Row { not view.known.holds(row) and not view.known.outdates(row) }
+  }
+
+  views = List.filled(replica_count, View { known: Store.new(), through: none })
+  Merge { query, views, merged: Store.new() }
+}
+
+// Takes an answer only if it starts just where that replica's last one stopped. So a repeat is
+// ignored, and no key is passed over.
+pub fn Merge.add(edit self, source: Size, answer: Excerpt) -> Bool {
+  require source < @views.size
+  claim @query == old @query and @views.size == (old @views).size
+  claim result
+    == (answer.span.last <= @query.span.last and match (old @views)[source].through {
+      some(through) => answer.span.first == through + 1
+      none => answer.span.first == @query.span.first
+    })
+
+  claim if not result { identical(self, old self) }
+  claim every other in 0..@views.size {
+    other == source or identical(@views[other], (old @views)[other])
+  }
+
+  claim if result {
+    @views[source].through == answer.span.last
+      and @views[source].known.is_merge_of((old @views)[source].known, answer.changes)
+  }
+
+  rest = @unanswered(source) else return false
+  if answer.span.first != rest.first or answer.span.last > rest.last { return false }
+
+  @views[source].through = answer.span.last
+  @views[source].known.apply(answer.changes)
+  @merged.apply(answer.changes)
+  true
+}
+
+// Returns the page, or none if it takes more answers to fill it or to be sure that the data has
+// ended.
+pub fn Merge.page(self) -> Page? {
+  claim if result is some(page) { @justifies(page) }
+  claim if @is_answered(@query.span.last) { result is not none }
+
+  // Rows beyond this span wait, since a replica may yet delete them or have others before them.
+  answered = try @answered()
+  Excerpt { span, changes } = @merged.excerpt(Query { span: answered, limit: @query.limit })
+  if changes.rows.size < @query.limit and answered != @query.span { return none }
+  Page { span, rows: changes.rows }
+}
+
+// Returns what to ask a replica while there's no page, or none if another one is further behind.
+pub fn Merge.next_fetch(self, source: Size) -> Query? {
+  require source < @views.size
+
+  view = @views[source]
+  if view.through is some(through) and @answered()?.last != through { return none }
+
+  // Asking for as many rows as it has sent so far crosses a long run of deleted rows in few trips.
+  Query { span: try @unanswered(source), limit: max(@query.limit, view.known.row_count()) }
+}
+
+// Returns the keys that every replica has answered for, or none if one hasn't answered at all.
+pub fn Merge.answered(self) -> Span? {
+  claim every key: Key {
+    (result is some(span) and span.has(key)) == (@query.span.has(key) and @is_answered(key))
+  }
+
+  claim if result is some(span) {
+    span.first == @query.span.first and span.last <= @query.span.last and @is_answered(span.last)
+  }
+
+  var last = @query.span.last
+  for view in @views { last = min(last, try view.through) }
+  Span { first: @query.span.first, last }
+}
+
+fn Merge.unanswered(self, source: Size) -> Span? {
+  require source < @views.size
+
+  through = @views[source].through else return @query.span
+  @query.span.after(through)
+}

@@ -1,0 +1,54 @@
+import ./samples { delete, keys_of, put, put_each, span, store_of }
+
+fn merge_of_two(limit: Int) -> Merge { Merge.new(Query { span: span(0, 99), limit }, 2) }
+
+// Answers the fetch that the merge wants from this replica next.
+fn Merge.hear(edit self, source: Size, replica: Store) {
+  query = @next_fetch(source) else panic("nothing is wanted from this replica")
+  expect @add(source, replica.excerpt(query))
+}
+
+test "there's no page until every replica has answered" {
+  var merge = merge_of_two(2)
+  merge.hear(0, store_of([put_each([1, 2, 3], 1)]))
+  expect merge.page() is none
+  expect merge.next_fetch(0) is none
+
+  merge.hear(1, store_of([put(2, 2, "new")]))
+  expect merge.page() == Page { span: span(0, 2), rows: put(1, 1).rows + put(2, 2, "new").rows }
+}
+
+test "a row waits while a replica that's full of deleted rows may have one before it" {
+  missed_insert = store_of([delete(1, 2, 2), put_each([8, 9], 1)])
+  missed_deletion = store_of([put_each([1, 2, 3, 8, 9], 1)])
+  var merge = merge_of_two(2)
+  merge.hear(0, missed_insert)
+  merge.hear(1, missed_deletion)
+  expect merge.page() is none
+  expect merge.next_fetch(0) is none
+  expect merge.next_fetch(1) == Query { span: span(3, 99), limit: 2 }
+
+  merge.hear(1, missed_deletion)
+  expect merge.page() == Page { span: span(0, 8), rows: put_each([3, 8], 1).rows }
+}
+
+test "a page is short only once every replica has reached the end" {
+  deleted = store_of([delete(0, 50, 2)])
+  stale = store_of([put_each([1, 2, 3, 4, 5, 6, 7, 60], 1)])
+  var merge = merge_of_two(2)
+  merge.hear(0, deleted)
+  for limit in [2, 2, 4] {
+    expect merge.page() is none
+    expect merge.next_fetch(1)?.limit == limit
+    merge.hear(1, stale)
+  }
+
+  expect merge.page() == Page { span: span(0, 99), rows: put(60, 1).rows }
+}
+
+test "an answer that repeats, leaves a gap or overshoots is ignored" {
+  var merge = merge_of_two(2)
+  expect merge.add(0, Excerpt { span: span(0, 5), changes: Changes {} })
+  wrong = each(span(0, 5), span(0, 9), span(7, 9), span(6, 100))
+  expect not merge.add(0, Excerpt { span: wrong, changes: Changes {} })
+}
