@@ -28,10 +28,15 @@ pub spec fn Merge.is_answered(self, key: Key) -> Bool {
   every view in @views { view.through is some(through) and key <= through }
 }
 
-// Whether some replica sent `row`, and none sent a newer version or a deletion that removes it.
+pub spec fn Merge.was_read(self, key: Key) -> Bool { @query.span.has(key) and @is_answered(key) }
+
+// Whether some replica sent a newer version of `row`, or a deletion that removes it.
+pub spec fn Merge.is_outdated(self, row: Row) -> Bool {
+  any view in @views { view.known.outdates(row) }
+}
+
 pub spec fn Merge.is_current(self, row: Row) -> Bool {
-  (any view in @views { view.known.holds(row) })
-    and not (any view in @views { view.known.outdates(row) })
+  (any view in @views { view.known.holds(row) }) and not @is_outdated(row)
 }
 
 // All that's promised of a page.
@@ -112,11 +117,41 @@ pub fn Merge.next_fetch(self, source: Size) -> Query? {
   Query { span: try @unanswered(source), limit: max(@query.limit, view.known.row_count()) }
 }
 
+// Returns what a replica lacks among the keys that all have answered for. Beyond those, its silence
+// about a row doesn't mean that it lacks it.
+pub fn Merge.correction(self, source: Size) -> Changes {
+  require source < @views.size
+
+  // It invents nothing, and removes nothing that the replicas' own answers don't.
+  claim every row: Row {
+    if result.rows.has(row) { @was_read(row.key) and @is_current(row) }
+  }
+
+  claim every row: Row {
+    if result.outdates(row) { @was_read(row.key) and @is_outdated(row) }
+  }
+
+  // It leaves nothing out.
+  claim every row: Row {
+    if @was_read(row.key) and @is_current(row) {
+      result.rows.has(row) != @views[source].known.holds(row)
+    }
+  }
+
+  claim every row: Row {
+    if @was_read(row.key) and @is_outdated(row) {
+      result.outdates(row) or @views[source].known.outdates(row)
+    }
+  }
+
+  span = @answered() else return Changes {}
+  everything = @merged.excerpt(Query { span, limit: Int.max_value() })
+  @views[source].known.missing(everything.changes)
+}
+
 // Returns the keys that every replica has answered for, or none if one hasn't answered at all.
 pub fn Merge.answered(self) -> Span? {
-  claim every key: Key {
-    (result is some(span) and span.has(key)) == (@query.span.has(key) and @is_answered(key))
-  }
+  claim every key: Key { (result is some(span) and span.has(key)) == @was_read(key) }
 
   claim if result is some(span) {
     span.first == @query.span.first and span.last <= @query.span.last and @is_answered(span.last)

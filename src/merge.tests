@@ -52,3 +52,19 @@ test "an answer that repeats, leaves a gap or overshoots is ignored" {
   wrong = each(span(0, 5), span(0, 9), span(7, 9), span(6, 100))
   expect not merge.add(0, Excerpt { span: wrong, changes: Changes {} })
 }
+
+test "each replica's correction has just what it missed" {
+  var merge = merge_of_two(20)
+  merge.hear(0, store_of([put_each([1, 2, 3], 1), delete(2, 3, 2), put(5, 1, "old")]))
+  merge.hear(1, store_of([put_each([1, 2, 3], 1), put(4, 3), put(5, 4, "new")]))
+  expect merge.correction(0) == Changes { rows: put(4, 3).rows + put(5, 4, "new").rows }
+  expect merge.correction(1) == delete(2, 3, 2)
+}
+
+test "a correction stops where the first replica's answer does" {
+  var merge = merge_of_two(2)
+  merge.hear(0, store_of([put_each([1, 2, 5], 9)]))
+  merge.hear(1, store_of([put_each([1, 7], 9), delete(0, 50, 2)]))
+  expect merge.correction(0) == delete(0, 4, 2)
+  expect merge.correction(1) == put(2, 9)
+}

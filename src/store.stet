@@ -114,6 +114,26 @@ pub fn Store.excerpt(self, query: Query) -> Excerpt {
   Excerpt { span, changes: Changes { rows, deletions: @tombstones.within(span) } }
 }
 
+// Returns the part of `changes` that this store doesn't have yet.
+pub fn Store.missing(self, changes: Changes) -> Changes {
+  claim every row: Row {
+    result.rows.has(row) == (changes.rows.has(row) and not @holds(row))
+  }
+
+  claim every row: Row {
+    if result.outdates(row) { changes.outdates(row) }
+  }
+
+  claim every row: Row {
+    if changes.outdates(row) { result.outdates(row) or @outdates(row) }
+  }
+
+  Changes {
+    rows: changes.rows.filter(row => not @holds(row)),
+    deletions: changes.deletions.filter(deletion => not @tombstones.includes(deletion)),
+  }
+}
+
 fn Store.put(edit self, new_row: Row) {
   claim every row: Row {
     @outdates(row) == ((old self).outdates(row) or new_row.replaces(row))
