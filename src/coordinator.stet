@@ -1,0 +1,167 @@
+// The rules that the coordinator follows to read one page: fetch until the page is certain, repair
+// the stale replicas, and only then return it. Its caller carries the messages and keeps the time.
+import ./merge { Merge, Page }
+import ./messages { Reply, Request }
+import ./store { Query }
+
+pub const resend_interval = 100ms
+
+pub type Status = fetching | repairing(Page) | done(Page) | timed_out
+
+// An extra fetch is any that a replica gets after its first one for this page.
+pub type Reason = first | extra_fetch | resend
+
+// `to` is the replica's position among those consulted.
+pub data Send { to: Size, request: Request, reason: Reason }
+
+// A replica has at most one request to answer at a time.
+type Peer = idle | waiting(Request) | repaired
+
+pub type PageRead {
+  pub readonly status: Status,
+  deadline: Duration,
+  merge: Merge,
+  peers: List<Peer>,
+  sent_at: List<Duration?>,  // When each peer's request was last sent, or none if it wasn't yet.
+}
+  claim @peers.size == @merge.views.size and @sent_at.size == @peers.size
+  claim if @status is :repairing(page) | :done(page) { @merge.justifies(page) }
+
+  // No repair is sent until the page is certain, and each is just the replica's correction.
+  claim if @status is :fetching {
+    every peer in @peers { peer is :idle | :waiting(:fetch(_)) }
+  }
+
+  claim if @status is :repairing(_) | :done(_) {
+    every source in 0..@peers.size {
+      match @peers[source] {
+        :idle => @merge.correction(source).is_empty()
+        :waiting(request) => request == :repair(@merge.correction(source))
+        :repaired => true
+      }
+    }
+  }
+
+  // A page is returned only once every stale replica has confirmed its repair.
+  claim if @status is :done(_) {
+    every peer in @peers { peer is not :waiting(_) }
+  }
+
+pub fn PageRead.new(query: Query, replica_count: Size, deadline: Duration) -> PageRead {
+  require replica_count >= 1
+  claim result.status is :fetching and result.deadline == deadline
+  claim result.merge.query == query and result.peers.size == replica_count
+
+  PageRead {
+    status: :fetching,
+    deadline,
+    merge: Merge.new(query, replica_count),
+    peers: List.filled(replica_count, Peer.waiting(:fetch(query))),
+    sent_at: List.filled(replica_count, none),
+  }
+}
+
+// Returns false, and changes nothing, if the reply isn't one that the read is waiting for.
+pub fn PageRead.receive(edit self, source: Size, reply: Reply) -> Bool {
+  require source < @peers.size
+  claim if not result or (old self).is_over() { identical(self, old self) }
+  claim @merge.query == (old @merge).query and @peers.size == (old @peers).size
+  claim every other in 0..@peers.size {
+    if @peers[other] is :repaired {
+      (old @peers)[other] is :repaired or (other == source and reply is :ack)
+    }
+  }
+
+  match (@status, reply) {
+    (:fetching, :answer(excerpt)) => {
+      if not @merge.add(source, excerpt) { return false }
+      @peers[source] = :idle
+      if @merge.page() is some(page) { @start_repairs(page) } else { @fetch_more() }
+    }
+    (:repairing(page), :ack) if @peers[source] is :waiting(_) => {
+      @peers[source] = :repaired
+      if @awaited().is_empty() { @status = :done(page) }
+    }
+    else => return false
+  }
+
+  true
+}
+
+// Returns the requests to send now. Call it after `new` and `receive`, and at `next_poll`.
+pub fn PageRead.poll(edit self, now: Duration) -> List<Send> {
+  // Time passing never makes a page. It only ends the read with a failure, at the deadline.
+  claim @status
+    == if now >= @deadline and not (old self).is_over() { :timed_out } else { old @status }
+  claim identical(self, PageRead { ..old self, status: @status, sent_at: @sent_at })
+  claim every send in result {
+    send.to < @peers.size and @peers[send.to] == :waiting(send.request)
+  }
+
+  if now >= @deadline and not @is_over() { @status = :timed_out }
+  if @is_over() { return [] }
+
+  var sends = List<Send>()
+  for source, peer in @peers {
+    :waiting(request) = peer else continue
+    if @sent_at[source] is some(time) and now < time + resend_interval { continue }
+    sends.push(Send { to: source, request, reason: @reason_to_send(source) })
+    @sent_at[source] = now
+  }
+
+  sends
+}
+
+// Returns the time of the next resend, or the deadline if that's sooner.
+pub fn PageRead.next_poll(self) -> Duration {
+  var next = @deadline
+  for source in @awaited() {
+    if @sent_at[source] is some(time) { next = min(next, time + resend_interval) }
+  }
+
+  next
+}
+
+pub fn PageRead.is_over(self) -> Bool { @status is :done(_) | :timed_out }
+
+// Returns the replicas that haven't replied to their latest request.
+pub fn PageRead.awaited(self) -> List<Size> {
+  claim result.is_empty() == every peer in @peers { peer is not :waiting(_) }
+
+  var sources = List<Size>()
+  for source, peer in @peers {
+    if peer is :waiting(_) { sources.push(source) }
+  }
+
+  sources
+}
+
+fn PageRead.reason_to_send(self, source: Size) -> Reason {
+  if @sent_at[source] is not none { return :resend }
+  has_answered = @merge.views[source].through is not none
+  if @status is :fetching and has_answered { :extra_fetch } else { :first }
+}
+
+fn PageRead.fetch_more(edit self) {
+  proved require @status is :fetching
+
+  for source in 0..@peers.size {
+    if @peers[source] is :idle and @merge.next_fetch(source) is some(query) {
+      @peers[source] = :waiting(:fetch(query))
+      @sent_at[source] = none
+    }
+  }
+}
+
+fn PageRead.start_repairs(edit self, take page: Page) {
+  proved require @merge.justifies(page)
+  claim every peer in @peers { peer is not :repaired }
+
+  for source in 0..@peers.size {
+    correction = @merge.correction(source)
+    @peers[source] = if correction.is_empty() { :idle } else { :waiting(:repair(correction)) }
+    @sent_at[source] = none
+  }
+
+  @status = if @peers.all(peer => peer is :idle) { :done(page) } else { :repairing(page) }
+}

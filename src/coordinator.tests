@@ -1,0 +1,53 @@
+import ./replica
+import ./samples { delete, put, put_each, span, store_of }
+import ./store { Store }
+
+const query = Query { span: span(0, 99), limit: 2 }
+
+// Has the replicas answer these requests at once.
+fn PageRead.exchange(edit self, sends: [Send], edit stores: [Store]) {
+  for send in sends {
+    expect @receive(send.to, replica.respond(edit stores[send.to], send.request))
+  }
+}
+
+test "a read fetches, fetches more, repairs, and only then returns its page" {
+  var stores = [store_of([delete(1, 2, 2)]), store_of([put_each([1, 2, 3], 1)])]
+  var page_read = PageRead.new(query, 2, 1s)
+  page_read.exchange(page_read.poll(0ms), edit stores)
+
+  extra = page_read.poll(1ms)
+  rest = Query { span: span(3, 99), limit: 2 }
+  expect extra == [Send { to: 1, request: :fetch(rest), reason: :extra_fetch }]
+  page_read.exchange(extra, edit stores)
+
+  repairs = page_read.poll(2ms)
+  expect repairs.map(send => send.request) == [:repair(put(3, 1)), :repair(delete(1, 2, 2))]
+  page_read.exchange(repairs[..1], edit stores)
+  expect not page_read.receive(0, :ack)
+  expect page_read.status is :repairing(_)
+
+  page_read.exchange(repairs[1..], edit stores)
+  expect page_read.status == :done(Page { span: span(0, 99), rows: put(3, 1).rows })
+}
+
+test "replicas that agree need no repair" {
+  var stores = [store_of([put(1, 1), delete(4, 5, 2)]), store_of([delete(4, 5, 2), put(1, 1)])]
+  var page_read = PageRead.new(query, 2, 1s)
+  page_read.exchange(page_read.poll(0ms), edit stores)
+  expect page_read.status is :done(_)
+  expect page_read.poll(5s).is_empty() and page_read.status is :done(_)
+}
+
+test "a silent replica is asked again, and then the read fails for good" {
+  var stores = [store_of([put(1, 1)]), Store.new()]
+  var page_read = PageRead.new(query, 2, 150ms)
+  page_read.exchange(page_read.poll(0ms)[..1], edit stores)
+  expect page_read.poll(99ms).is_empty() and page_read.next_poll() == 100ms
+  expect page_read.poll(100ms) == [Send { to: 1, request: :fetch(query), reason: :resend }]
+  expect page_read.next_poll() == 150ms
+
+  expect page_read.poll(150ms).is_empty()
+  expect not page_read.receive(1, :answer(stores[1].excerpt(query)))
+  expect page_read.status == :timed_out and page_read.awaited() == [1]
+}
