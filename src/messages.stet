@@ -6,3 +6,26 @@ import ./store { Excerpt, Query }
 pub type Request = fetch(Query) | repair(Changes)
 
 pub type Reply = answer(Excerpt) | ack
+
+// The client numbers its scans and their pages, so an id isn't used again even if the coordinator
+// crashes. Otherwise a late reply could be taken for one to a newer read.
+pub data ReadId { scan: Int, page: Int }
+
+// A write comes straight from a client. It's sent once and isn't confirmed, which is how replicas
+// come to disagree.
+pub type Body = write(Changes) | request(ReadId, Request) | reply(ReadId, Reply)
+
+// A reply is from `replica`, and any other message is to it.
+pub data Message { replica: Size, body: Body }
+
+pub type Kind = write | fetch | answer | repair | ack
+
+pub fn Body.kind(self) -> Kind {
+  match self {
+    :write(_) => :write
+    :request(_, :fetch(_)) => :fetch
+    :request(_, :repair(_)) => :repair
+    :reply(_, :answer(_)) => :answer
+    :reply(_, :ack) => :ack
+  }
+}
