@@ -1,0 +1,205 @@
+// Runs the replicas, the coordinator and their clients on the simulated network, in simulated time.
+import sorted { SortedMap }
+import ./coordinator { PageRead }
+import ./events { Entry, Event, Failure, Node }
+import ./messages { Message, ReadId, Reply }
+import ./network { Fault, Network }
+import ./records { Changes, all_keys }
+import ./replica
+import ./store { Query, Store }
+
+// Reads the query's span from these replicas, a page at a time. The query's limit is a page's size.
+pub data Scan { query: Query, replicas: List<Size>, is_one_page: Bool = false }
+
+pub type Action =
+  | write(Changes, replicas: List<Size>)
+  | scan(Scan)
+  | crash(Node)
+  | restart(Node)
+  | inject(Fault)
+  | set_timeout(Duration)
+  | show
+
+pub type Step =
+  | run(Action)              // The next step waits until this has finished.
+  | after(Duration, Action)  // This happens later, in the middle of other steps.
+  | wait(Duration)
+
+// `scan` has just the keys that earlier pages didn't cover.
+data OpenRead { scan: Scan, page_read: PageRead }
+
+pub type Cluster {
+  stores: List<Store>,
+  network: Network,
+  now: Duration = 0ms,
+  page_timeout: Duration = 1s,
+  down: Set<Node> = Set(),
+  // This is all the coordinator's state, and a crash loses it.
+  reads: Map<ReadId, OpenRead> = Map(),
+  scan_count: Int = 0,
+  scheduled: SortedMap<(Duration, Int), Action>,  // By time, and then by order scheduled.
+  scheduled_count: Int = 0,
+  log: List<Entry> = [],
+}
+
+pub fn Cluster.new(replica_count: Size, seed: Int) -> Cluster {
+  stores = List.filled(replica_count, Store.new())
+  Cluster { stores, network: Network.new(seed), scheduled: SortedMap() }
+}
+
+// Takes each step, and goes on until nothing is left to happen. Tells `observe` of every event.
+pub fn Cluster.run<E>(edit self, steps: [Step], observe: fn(Entry) fails E) {
+  for step in steps {
+    var until = @now, awaited_scan: Int? = none
+    match step {
+      :run(action) => {
+        @start(action)
+        if action is :write(_, _) { until += @network.longest_delay() }
+        if action is :scan(_) { awaited_scan = @scan_count }
+      }
+      :after(delay, action) => {
+        _ = @scheduled.put((@now + delay, @scheduled_count), action)
+        @scheduled_count += 1
+      }
+      :wait(duration) => until += duration
+    }
+
+    while @next_time() is some(time)
+        and (time <= until or @reads.any((id, _) => id.scan == awaited_scan)) {
+      @advance(time)
+      @flush(observe)
+    }
+
+    @now = max(@now, until)
+    @flush(observe)
+  }
+
+  while @next_time() is some(time) {
+    @advance(time)
+    @flush(observe)
+  }
+}
+
+fn Cluster.flush<E>(edit self, observe: fn(Entry) fails E) {
+  for entry in replace(edit @log, []) { observe(entry) }
+}
+
+fn Cluster.record(edit self, take event: Event) { @log.push(Entry { time: @now, event }) }
+
+fn Cluster.next_time(self) -> Duration? {
+  var times = @reads.map((_, open) => open.page_read.next_poll())
+  if @network.next_arrival() is some(time) { times.push(time) }
+  if @scheduled.first() is some(entry) { times.push(entry.key.0) }
+  times.min()
+}
+
+// Does one thing that's due. Timers come last, so a reply that arrives at the deadline counts.
+fn Cluster.advance(edit self, time: Duration) {
+  @now = time
+  if @scheduled.first()?.key.0 == time and @scheduled.pop_first() is some(entry) {
+    @start(entry.value)
+  } else if @network.receive(time) is some(message) {
+    @deliver(message)
+  } else {
+    for id in @reads.keys() { @poll(id) }
+  }
+}
+
+fn Cluster.start(edit self, action: Action) {
+  match action {
+    :write(changes, replicas) => {
+      @record(:wrote(changes, replicas))
+      for replica in replicas { @send(Message { replica, body: :write(changes) }) }
+    }
+    :scan(scan) => {
+      @scan_count += 1
+      @start_page(ReadId { scan: @scan_count, page: 1 }, scan)
+    }
+    :crash(node) => {
+      @down.add(node)
+      @record(:crashed(node))
+      if node is :coordinator {
+        for id in @reads.keys() { @fail_read(id, :coordinator_down) }
+      }
+    }
+    :restart(node) => {
+      @down.swap_remove(node)
+      @record(:restarted(node))
+    }
+    :inject(fault) => @network.inject(fault)
+    :set_timeout(timeout) => @page_timeout = timeout
+    :show => for replica in 0..@stores.size {
+      everything = @stores[replica].excerpt(Query { span: all_keys, limit: Int.max_value() })
+      @record(:contents(replica, everything.changes))
+    }
+  }
+}
+
+fn Cluster.send(edit self, message: Message) {
+  if not @network.send(@now, message) { @record(:lost(message.body.kind(), message.replica, none)) }
+}
+
+fn Cluster.deliver(edit self, message: Message) {
+  Message { replica: at, body } = message
+  receiver: Node = if body is :reply(_, _) { :coordinator } else { :replica(at) }
+  if @down.has(receiver) { return @record(:lost(body.kind(), at, receiver)) }
+
+  match body {
+    :write(changes) => {
+      @stores[at].apply(changes)
+      @record(:stored(at, changes))
+    }
+    :request(id, request) => {
+      reply = replica.respond(edit @stores[at], request)
+      if request is :repair(changes) { @record(:stored(at, changes)) }
+      @send(Message { replica: at, body: :reply(id, reply) })
+    }
+    :reply(id, reply) => @take_reply(id, at, reply)
+  }
+}
+
+fn Cluster.start_page(edit self, id: ReadId, scan: Scan) {
+  page_read = PageRead.new(scan.query, scan.replicas.size, @now + @page_timeout)
+  @reads[id] = OpenRead { scan, page_read }
+  if @down.has(:coordinator) { @fail_read(id, :coordinator_down) } else { @poll(id) }
+}
+
+fn Cluster.take_reply(edit self, id: ReadId, replica: Size, reply: Reply) {
+  edit open = @reads.get(id) else return  // That read is over.
+  source = open.scan.replicas.find(replica) else panic("a replica only replies if it was asked")
+  if not open.page_read.receive(source, reply) { return }
+
+  @record(:accepted(id, replica, reply))
+  @poll(id)
+}
+
+// Sends what a read has to send. If it's over, reports that, and starts the scan's next page.
+fn Cluster.poll(edit self, id: ReadId) {
+  edit open = @reads.get(id) else panic("only an open read is polled")
+  sends = open.page_read.poll(@now)
+  scan = open.scan
+  match open.page_read.status {
+    :fetching | :repairing(_) => for send in sends {
+      replica = scan.replicas[send.to]
+      @record(:sent(id, replica, send.request, send.reason))
+      @send(Message { replica, body: :request(id, send.request) })
+    }
+    :timed_out => {
+      @fail_read(id, :timed_out(open.page_read.awaited().map(source => scan.replicas[source])))
+    }
+    :done(page) => {
+      rest = scan.query.span.after(page.span.last)
+      @record(:page(id, page, rest is none))
+      _ = @reads.swap_remove(id)
+      if rest is some(span) and not scan.is_one_page {
+        next = Scan { ..scan, query: Query { ..scan.query, span } }
+        @start_page(ReadId { ..id, page: id.page + 1 }, next)
+      }
+    }
+  }
+}
+
+fn Cluster.fail_read(edit self, id: ReadId, failure: Failure) {
+  open = @reads.swap_remove(id) else panic("only an open read can fail")
+  @record(:failed(id, open.scan.query.span, failure))
+}

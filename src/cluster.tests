@@ -1,0 +1,75 @@
+import ./records { Key }
+import ./samples { delete, keys_of, put, put_each, span }
+
+fn events_of(steps: [Step]) -> List<Event> {
+  var cluster = Cluster.new(2, 1), events = List<Event>()
+  cluster.run(steps, entry => events.push(entry.event))
+  events
+}
+
+fn pages(events: [Event]) -> List<List<Key>> {
+  events.filter_map(event => if event is :page(_, page, _) { keys_of(page.rows) } else { none })
+}
+
+fn failures(events: [Event]) -> List<Failure> {
+  events.filter_map(event => if event is :failed(_, _, failure) { failure } else { none })
+}
+
+fn repair_count(events: [Event]) -> Int {
+  events.count(event => event is :sent(_, _, :repair(_), :first))
+}
+
+fn scan_by(limit: Int) -> Action {
+  :scan(Scan { query: Query { span: all_keys, limit }, replicas: [0, 1] })
+}
+
+// Replica 0 misses an insert, and replica 1 misses a deletion.
+fn disagreement() -> List<Step> {
+  [
+    :run(:write(put_each([1, 2, 3, 4, 5, 6, 8], 1), [0, 1])),
+    :run(:write(delete(2, 5, 2), [0])),
+    :run(:write(put(7, 3), [1])),
+  ]
+}
+
+test "a scan reads every page, and leaves nothing for the next scan to repair" {
+  once = events_of(disagreement() + [:run(scan_by(2))])
+  twice = events_of(disagreement() + [:run(scan_by(2)), :run(scan_by(3))])
+  expect pages(twice) == [[1, 6], [7, 8], [1, 6, 7], [8]]
+  expect repair_count(once) == 2 and repair_count(twice) == 2
+}
+
+test "a lost message of any kind is made up for" {
+  lose = Step.run(:inject(:drop(each(:fetch, :answer, :repair, :ack), 1, 2)))
+  events = events_of(disagreement() + [lose, :run(scan_by(2))])
+  expect events.count(event => event is :lost(_, 1, none)) == 2
+  expect pages(events) == [[1, 6], [7, 8]]
+}
+
+test "a replica that stays silent fails the page" {
+  silence = Step.run(:inject(:drop(each(:fetch, :answer, :repair, :ack), 1, 99)))
+  events = events_of(disagreement() + [silence, :run(scan_by(2))])
+  expect pages(events).is_empty() and failures(events) == [:timed_out([1])]
+}
+
+test "a replica that restarts in time still has its rows" {
+  outage: List<Step> = [:after(25ms, :crash(:replica(1))), :after(500ms, :restart(:replica(1)))]
+  events = events_of(disagreement() + outage + [:run(scan_by(2))])
+  expect events.has(:lost(:fetch, 1, Node.replica(1)))
+  expect pages(events) == [[1, 6], [7, 8]]
+}
+
+test "a crash of the coordinator fails its scans, and their late answers reach no later scan" {
+  events = events_of([
+    :run(:inject(:delay(network.Delay { min_ms: 40, max_ms: 40 }))),
+    :after(41ms, :crash(:coordinator)),
+    :run(scan_by(2)),  // Its empty answers arrive at 80ms.
+    :run(scan_by(2)),
+    :run(:restart(:coordinator)),
+    :run(:inject(:delay(network.Delay { min_ms: 25, max_ms: 25 }))),
+    :run(:write(put(1, 1), [0, 1])),
+    :run(scan_by(2)),  // It runs from 66ms to 116ms.
+  ])
+  expect failures(events) == [:coordinator_down, :coordinator_down]
+  expect pages(events) == [[1]]
+}

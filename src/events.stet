@@ -1,0 +1,23 @@
+// What can be seen to happen in a simulated cluster.
+import ./coordinator { Reason }
+import ./merge { Page }
+import ./messages { Kind, ReadId, Reply, Request }
+import ./records { Changes, Span }
+
+pub type Node = coordinator | replica(Size)
+
+pub type Failure = timed_out(awaited: List<Size>) | coordinator_down
+
+pub type Event =
+  | wrote(Changes, replicas: List<Size>)
+  | stored(replica: Size, Changes)  // It took a write or a repair.
+  | sent(ReadId, replica: Size, Request, Reason)
+  | accepted(ReadId, replica: Size, Reply)
+  | lost(Kind, replica: Size, down: Node?)  // If no node was down, the network lost it.
+  | page(ReadId, Page, is_last: Bool)
+  | failed(ReadId, unread: Span, Failure)
+  | crashed(Node)
+  | restarted(Node)
+  | contents(replica: Size, Changes)
+
+pub data Entry { time: Duration, event: Event }
