@@ -109,7 +109,7 @@ fn Cluster.start(edit self, action: Action) {
   match action {
     :write(changes, replicas) => {
       @record(:wrote(changes, replicas))
-      for replica in replicas { @send(Message { replica, body: :write(changes) }) }
+      for replica in replicas { @send(Message { replica, body: :write(copy changes) }) }
     }
     :scan(scan) => {
       @scan_count += 1

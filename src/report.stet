@@ -1,0 +1,147 @@
+// Puts a cluster's events into words, and counts them.
+import ./events { Entry, Event, Failure, Node }
+import ./merge { Page }
+import ./messages { Body, Kind, ReadId }
+import ./records { Changes, Span, all_keys }
+import ./store { Excerpt }
+
+pub type Report {
+  names: List<Text>,
+  is_verbose: Bool,
+  pages: Int = 0,
+  pub readonly failures: Int = 0,
+  extra_fetches: Int = 0,
+  repairs: Int = 0,
+  resends: Int = 0,
+  losses: Int = 0,
+}
+
+pub fn Report.new(names: [Text], is_verbose: Bool) -> Report { Report { names, is_verbose } }
+
+// Counts an event, and returns its line unless it's one to leave out.
+pub fn Report.add(edit self, entry: Entry) -> Text? {
+  match entry.event {
+    :page(_, _, _) => @pages += 1
+    :failed(_, _, _) => @failures += 1
+    :sent(_, _, _, :extra_fetch) => @extra_fetches += 1
+    :sent(_, _, :repair(_), :first) => @repairs += 1
+    :sent(_, _, _, :resend) => @resends += 1
+    :lost(_, _, _) => @losses += 1
+    else => {}
+  }
+
+  if is_routine(entry.event) and not @is_verbose { return none }
+  time = "{entry.time.ms()}ms"
+  "{time.pad_start(7)}  {@describe(entry.event)}\n"
+}
+
+pub fn Report.summary(self) -> Text {
+  counts = [
+    @pages.with_noun("page", "pages"),
+    @failures.with_noun("failure", "failures"),
+    @extra_fetches.with_noun("extra fetch", "extra fetches"),
+    @repairs.with_noun("repair", "repairs"),
+    @resends.with_noun("resend", "resends"),
+    @losses.with_noun("lost message", "lost messages"),
+  ]
+
+  counts.join(", ") + "\n"
+}
+
+fn is_routine(event: Event) -> Bool {
+  event is :stored(_, _) | :accepted(_, _, _) | :sent(_, _, :fetch(_), :first)
+}
+
+fn Report.describe(self, event: Event) -> Text {
+  match event {
+    :wrote(changes, replicas) => "write to {@list(replicas)}: {changes_text(changes)}"
+    :stored(replica, changes) => "{@names[replica]} stores: {changes_text(changes)}"
+    :sent(id, replica, request, :resend) => {
+      "{id_text(id)} resends its {Body.request(id, request).kind()} to {@names[replica]}"
+    }
+    :sent(id, replica, :fetch(query), reason) => {
+      fetch = if reason is :extra_fetch { "extra fetch" } else { "fetch" }
+      rows = query.limit.with_noun("row", "rows")
+      "{id_text(id)} {fetch} from {@names[replica]}: up to {rows} of {span_text(query.span)}"
+    }
+    :sent(id, replica, :repair(changes), _) => {
+      "{id_text(id)} repairs {@names[replica]}: {changes_text(changes)}"
+    }
+    :accepted(id, replica, :answer(Excerpt { span, changes })) => {
+      "{id_text(id)} hears from {@names[replica]} on {span_text(span)}: {changes_text(changes)}"
+    }
+    :accepted(id, replica, :ack) => "{id_text(id)} hears that {@names[replica]} is repaired"
+    :lost(kind, replica, down) => @loss_text(kind, replica, down)
+    :page(id, page, is_last) => "{id_text(id)} => {page_text(page, is_last)}"
+    :failed(id, unread, failure) => {
+      "{id_text(id)} => FAILED: {@failure_text(failure)} (not read: {span_text(unread)})"
+    }
+    :crashed(node) => "{@name(node)} crashes"
+    :restarted(node) => "{@name(node)} restarts"
+    :contents(replica, changes) => "{@names[replica]} holds: {changes_text(changes)}"
+  }
+}
+
+fn Report.name(self, node: Node) -> Str {
+  match node {
+    :coordinator => "the coordinator"
+    :replica(replica) => @names[replica]
+  }
+}
+
+fn Report.list(self, replicas: [Size]) -> Text {
+  replicas.map(replica => @names[replica]).join(" ")
+}
+
+fn Report.loss_text(self, kind: Kind, replica: Size, down: Node?) -> Text {
+  direction = if kind is :answer | :ack { "from" } else { "to" }
+  cause = if down is some(node) { " ({@name(node)} is down)" } else { "" }
+  "lost: {kind} {direction} {@names[replica]}{cause}"
+}
+
+fn Report.failure_text(self, failure: Failure) -> Text {
+  match failure {
+    :timed_out(awaited) => "timed out waiting for {@list(awaited)}"
+    :coordinator_down => "the coordinator is down"
+  }
+}
+
+fn id_text(id: ReadId) -> Text { "scan {id.scan} page {id.page}" }
+
+fn page_text(page: Page, is_last: Bool) -> Text {
+  rows = page.rows.map(row => "{row.key}={row.value}").join(" ")
+  ending = if is_last { "end" } else { "next key {page.span.last + 1}" }
+  if rows.is_empty() { "no rows ({ending})" } else { "{rows} ({ending})" }
+}
+
+// Writes a span as a script would.
+fn span_text(span: Span) -> Text {
+  if span == all_keys { return "all keys" }
+  if span.first == span.last { return "{span.first}" }
+  first = if span.first == all_keys.first { "" } else { "{span.first}" }
+  last = if span.last == all_keys.last { "" } else { "{span.last}" }
+  "{first}..{last}"
+}
+
+// Writes changes as a script would, with neighboring rows that are alike as one range.
+fn changes_text(changes: Changes) -> Text {
+  if changes.is_empty() { return "nothing" }
+
+  var parts = List<Text>(), run_start = 0
+  for at, row in changes.rows {
+    continues = changes.rows.get(at + 1) is some(next)
+      and next.key - 1 == row.key
+      and next.time == row.time
+      and next.value == row.value
+    if continues { continue }
+    keys = Span { first: changes.rows[run_start].key, last: row.key }
+    parts.push("put {span_text(keys)} {row.value} at {row.time}")
+    run_start = at + 1
+  }
+
+  for deletion in changes.deletions {
+    parts.push("delete {span_text(deletion.span)} at {deletion.time}")
+  }
+
+  parts.join(", ")
+}
