@@ -20,4 +20,6 @@ SPEC.md leaves these open. Each has the answer that the program gives today.
 6. A repair never invents a row, undoes a newer write or deletes more than someone asked for.
 
 ## Other rules
+- An answer has no more rows than the fetch asked for, and no more deletions than that either. So
+  a page that crosses many deletions takes extra fetches even if the replicas agree.
 - Of two versions of a row with the same timestamp, the greater value wins, compared byte by byte.

@@ -84,9 +84,12 @@ test "given time, every scan ends, and one full scan leaves the replicas the sam
   expect shown.size == 3 and shown.all(changes => changes == shown[0])
 
   shown_at = events.find_where(event => event is :contents(_, _)) else panic("they were shown")
-  expect not events[shown_at..].any(
-    event => event is :sent(_, _, :repair(_), _) | :sent(_, _, _, :extra_fetch)
-  )
+  rescan = events[shown_at..]
+  expect not rescan.any(event => event is :sent(_, _, :repair(_), _))
+
+  // Replicas that agree only need an extra fetch for deletions that don't fit in one answer.
+  expect shown[0].deletions.size > 3
+    or not rescan.any(event => event is :sent(_, _, _, :extra_fetch))
 }
 
 test "the random runs reach the hard cases" {

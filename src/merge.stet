@@ -7,7 +7,11 @@ import ./store { Excerpt, Query, Store }
 pub data Page { span: Span, rows: List<Row> }
 
 // What one replica has sent. Its answers cover each key from the query's first to `through`.
-pub data View { known: Store, through: Key? }
+pub data View {
+  known: Store,
+  through: Key?,
+  received: Int = 0,  // How many rows and deletions its answers had.
+}
 
 pub type Merge { pub readonly query: Query, pub readonly views: List<View>, merged: Store }
   claim @views.size >= 1
@@ -88,6 +92,7 @@ pub fn Merge.add(edit self, source: Size, answer: Excerpt) -> Bool {
   if answer.span.first != rest.first or answer.span.last > rest.last { return false }
 
   @views[source].through = answer.span.last
+  @views[source].received += answer.changes.rows.size + answer.changes.deletions.size
   @views[source].known.apply(answer.changes)
   @merged.apply(answer.changes)
   true
@@ -113,8 +118,8 @@ pub fn Merge.next_fetch(self, source: Size) -> Query? {
   view = @views[source]
   if view.through is some(through) and @answered()?.last != through { return none }
 
-  // Asking for as many rows as it has sent so far crosses a long run of deleted rows in few trips.
-  Query { span: try @unanswered(source), limit: max(@query.limit, view.known.row_count()) }
+  // Asking for as much as it has sent so far crosses a long run of deleted rows in few trips.
+  Query { span: try @unanswered(source), limit: max(@query.limit, view.received) }
 }
 
 // Returns what a replica lacks among the keys that all have answered for. Beyond those, its silence

@@ -5,7 +5,7 @@ fn merge_of_two(limit: Int) -> Merge { Merge.new(Query { span: span(0, 99), limi
 // Answers the fetch that the merge wants from this replica next.
 fn Merge.hear(edit self, source: Size, replica: Store) {
   query = @next_fetch(source) else panic("nothing is wanted from this replica")
-  expect @add(source, replica.excerpt(query))
+  expect @add(source, replica.answer(query))
 }
 
 test "there's no page until every replica has answered" {

@@ -24,8 +24,6 @@ pub fn Store.new() -> Store {
   Store { rows: SortedMap(), tombstones: Tombstones.new() }
 }
 
-pub fn Store.row_count(self) -> Int { @rows.size }
-
 // Whether `row` is the current version of its key.
 pub fn Store.holds(self, row: Row) -> Bool { @rows.get(row.key) is some(held) and held == row }
 
@@ -75,18 +73,28 @@ pub fn Store.apply(edit self, changes: Changes) {
   }
 }
 
+// Whether an excerpt has all of this store's rows and deletions within its span, and nothing else.
+pub spec fn Store.is_described_by(self, excerpt: Excerpt) -> Bool {
+  (every row: Row {
+    excerpt.changes.rows.has(row) == (excerpt.span.has(row.key) and @holds(row))
+  })
+    and every row: Row {
+      excerpt.changes.outdates(row) == (excerpt.span.has(row.key) and @outdates(row))
+    }
+}
+
+// Like `excerpt`, but the limit applies to deletions too. Otherwise a replica with few rows would
+// send all its later deletions again for every page.
+pub fn Store.answer(self, query: Query) -> Excerpt {
+  @excerpt(Query { ..query, span: @tombstones.cut_to_fit(query.span, query.limit) })
+}
+
 // Returns the start of the query's span, up to just before the first row that doesn't fit.
 pub fn Store.excerpt(self, query: Query) -> Excerpt {
   claim result.span.first == query.span.first and result.span.last <= query.span.last
   claim result.changes.rows.size <= query.limit and in_key_order(result.changes.rows)
   claim if result.changes.rows.size < query.limit { result.span == query.span }
-  claim every row: Row {
-    result.changes.rows.has(row) == (result.span.has(row.key) and @holds(row))
-  }
-
-  claim every row: Row {
-    result.changes.outdates(row) == (result.span.has(row.key) and @outdates(row))
-  }
+  claim @is_described_by(result)
 
   var rows = List<Row>(), span = query.span, rest: Span? = query.span
   while rest is some(unread) and @first_row(unread) is some(next) {

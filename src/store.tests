@@ -15,8 +15,8 @@ test "the first and last keys can be written and deleted" {
   lowest = Int.min_value()
   highest = Int.max_value()
   rows = [put(lowest, 1), put(highest, 1)]
-  expect store_of(rows).row_count() == 2
-  expect store_of(rows + [delete(lowest, highest, 2)]).row_count() == 0
+  expect store_of(rows).rows.size == 2
+  expect store_of(rows + [delete(lowest, highest, 2)]).rows.size == 0
 }
 
 test "a full excerpt stops just before the next row, and cuts its deletions there" {
@@ -32,4 +32,11 @@ test "an excerpt covers the whole span if no row is left over" {
   expect store.excerpt(Query { span: span(0, 8), limit: each(2, 3) }).span == span(0, 8)
   expect store.excerpt(Query { span: span(3, 8), limit: 1 })
     == Excerpt { span: span(3, 8), changes: Changes {} }
+}
+
+test "an answer stops just before the deletion that doesn't fit" {
+  store = store_of([delete(1, 2, 5), delete(4, 4, 5), delete(7, 9, 5), put(20, 1)])
+  answer = store.answer(Query { span: span(0, 99), limit: 2 })
+  expect answer.span == span(0, 6) and answer.changes.deletions.size == 2
+  expect store.answer(Query { span: span(0, 99), limit: 3 }).span == span(0, 99)
 }

@@ -80,6 +80,26 @@ pub fn Tombstones.within(self, span: Span) -> List<Deletion> {
   }
 }
 
+// Returns the start of `span`, up to just before the deletion that would be one more than `limit`.
+pub fn Tombstones.cut_to_fit(self, span: Span, limit: Int) -> Span {
+  require limit >= 1
+  claim result.first == span.first and result.last <= span.last
+
+  var first = span.first, count = 0
+  loop {
+    invariant span.has(first) and (count == 0 or first > span.first)
+
+    piece = @piece_at(first)
+    if piece.time > 0 {
+      if count == limit { return Span { first: span.first, last: first - 1 } }
+      count += 1
+    }
+
+    if piece.last >= span.last { return span }
+    first = piece.last + 1
+  }
+}
+
 // Whether one piece already does all that `deletion` would.
 pub fn Tombstones.includes(self, deletion: Deletion) -> Bool {
   claim if result {
