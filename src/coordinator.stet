@@ -50,7 +50,7 @@ pub type PageRead {
 pub fn PageRead.new(query: Query, replica_count: Size, deadline: Duration) -> PageRead {
   require replica_count >= 1
   claim result.status is :fetching and result.deadline == deadline
-  claim result.merge.query == query and result.peers.size == replica_count
+  claim identical(result.merge, Merge.new(query, replica_count))
 
   PageRead {
     status: :fetching,
@@ -66,6 +66,19 @@ pub fn PageRead.receive(edit self, source: Size, reply: Reply) -> Bool {
   require source < @peers.size
   claim if not result or (old self).is_over() { identical(self, old self) }
   claim @merge.query == (old @merge).query and @peers.size == (old @peers).size
+
+  // An answer counts for the replica that sent it, and for no other.
+  claim if result and reply is :answer(excerpt) {
+    @merge.views[source].through == excerpt.span.last
+      and @merge.views[source].known.is_merge_of((old @merge).views[source].known, excerpt.changes)
+  }
+
+  claim every other in 0..@peers.size {
+    (other == source and reply is :answer(_))
+      or identical(@merge.views[other], (old @merge).views[other])
+  }
+
+  // Only its own ack marks a replica as repaired.
   claim every other in 0..@peers.size {
     if @peers[other] is :repaired {
       (old @peers)[other] is :repaired or (other == source and reply is :ack)
