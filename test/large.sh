@@ -1,0 +1,48 @@
+#!/bin/sh
+# Runs large scripts through the built program, $PROGRAM, and compares the rows that it returns.
+set -e
+
+# Prints the rows of one scan's pages, each on its own line.
+rows_of_scan() {
+  sed -n "s/.* scan $1 page [0-9]* => \(.*\) (.*/\1/p" out | tr ' ' '\n'
+}
+
+# A million rows. One replica missed half a million deletions, and another missed the inserts.
+"$PROGRAM" > out <<END
+replicas a b c
+put 1..1000000 old on a b
+delete 1001..500000 on a
+put 700001..800000 new on c
+loss 10%
+duplicates 10%
+delay 1ms 150ms
+timeout 60s
+scan
+wait 1s
+scan on c
+END
+{
+  seq -f '%.0f=old' 1 1000
+  seq -f '%.0f=old' 500001 700000
+  seq -f '%.0f=new' 700001 800000
+  seq -f '%.0f=old' 800001 1000000
+} > expected
+rows_of_scan 1 | cmp - expected
+rows_of_scan 2 | cmp - expected  # The repairs gave c everything.
+
+# Many small deletions, on a replica that has no rows to end its answers at.
+{
+  echo 'replicas a b'
+  echo 'put 1..200000 x on b'
+  seq -f 'delete %.0f on a' 2 2 200000
+  echo 'scan'
+} | "$PROGRAM" > out
+seq -f '%.0f=x' 1 2 200000 > expected
+rows_of_scan 1 | grep = | cmp - expected
+
+# A timeout is a failure, and gives no page.
+code=0
+printf 'replicas a b\nput 1 x\ncrash b\nscan\n' | "$PROGRAM" > out || code=$?
+test "$code" = 1
+grep -q 'FAILED: timed out waiting for b' out
+grep -q '^0 pages, 1 failure' out
