@@ -23,3 +23,18 @@ SPEC.md leaves these open. Each has the answer that the program gives today.
 - An answer has no more rows than the fetch asked for, and no more deletions than that either. So
   a page that crosses many deletions takes extra fetches even if the replicas agree.
 - Of two versions of a row with the same timestamp, the greater value wins, compared byte by byte.
+- An extra fetch goes only to the replicas that have answered least far. It asks for a page's worth,
+  or for as much as that replica has already sent for this page if that's more.
+- A request with no reply is sent again every 100ms, until the page's timeout.
+- Repairs cover the keys that every consulted replica has answered for, which may go past the page.
+  A replica that wasn't consulted isn't repaired.
+- A scan isn't a snapshot. A write that lands during it may be seen in whole, in part or not at all.
+- A full page may be followed by an empty last one, if the replicas hadn't yet answered to the end.
+- A failed page ends its scan, and names the keys that are left. Repairs that it had sent still apply.
+- A write is sent once, so a replica that's down or loses the message misses it. The next line waits
+  for the longest delay. Writes don't go through the coordinator.
+- A replica keeps its data through a crash, and loses the messages that arrive while it's down. A
+  crash of the coordinator fails the pages in progress at once.
+- Deletions are remembered forever.
+- A script is checked in full before any of it runs. A TIME has to fit in 32 bits of milliseconds,
+  which is about 49 days. A `put` of more rows than fit in memory stops the program with code 102.
