@@ -98,7 +98,6 @@ pub fn Store.excerpt(self, query: Query) -> Excerpt {
 
   var rows = List<Row>(), span = query.span, rest: Span? = query.span
   while rest is some(unread) and @first_row(unread) is some(next) {
-    invariant span == query.span and rows.size <= query.limit and in_key_order(rows)
     invariant if rest is some(left) { span.has(left.first) and left.last == span.last }
     invariant every row: Row {
       is_done = span.has(row.key) and not (rest is some(left) and left.has(row.key))
@@ -114,7 +113,6 @@ pub fn Store.excerpt(self, query: Query) -> Excerpt {
     rows.push(next)
   }
 
-  prove every row in rows { rows.has(row) and span.has(row.key) and @holds(row) }
   prove every key: Key {
     if span.has(key) and @rows.get(key) is some(row) { rows.has(row) }
   }

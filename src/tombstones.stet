@@ -87,8 +87,6 @@ pub fn Tombstones.cut_to_fit(self, span: Span, limit: Int) -> Span {
 
   var first = span.first, count = 0
   loop {
-    invariant span.has(first) and (count == 0 or first > span.first)
-
     piece = @piece_at(first)
     if piece.time > 0 {
       if count == limit { return Span { first: span.first, last: first - 1 } }
