@@ -19,7 +19,7 @@ type Peer = idle | waiting(Request) | repaired
 
 pub type PageRead {
   pub readonly status: Status,
-  deadline: Duration,
+  pub readonly deadline: Duration,
   merge: Merge,
   peers: List<Peer>,
   sent_at: List<Duration?>,  // When each peer's request was last sent, or none if it wasn't yet.
@@ -46,6 +46,9 @@ pub type PageRead {
   claim if @status is :done(_) {
     every peer in @peers { peer is not :waiting(_) }
   }
+
+  // The deadline is for the whole page, with its extra fetches and repairs, so nothing moves it.
+  claim every method { @deadline == old @deadline }
 
 pub fn PageRead.new(query: Query, replica_count: Size, deadline: Duration) -> PageRead {
   require replica_count >= 1
@@ -127,6 +130,8 @@ pub fn PageRead.poll(edit self, now: Duration) -> List<Send> {
 
 // Returns the time of the next resend, or the deadline if that's sooner.
 pub fn PageRead.next_poll(self) -> Duration {
+  claim result <= @deadline
+
   var next = @deadline
   for source in @awaited() {
     if @sent_at[source] is some(time) { next = min(next, time + resend_interval) }

@@ -51,3 +51,19 @@ test "a silent replica is asked again, and then the read fails for good" {
   expect not page_read.receive(1, :answer(stores[1].excerpt(query)))
   expect page_read.status == :timed_out and page_read.awaited() == [1]
 }
+
+test "an extra fetch, a repair or an ack gives a read no more time" {
+  var stores = [store_of([delete(1, 2, 2)]), store_of([put_each([1, 2, 3], 1)])]
+  var page_read = PageRead.new(query, 2, 50ms)
+
+  // The replies are two answers, the answer to an extra fetch, and one of the two acks.
+  var unanswered = List<Send>()
+  for reply_count in 0..each(0..=4) {
+    unanswered.append(page_read.poll(10ms * reply_count))
+    page_read.exchange([unanswered.remove(0)], edit stores)
+  }
+
+  _ = page_read.poll(49ms)
+  expect not page_read.is_over() and page_read.next_poll() == 50ms
+  expect page_read.poll(50ms).is_empty() and page_read.status == :timed_out
+}
