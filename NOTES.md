@@ -26,6 +26,8 @@ SPEC.md leaves these open. Each has the answer that the program gives today.
 - An extra fetch goes only to the replicas that have answered least far. It asks for a page's worth,
   or for as much as that replica has already sent for this page if that's more.
 - A request with no reply is sent again every 100ms, until the page's timeout.
+- Each page has the timeout that was set when it started. A reply that arrives just as that runs
+  out still counts.
 - Repairs cover the keys that every consulted replica has answered for, which may go past the page.
   A replica that wasn't consulted isn't repaired.
 - A scan isn't a snapshot. A write that lands during it may be seen in whole, in part or not at all.

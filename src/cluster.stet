@@ -169,8 +169,10 @@ fn Cluster.take_reply(edit self, id: ReadId, replica: Size, reply: Reply) {
   source = open.scan.replicas.find(replica) else panic("a replica only replies if it was asked")
   if not open.page_read.receive(source, reply) { return }
 
+  // At the deadline, leave it to the timer to fail the read, since more replies may be due now.
+  should_poll = open.page_read.is_over() or @now < open.page_read.deadline
   @record(:accepted(id, replica, reply))
-  @poll(id)
+  if should_poll { @poll(id) }
 }
 
 // Sends what a read has to send. If it's over, reports that, and starts the scan's next page.

@@ -73,3 +73,12 @@ test "a crash of the coordinator fails its scans, and their late answers reach n
   expect failures(events) == [:coordinator_down, :coordinator_down]
   expect pages(events) == [[1]]
 }
+
+test "every reply that arrives just at the deadline counts" {
+  // The first page takes 80ms: a fetch, two extra fetches, and then a repair for each replica.
+  in_time = events_of(disagreement() + [:run(:set_timeout(80ms)), :run(scan_by(3))])
+  expect pages(in_time) == [[1, 6, 7], [8]] and failures(in_time).is_empty()
+
+  late = events_of(disagreement() + [:run(:set_timeout(79ms)), :run(scan_by(3))])
+  expect pages(late).is_empty() and failures(late) == [:timed_out([0, 1])]
+}
