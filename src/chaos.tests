@@ -1,16 +1,21 @@
 // Random writes, overlapping scans and faults, with every event checked against the model.
 import random { Rng }
-import ./cluster { Action, Cluster, Scan, Step }
+import ./cluster { Action, Cluster, Step }
 import ./events { Event, Node }
+import ./messages { Scan }
 import ./model { Model, key_count }
 import ./network { Delay }
 import ./records { Changes, Row, Span, all_keys }
-import ./samples { delete }
+import ./samples { delete, put_each }
 import ./store { Query }
 
-const all_replicas: List<Size> = [0, 1, 2]
+type ReplicaCount = Int where 1 <= it <= 6
 
-fn some_replicas(edit rng: Rng) -> List<Size> { rng.sample(all_replicas, rng.between(1, 3)) }
+fn all_replicas(count: ReplicaCount) -> List<Size> { List.filled_by(count, replica => replica) }
+
+fn some_replicas(edit rng: Rng, count: ReplicaCount) -> List<Size> {
+  rng.sample(all_replicas(count), rng.between(1, count))
+}
 
 fn some_span(edit rng: Rng) -> Span {
   first = rng.below(key_count)
@@ -18,24 +23,28 @@ fn some_span(edit rng: Rng) -> Span {
 }
 
 // There are few timestamps and values, so that ties are common.
-fn some_write(edit rng: Rng) -> Action {
+fn some_write(edit rng: Rng, count: ReplicaCount) -> Action {
   Span { first, last } = some_span(edit rng)
   time = rng.below(6)
   value = if rng.chance(0.5) { "x" } else { "y" }
   rows = List.filled_by(last - first + 1, offset => Row { key: first + offset, time, value })
   changes = if rng.chance(0.4) { delete(first, last, time) } else { Changes { rows } }
-  :write(changes, some_replicas(edit rng))
+  :write(changes, some_replicas(edit rng, count))
 }
 
-fn some_scan(edit rng: Rng) -> Action {
+fn some_scan(edit rng: Rng, count: ReplicaCount) -> Action {
   span = if rng.chance(0.5) { all_keys } else { some_span(edit rng) }
   query = Query { span, limit: rng.between(1, 4) }
-  :scan(Scan { query, replicas: some_replicas(edit rng), is_one_page: rng.chance(0.2) })
+  :scan(Scan { query, replicas: some_replicas(edit rng, count), is_one_page: rng.chance(0.2) })
 }
 
-fn some_steps(seed: Int, has_outages: Bool) -> List<Step> {
+fn some_steps(seed: Int, count: ReplicaCount, has_outages: Bool) -> List<Step> {
   var rng = random.new(seed)
+
+  // An extra fetch takes rows that only some replicas know to be deleted, so often start with rows.
+  old_rows = put_each(List.filled_by(key_count, key => key), 0)
   var steps: List<Step> = [
+    :run(:write(if rng.chance(0.5) { old_rows } else { Changes {} }, all_replicas(count))),
     :run(:inject(:delay(Delay { min_ms: 0, max_ms: 150 }))),
     :run(:inject(:duplicates(30))),
     :run(:inject(:loss(rng.below(30)))),
@@ -43,11 +52,11 @@ fn some_steps(seed: Int, has_outages: Bool) -> List<Step> {
   ]
 
   for _ in 0..16 {
-    action = if rng.chance(0.7) { some_write(edit rng) } else { some_scan(edit rng) }
+    action = if rng.chance(0.7) { some_write(edit rng, count) } else { some_scan(edit rng, count) }
     later = Duration.from_ms(rng.below(600))
     steps.push(if rng.chance(0.5) { :after(later, action) } else { :run(action) })
     if has_outages and rng.chance(0.15) {
-      node: Node = if rng.chance(0.25) { :coordinator } else { :replica(rng.below(3)) }
+      node: Node = if rng.chance(0.25) { :coordinator } else { :replica(rng.below(count)) }
       steps.push(:after(later, :crash(node)))
       steps.push(:after(later + Duration.from_ms(rng.below(1500)), :restart(node)))
     }
@@ -56,32 +65,58 @@ fn some_steps(seed: Int, has_outages: Bool) -> List<Step> {
   steps
 }
 
-fn checked_events(steps: [Step], seed: Int) -> List<Event> {
-  var cluster = Cluster.new(3, seed), model = Model.new(3), events = List<Event>()
+fn actions_of(steps: [Step]) -> List<Action> {
+  steps.filter_map(step => match step {
+    :run(action) | :after(_, action) => action
+    :wait(_) => none
+  })
+}
+
+// The model learns what was asked for from the events, so they have to repeat the steps exactly.
+fn expect_steps_were_taken(steps: [Step], events: [Event]) {
+  asked = actions_of(steps).filter(action => action is :write(_, _) | :scan(_))
+  taken = events.filter_map(event => match event {
+    :wrote(changes, replicas) => Action.write(changes, replicas)
+    :scan_started(_, scan) => Action.scan(scan)
+    else => none
+  })
+
+  expect taken.size == asked.size
+  for action in asked {
+    expect taken.count(other => other == action) == asked.count(other => other == action)
+  }
+}
+
+fn checked_events(steps: [Step], seed: Int, count: ReplicaCount) -> List<Event> {
+  var cluster = Cluster.new(count, seed), model = Model.new(count), events = List<Event>()
   cluster.run(steps, entry => {
     model.observe(entry.event)
     events.push(entry.event)
   })
 
   expect model.is_idle()
+  expect_steps_were_taken(steps, events)
   events
 }
 
-test "every page follows the rules, whatever fails" (seed: Int) {
+test "every page follows the rules, whatever fails" (seed: Int, count: ReplicaCount) {
   set_time_limit(120s)
-  _ = checked_events(some_steps(seed, true) + [:run(:show)], seed)
+  _ = checked_events(some_steps(seed, count, true) + [:run(:show)], seed, count)
 }
 
-test "given time, every scan ends, and one full scan leaves the replicas the same" (seed: Int) {
+test "given time, every scan ends, and one full scan leaves the replicas the same" (
+  seed: Int,
+  count: ReplicaCount,
+) {
   set_time_limit(120s)
-  full_scan =
-    Step.run(:scan(Scan { query: Query { span: all_keys, limit: 3 }, replicas: all_replicas }))
+  query = Query { span: all_keys, limit: 3 }
+  full_scan = Step.run(:scan(Scan { query, replicas: all_replicas(count) }))
   ending: List<Step> = [:wait(2h), full_scan, :run(:show), full_scan]
-  events = checked_events(some_steps(seed, false) + ending, seed)
+  events = checked_events(some_steps(seed, count, false) + ending, seed, count)
   expect not events.any(event => event is :failed(_, _, _))
 
   shown = events.filter_map(event => if event is :contents(_, changes) { changes } else { none })
-  expect shown.size == 3 and shown.all(changes => changes == shown[0])
+  expect shown.size == count and shown.all(changes => changes == shown[0])
 
   shown_at = events.find_where(event => event is :contents(_, _)) else panic("they were shown")
   rescan = events[shown_at..]
@@ -95,7 +130,13 @@ test "given time, every scan ends, and one full scan leaves the replicas the sam
 test "the random runs reach the hard cases" {
   set_time_limit(120s)
   var events = List<Event>()
-  for seed in 0..40 { events.append(checked_events(some_steps(seed, true), seed)) }
+  for seed in 0..60 {
+    count = 1 + seed % 6
+    events.append(checked_events(some_steps(seed, count, true), seed, count))
+  }
+
+  expect events.count(event => event is :scan_started(_, scan) and scan.replicas.size > 3) >= 20
+  expect events.count(event => event is :page(id, _, _) and id.page > 1) >= 20
   expect events.count(event => event is :sent(_, _, _, :extra_fetch)) >= 20
   expect events.count(event => event is :sent(_, _, :repair(_), :resend)) >= 20
   expect events.any(event => event is :failed(_, _, :timed_out(_)))

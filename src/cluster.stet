@@ -2,14 +2,11 @@
 import sorted { SortedMap }
 import ./coordinator { PageRead }
 import ./events { Entry, Event, Failure, Node }
-import ./messages { Message, ReadId, Reply }
+import ./messages { Message, ReadId, Reply, Scan }
 import ./network { Fault, Network }
 import ./records { Changes, all_keys }
 import ./replica
 import ./store { Query, Store }
-
-// Reads the query's span from these replicas, a page at a time. The query's limit is a page's size.
-pub data Scan { query: Query, replicas: List<Size>, is_one_page: Bool = false }
 
 pub type Action =
   | write(Changes, replicas: List<Size>)
@@ -113,6 +110,7 @@ fn Cluster.start(edit self, action: Action) {
     }
     :scan(scan) => {
       @scan_count += 1
+      @record(:scan_started(@scan_count, scan))
       @start_page(ReadId { scan: @scan_count, page: 1 }, scan)
     }
     :crash(node) => {

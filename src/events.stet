@@ -1,7 +1,7 @@
 // What can be seen to happen in a simulated cluster.
 import ./coordinator { Reason }
 import ./merge { Page }
-import ./messages { Kind, ReadId, Reply, Request }
+import ./messages { Kind, ReadId, Reply, Request, Scan }
 import ./records { Changes, Span }
 
 pub type Node = coordinator | replica(Size)
@@ -10,7 +10,8 @@ pub type Failure = timed_out(awaited: List<Size>) | coordinator_down
 
 pub type Event =
   | wrote(Changes, replicas: List<Size>)
-  | stored(replica: Size, Changes)  // It took a write or a repair.
+  | stored(replica: Size, Changes)   // It took a write or a repair.
+  | scan_started(number: Int, Scan)  // This is what the client asked for.
   | sent(ReadId, replica: Size, Request, Reason)
   | accepted(ReadId, replica: Size, Reply)
   | lost(Kind, replica: Size, down: Node?)  // If no node was down, the network lost it.

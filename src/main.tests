@@ -112,3 +112,17 @@ test "a script that can't be read runs nothing, and exits with 2" with scenarios
       == CommandResult { exit_code: 2, stderr: "pagescan: \"x\": no such file or folder\n" }
   })
 }
+
+test "a scan consults and repairs all its replicas, however many there are" with scenarios {
+  // Each replica has one row that no other has.
+  keys = List.filled_by(40, key => key)
+  names = keys.map(key => "r{key}").join(" ")
+  writes = keys.map(key => "put {key} x at 1 on r{key}\n").join("")
+  scan = each("scan by 99", "scan by 99 on {names}")
+  rows = keys.map(key => "{key}=x").join(" ")
+  with_tool(() => {
+    stdout = run_command("", input: "replicas {names}\n{writes}{scan}\nshow").stdout
+    expect stdout.contains("scan 1 page 1 => {rows} (end)\n")
+    expect stdout.count("holds: put 0..39 x at 1\n") == 40
+  })
+}

@@ -7,6 +7,9 @@ pub type Request = fetch(Query) | repair(Changes)
 
 pub type Reply = answer(Excerpt) | ack
 
+// Reads the query's span from these replicas, a page at a time. The query's limit is a page's size.
+pub data Scan { query: Query, replicas: List<Size>, is_one_page: Bool = false }
+
 // The client numbers its scans and their pages, so an id isn't used again even if the coordinator
 // crashes. Otherwise a late reply could be taken for one to a newer read.
 pub data ReadId { scan: Int, page: Int }

@@ -1,8 +1,9 @@
 // A slow, plain reading of the rules in NOTES.md, which watches a cluster's events and objects to
 // any that breaks one. It keeps every change in a list, and uses none of the program's logic.
+// It works out what each page has to be from the scan that was asked for.
 import ./events { Event }
 import ./merge { Page }
-import ./messages { ReadId }
+import ./messages { ReadId, Scan }
 import ./records { Changes, Key, Row, Span }
 import ./store { Excerpt, Query }
 
@@ -32,22 +33,23 @@ fn cells(history: [Changes], span: Span) -> List<Cell> {
 
 // A page that's being read.
 data Reading {
-  query: Query,
-  started_at: Map<Size, Size> = Map(),  // How long each consulted replica's history was.
+  scan: Scan,              // It has just the keys that earlier pages didn't cover.
+  started_at: List<Size>,  // How long each replica's history was.
   answers: List<(Size, Excerpt)> = [],
 }
 
 pub type Model {
   written: List<Changes> = [],
   histories: List<List<Changes>>,
+  scan_count: Int = 0,
   readings: Map<ReadId, Reading> = Map(),
-  next_keys: Map<Int, Key> = Map(),  // Where each scan's next page has to start.
 }
 
 pub fn Model.new(replica_count: Size) -> Model {
   Model { histories: List.filled(replica_count, List<Changes>()) }
 }
 
+// Whether every scan has reached its last page, or failed.
 pub fn Model.is_idle(self) -> Bool { @readings.is_empty() }
 
 pub fn Model.observe(edit self, event: Event) {
@@ -57,16 +59,22 @@ pub fn Model.observe(edit self, event: Event) {
       @expect_was_written(changes)
       @histories[replica].push(changes)
     }
-    :sent(id, replica, :fetch(query), :first) => {
-      edit reading = @readings.get_or_insert(id, Reading { query })
-      reading.started_at[replica] = @histories[replica].size
+    :scan_started(number, scan) => {
+      @scan_count += 1
+      expect number == @scan_count
+      @start_page(ReadId { scan: number, page: 1 }, scan)
+    }
+    :sent(id, replica, request, reason) => {
+      reading = @readings.get(id) else panic("a request was sent for no read")
+      expect reading.scan.replicas.has(replica)
+      if request is :fetch(query) and reason is :first { expect query == reading.scan.query }
     }
     :accepted(id, replica, :answer(answer)) => {
       edit reading = @readings.get(id) else panic("an answer came for no read")
       history = @histories[replica]
       sent = cells([answer.changes], answer.span)
       var was_ever_true = false
-      for size in (reading.started_at.get(replica) else panic("it wasn't asked"))..=history.size {
+      for size in reading.started_at[replica]..=history.size {
         if cells(history[..size], answer.span) == sent { was_ever_true = true }
       }
 
@@ -76,17 +84,27 @@ pub fn Model.observe(edit self, event: Event) {
     :page(id, page, is_last) => {
       reading = @readings.swap_remove(id) else panic("a page came for no read")
       @expect_right_page(reading, page)
-      expect is_last == (page.span.last == reading.query.span.last)
-      expect id.page == 1 or @next_keys.get(id.scan) == page.span.first
-      if not is_last { @next_keys[id.scan] = page.span.last + 1 }
+      Query { span: wanted, limit } = reading.scan.query
+      expect is_last == (page.span.last == wanted.last)
+      if not is_last and not reading.scan.is_one_page {
+        rest = Query { span: Span { first: page.span.last + 1, last: wanted.last }, limit }
+        @start_page(ReadId { ..id, page: id.page + 1 }, Scan { ..reading.scan, query: rest })
+      }
     }
-    :failed(id, _, _) => _ = @readings.swap_remove(id)
+    :failed(id, unread, _) => {
+      reading = @readings.swap_remove(id) else panic("a failure came for no read")
+      expect unread == reading.scan.query.span
+    }
     :contents(replica, changes) => {
       span = Span { first: 0, last: key_count }
       expect cells([changes], span) == cells(@histories[replica], span)
     }
     else => {}
   }
+}
+
+fn Model.start_page(edit self, id: ReadId, scan: Scan) {
+  @readings[id] = Reading { scan, started_at: @histories.map(history => history.size) }
 }
 
 // Rule 6: a replica is only ever given rows and deletions that a client wrote.
@@ -103,7 +121,7 @@ fn Model.expect_was_written(self, changes: Changes) {
 }
 
 fn Model.expect_right_page(self, reading: Reading, page: Page) {
-  Query { span: wanted, limit } = reading.query
+  Query { span: wanted, limit } = reading.scan.query
   heard = reading.answers.map(((_, answer)) => answer.changes)
 
   // Rules 2 and 4.
@@ -113,7 +131,7 @@ fn Model.expect_right_page(self, reading: Reading, page: Page) {
   // Rule 3.
   expect page.rows.size == limit or (page.rows.size < limit and page.span == wanted)
 
-  for replica, _ in reading.started_at {
+  for replica in reading.scan.replicas {
     // Rule 1.
     var next_key = i128(wanted.first)
     for (from, answer) in reading.answers {

@@ -31,8 +31,9 @@ pub fn Report.add(edit self, entry: Entry) -> Text? {
   }
 
   if is_routine(entry.event) and not @is_verbose { return none }
+  description = try @describe(entry.event)
   time = "{entry.time.ms()}ms"
-  "{time.pad_start(7)}  {@describe(entry.event)}\n"
+  "{time.pad_start(7)}  {description}\n"
 }
 
 pub fn Report.summary(self) -> Text {
@@ -52,8 +53,10 @@ fn is_routine(event: Event) -> Bool {
   event is :stored(_, _) | :accepted(_, _, _) | :sent(_, _, :fetch(_), :first)
 }
 
-fn Report.describe(self, event: Event) -> Text {
+// Returns none for an event that would only repeat a line of the script.
+fn Report.describe(self, event: Event) -> Text? {
   match event {
+    :scan_started(_, _) => none
     :wrote(changes, replicas) => "write to {@list(replicas)}: {changes_text(changes)}"
     :stored(replica, changes) => "{@names[replica]} stores: {changes_text(changes)}"
     :sent(id, replica, request, :resend) => {

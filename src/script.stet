@@ -1,7 +1,7 @@
 // Reads a script, which has a step on each line. README.md describes them.
-import ./cluster { Action, Scan, Step }
+import ./cluster { Action, Step }
 import ./events { Node }
-import ./messages { Kind }
+import ./messages { Kind, Scan }
 import ./network { Delay, Fault, Percent }
 import ./records { Changes, Deletion, Key, Row, Span, Timestamp, all_keys }
 import ./store { Limit, Query }
