@@ -38,6 +38,11 @@ fn some_scan(edit rng: Rng, count: ReplicaCount) -> Action {
   :scan(Scan { query, replicas: some_replicas(edit rng, count), is_one_page: rng.chance(0.2) })
 }
 
+// With a fixed delay, replies often arrive together, and just at a deadline or a resend.
+fn some_delay(edit rng: Rng) -> Delay {
+  if rng.chance(0.7) { Delay { min_ms: 0, max_ms: 150 } } else { Delay { min_ms: 25, max_ms: 25 } }
+}
+
 fn some_steps(seed: Int, count: ReplicaCount, has_outages: Bool) -> List<Step> {
   var rng = random.new(seed)
 
@@ -45,7 +50,7 @@ fn some_steps(seed: Int, count: ReplicaCount, has_outages: Bool) -> List<Step> {
   old_rows = put_each(List.filled_by(key_count, key => key), 0)
   var steps: List<Step> = [
     :run(:write(if rng.chance(0.5) { old_rows } else { Changes {} }, all_replicas(count))),
-    :run(:inject(:delay(Delay { min_ms: 0, max_ms: 150 }))),
+    :run(:inject(:delay(some_delay(edit rng)))),
     :run(:inject(:duplicates(30))),
     :run(:inject(:loss(rng.below(30)))),
     :run(:set_timeout(if has_outages { 1s } else { 1h })),
@@ -59,6 +64,12 @@ fn some_steps(seed: Int, count: ReplicaCount, has_outages: Bool) -> List<Step> {
       node: Node = if rng.chance(0.25) { :coordinator } else { :replica(rng.below(count)) }
       steps.push(:after(later, :crash(node)))
       steps.push(:after(later + Duration.from_ms(rng.below(1500)), :restart(node)))
+    }
+
+    if has_outages and rng.chance(0.1) {
+      steps.push(
+        :after(later, :set_timeout(50ms * rng.below(if rng.chance(0.5) { 5 } else { 40 })))
+      )
     }
   }
 
@@ -74,10 +85,11 @@ fn actions_of(steps: [Step]) -> List<Action> {
 
 // The model learns what was asked for from the events, so they have to repeat the steps exactly.
 fn expect_steps_were_taken(steps: [Step], events: [Event]) {
-  asked = actions_of(steps).filter(action => action is :write(_, _) | :scan(_))
+  asked = actions_of(steps).filter(action => action is :write(_, _) | :scan(_) | :set_timeout(_))
   taken = events.filter_map(event => match event {
     :wrote(changes, replicas) => Action.write(changes, replicas)
     :scan_started(_, scan) => Action.scan(scan)
+    :timeout_set(timeout) => Action.set_timeout(timeout)
     else => none
   })
 
@@ -90,7 +102,7 @@ fn expect_steps_were_taken(steps: [Step], events: [Event]) {
 fn checked_events(steps: [Step], seed: Int, count: ReplicaCount) -> List<Event> {
   var cluster = Cluster.new(count, seed), model = Model.new(count), events = List<Event>()
   cluster.run(steps, entry => {
-    model.observe(entry.event)
+    model.observe(entry)
     events.push(entry.event)
   })
 
@@ -140,5 +152,6 @@ test "the random runs reach the hard cases" {
   expect events.count(event => event is :sent(_, _, _, :extra_fetch)) >= 20
   expect events.count(event => event is :sent(_, _, :repair(_), :resend)) >= 20
   expect events.any(event => event is :failed(_, _, :timed_out(_)))
+  expect events.any(event => event is :failed(id, _, :timed_out(_)) and id.page > 1)
   expect events.any(event => event is :failed(_, _, :coordinator_down))
 }

@@ -125,7 +125,10 @@ fn Cluster.start(edit self, action: Action) {
       @record(:restarted(node))
     }
     :inject(fault) => @network.inject(fault)
-    :set_timeout(timeout) => @page_timeout = timeout
+    :set_timeout(timeout) => {
+      @page_timeout = timeout
+      @record(:timeout_set(timeout))
+    }
     :show => for replica in 0..@stores.size {
       everything = @stores[replica].excerpt(Query { span: all_keys, limit: Int.max_value() })
       @record(:contents(replica, everything.changes))

@@ -1,11 +1,13 @@
 import ./records { Key }
 import ./samples { delete, keys_of, put, put_each, span }
 
-fn events_of(steps: [Step]) -> List<Event> {
-  var cluster = Cluster.new(2, 1), events = List<Event>()
-  cluster.run(steps, entry => events.push(entry.event))
-  events
+fn entries_of(steps: [Step]) -> List<Entry> {
+  var cluster = Cluster.new(2, 1), entries = List<Entry>()
+  cluster.run(steps, entry => entries.push(entry))
+  entries
 }
+
+fn events_of(steps: [Step]) -> List<Event> { entries_of(steps).map(entry => entry.event) }
 
 fn pages(events: [Event]) -> List<List<Key>> {
   events.filter_map(event => if event is :page(_, page, _) { keys_of(page.rows) } else { none })
@@ -81,4 +83,25 @@ test "every reply that arrives just at the deadline counts" {
 
   late = events_of(disagreement() + [:run(:set_timeout(79ms)), :run(scan_by(3))])
   expect pages(late).is_empty() and failures(late) == [:timed_out([0, 1])]
+}
+
+test "a later page has a whole timeout of its own, and no more" {
+  timeout = each(70ms, 5s)
+  entries = entries_of([
+    :run(:set_timeout(timeout)),
+    :run(:write(put_each([1, 2, 3], 1), [0, 1])),
+    :after(45ms, :crash(:replica(1))),
+    :run(scan_by(1)),  // Its pages start at 10ms, 30ms and 50ms.
+  ])
+  failed = Event.failed(ReadId { scan: 1, page: 3 }, span(3, all_keys.last), :timed_out([1]))
+  expect entries.last() == Entry { time: 50ms + timeout, event: failed }
+}
+
+test "a page whose repairs aren't all confirmed fails at its first deadline" {
+  silence = Step.run(:inject(:drop(:ack, 1, 99)))
+  entries = entries_of(disagreement() + [silence, :run(scan_by(3))])  // The scan starts at 30ms.
+  expect entries.any(entry => entry.event is :accepted(_, 0, :ack))
+
+  failed = Event.failed(ReadId { scan: 1, page: 1 }, all_keys, :timed_out([1]))
+  expect entries.last() == Entry { time: 1030ms, event: failed }
 }

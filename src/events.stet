@@ -19,6 +19,7 @@ pub type Event =
   | failed(ReadId, unread: Span, Failure)
   | crashed(Node)
   | restarted(Node)
+  | timeout_set(Duration)
   | contents(replica: Size, Changes)
 
 pub data Entry { time: Duration, event: Event }

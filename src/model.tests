@@ -1,9 +1,10 @@
 // A slow, plain reading of the rules in NOTES.md, which watches a cluster's events and objects to
 // any that breaks one. It keeps every change in a list, and uses none of the program's logic.
 // It works out what each page has to be from the scan that was asked for.
-import ./events { Event }
+import ./coordinator { Reason }
+import ./events { Entry, Failure, Node }
 import ./merge { Page }
-import ./messages { ReadId, Scan }
+import ./messages { ReadId, Reply, Request, Scan }
 import ./records { Changes, Key, Row, Span }
 import ./store { Excerpt, Query }
 
@@ -31,14 +32,23 @@ fn cells(history: [Changes], span: Span) -> List<Cell> {
   found
 }
 
+// A request that has had no reply yet.
+data Pending { request: Request, resend_at: Duration }
+
 // A page that's being read.
 data Reading {
   scan: Scan,              // It has just the keys that earlier pages didn't cover.
   started_at: List<Size>,  // How long each replica's history was.
+  deadline: Duration,
+  pending: Map<Size, Pending> = Map(),
+  last_heard_at: Duration,  // When its latest reply came, or else when it started.
   answers: List<(Size, Excerpt)> = [],
 }
 
 pub type Model {
+  now: Duration = 0ms,
+  timeout: Duration = 1s,
+  down: Set<Node> = Set(),
   written: List<Changes> = [],
   histories: List<List<Changes>>,
   scan_count: Int = 0,
@@ -52,10 +62,12 @@ pub fn Model.new(replica_count: Size) -> Model {
 // Whether every scan has reached its last page, or failed.
 pub fn Model.is_idle(self) -> Bool { @readings.is_empty() }
 
-pub fn Model.observe(edit self, event: Event) {
-  match event {
+pub fn Model.observe(edit self, entry: Entry) {
+  if entry.time != @now { @pass_time(entry.time) }
+  match entry.event {
     :wrote(changes, _) => @written.push(changes)
     :stored(replica, changes) => {
+      expect not @down.has(:replica(replica))
       @expect_was_written(changes)
       @histories[replica].push(changes)
     }
@@ -64,47 +76,98 @@ pub fn Model.observe(edit self, event: Event) {
       expect number == @scan_count
       @start_page(ReadId { scan: number, page: 1 }, scan)
     }
-    :sent(id, replica, request, reason) => {
-      reading = @readings.get(id) else panic("a request was sent for no read")
-      expect reading.scan.replicas.has(replica)
-      if request is :fetch(query) and reason is :first { expect query == reading.scan.query }
-    }
-    :accepted(id, replica, :answer(answer)) => {
-      edit reading = @readings.get(id) else panic("an answer came for no read")
-      history = @histories[replica]
-      sent = cells([answer.changes], answer.span)
-      var was_ever_true = false
-      for size in reading.started_at[replica]..=history.size {
-        if cells(history[..size], answer.span) == sent { was_ever_true = true }
-      }
-
-      expect was_ever_true
-      reading.answers.push((replica, answer))
-    }
-    :page(id, page, is_last) => {
-      reading = @readings.swap_remove(id) else panic("a page came for no read")
-      @expect_right_page(reading, page)
-      Query { span: wanted, limit } = reading.scan.query
-      expect is_last == (page.span.last == wanted.last)
-      if not is_last and not reading.scan.is_one_page {
-        rest = Query { span: Span { first: page.span.last + 1, last: wanted.last }, limit }
-        @start_page(ReadId { ..id, page: id.page + 1 }, Scan { ..reading.scan, query: rest })
-      }
-    }
-    :failed(id, unread, _) => {
-      reading = @readings.swap_remove(id) else panic("a failure came for no read")
-      expect unread == reading.scan.query.span
-    }
+    :sent(id, replica, request, reason) => @see_request(id, replica, request, reason)
+    :accepted(id, replica, reply) => @see_reply(id, replica, reply)
+    :page(id, page, is_last) => @see_page(id, page, is_last)
+    :failed(id, unread, failure) => @see_failure(id, unread, failure)
+    :lost(_, _, down) => if down is some(node) { expect @down.has(node) }
+    :crashed(node) => @down.add(node)
+    :restarted(node) => @down.swap_remove(node)
+    :timeout_set(timeout) => @timeout = timeout
     :contents(replica, changes) => {
       span = Span { first: 0, last: key_count }
       expect cells([changes], span) == cells(@histories[replica], span)
     }
-    else => {}
   }
 }
 
+// Nothing that's owed may be put off.
+fn Model.pass_time(edit self, time: Duration) {
+  expect time > @now
+  for _, reading in @readings {
+    expect not @down.has(:coordinator)
+    expect time <= reading.deadline
+    expect not reading.pending.is_empty()
+    expect reading.pending.all((_, pending) => time <= pending.resend_at)
+    for replica in reading.scan.replicas {
+      expect reading.pending.has(replica) or reading.answers.any(((from, _)) => from == replica)
+    }
+  }
+
+  @now = time
+}
+
 fn Model.start_page(edit self, id: ReadId, scan: Scan) {
-  @readings[id] = Reading { scan, started_at: @histories.map(history => history.size) }
+  started_at: List<Size> = @histories.map(history => history.size)
+  @readings[id] = Reading { scan, started_at, deadline: @now + @timeout, last_heard_at: @now }
+}
+
+fn Model.see_request(edit self, id: ReadId, replica: Size, request: Request, reason: Reason) {
+  edit reading = @readings.get(id) else panic("a request was sent for no read")
+  expect not @down.has(:coordinator) and @now < reading.deadline
+  expect reading.scan.replicas.has(replica)
+  if request is :fetch(query) and reason is :first { expect query == reading.scan.query }
+
+  earlier = reading.pending.put(replica, Pending { request, resend_at: @now + 100ms })
+  expect earlier == if reason is :resend { Pending { request, resend_at: @now } } else { none }
+}
+
+fn Model.see_reply(edit self, id: ReadId, replica: Size, reply: Reply) {
+  edit reading = @readings.get(id) else panic("a reply came for no read")
+  pending = reading.pending.swap_remove(replica) else panic("a reply came for no request")
+  expect not @down.has(:coordinator)
+  expect (reply is :ack) == (pending.request is :repair(_))
+  reading.last_heard_at = @now
+
+  :answer(answer) = reply else return
+  history = @histories[replica]
+  sent = cells([answer.changes], answer.span)
+  var was_ever_true = false
+  for size in reading.started_at[replica]..=history.size {
+    if cells(history[..size], answer.span) == sent { was_ever_true = true }
+  }
+
+  expect was_ever_true
+  reading.answers.push((replica, answer))
+}
+
+fn Model.see_page(edit self, id: ReadId, page: Page, is_last: Bool) {
+  reading = @readings.swap_remove(id) else panic("a page came for no read")
+  expect reading.pending.is_empty()
+  @expect_right_page(reading, page)
+
+  Query { span: wanted, limit } = reading.scan.query
+  expect is_last == (page.span.last == wanted.last)
+  if not is_last and not reading.scan.is_one_page {
+    rest = Query { span: Span { first: page.span.last + 1, last: wanted.last }, limit }
+    @start_page(ReadId { ..id, page: id.page + 1 }, Scan { ..reading.scan, query: rest })
+  }
+}
+
+// A page only fails for the reason that it gives.
+fn Model.see_failure(edit self, id: ReadId, unread: Span, failure: Failure) {
+  reading = @readings.swap_remove(id) else panic("a failure came for no read")
+  expect unread == reading.scan.query.span
+  expect (failure is :coordinator_down) == @down.has(:coordinator)
+
+  :timed_out(awaited) = failure else return
+  expect @now == reading.deadline
+  if reading.pending.is_empty() {
+    // It had more to ask, but no time was left to send that.
+    expect reading.last_heard_at == @now and not awaited.is_empty()
+  } else {
+    expect awaited == reading.scan.replicas.filter(replica => reading.pending.has(replica))
+  }
 }
 
 // Rule 6: a replica is only ever given rows and deletions that a client wrote.

@@ -56,7 +56,7 @@ fn is_routine(event: Event) -> Bool {
 // Returns none for an event that would only repeat a line of the script.
 fn Report.describe(self, event: Event) -> Text? {
   match event {
-    :scan_started(_, _) => none
+    :scan_started(_, _) | :timeout_set(_) => none
     :wrote(changes, replicas) => "write to {@list(replicas)}: {changes_text(changes)}"
     :stored(replica, changes) => "{@names[replica]} stores: {changes_text(changes)}"
     :sent(id, replica, request, :resend) => {
