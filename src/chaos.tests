@@ -99,6 +99,15 @@ fn expect_steps_were_taken(steps: [Step], events: [Event]) {
   }
 }
 
+// A replica only misses a write if that was reported as lost.
+fn expect_writes_arrived(events: [Event], replica: Size) {
+  missed = events.count(event => {
+    event is :wrote(changes, to) and to.has(replica) and not events.has(:stored(replica, changes))
+  })
+
+  expect missed <= events.count(event => event is :lost(:write, to, _) and to == replica)
+}
+
 fn checked_events(steps: [Step], seed: Int, count: ReplicaCount) -> List<Event> {
   var cluster = Cluster.new(count, seed), model = Model.new(count), events = List<Event>()
   cluster.run(steps, entry => {
@@ -108,6 +117,7 @@ fn checked_events(steps: [Step], seed: Int, count: ReplicaCount) -> List<Event> 
 
   expect model.is_idle()
   expect_steps_were_taken(steps, events)
+  for replica in all_replicas(count) { expect_writes_arrived(events, replica) }
   events
 }
 

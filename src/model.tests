@@ -45,11 +45,49 @@ data Reading {
   answers: List<(Size, Excerpt)> = [],
 }
 
+// Returns the first key that a replica hasn't answered for.
+fn Reading.next_key(self, replica: Size) -> i128 {
+  var next_key = i128(@scan.query.span.first)
+  for (from, answer) in @answers {
+    if from == replica and answer.span.first == next_key { next_key = i128(answer.span.last) + 1 }
+  }
+
+  next_key
+}
+
+// Returns the first key that some consulted replica hasn't answered for.
+fn Reading.frontier(self) -> i128 {
+  @scan.replicas.map(replica => @next_key(replica)).min() else panic("a scan has a replica")
+}
+
+fn Reading.heard(self) -> List<Changes> { @answers.map(((_, answer)) => answer.changes) }
+
+fn Reading.expect_right_extra_fetch(self, replica: Size, query: Query) {
+  expect query.span.first == @next_key(replica) and query.span.first == @frontier()
+  expect query.span.last == @scan.query.span.last
+
+  own = @answers.filter(((from, _)) => from == replica).map(((_, answer)) => answer.changes)
+  received = own.sum(changes => changes.rows.size + changes.deletions.size)
+  expect query.limit == max(@scan.query.limit, received)
+}
+
+// A repair only has what was heard, among the keys that all have answered for.
+fn Reading.expect_right_repair(self, repair: Changes) {
+  expect repair.rows.size + repair.deletions.size > 0
+  for key in 0..key_count {
+    wanted = cell(if key < @frontier() { @heard() } else { [] }, key)
+    given = cell([repair], key)
+    expect given.row is none or given.row == wanted.row
+    expect given.deleted_at == 0 or given.deleted_at == wanted.deleted_at
+  }
+}
+
 pub type Model {
   now: Duration = 0ms,
   timeout: Duration = 1s,
   down: Set<Node> = Set(),
   written: List<Changes> = [],
+  addressed: List<(Size, Changes)> = [],  // The writes and repairs that were sent to each replica.
   histories: List<List<Changes>>,
   scan_count: Int = 0,
   readings: Map<ReadId, Reading> = Map(),
@@ -65,9 +103,12 @@ pub fn Model.is_idle(self) -> Bool { @readings.is_empty() }
 pub fn Model.observe(edit self, entry: Entry) {
   if entry.time != @now { @pass_time(entry.time) }
   match entry.event {
-    :wrote(changes, _) => @written.push(changes)
+    :wrote(changes, replicas) => {
+      @written.push(changes)
+      for replica in replicas { @addressed.push((replica, changes)) }
+    }
     :stored(replica, changes) => {
-      expect not @down.has(:replica(replica))
+      expect not @down.has(:replica(replica)) and @addressed.has((replica, changes))
       @expect_was_written(changes)
       @histories[replica].push(changes)
     }
@@ -116,7 +157,16 @@ fn Model.see_request(edit self, id: ReadId, replica: Size, request: Request, rea
   edit reading = @readings.get(id) else panic("a request was sent for no read")
   expect not @down.has(:coordinator) and @now < reading.deadline
   expect reading.scan.replicas.has(replica)
-  if request is :fetch(query) and reason is :first { expect query == reading.scan.query }
+  match (request, reason) {
+    (_, :resend) => {}
+    (:fetch(query), :first) => expect query == reading.scan.query
+    (:fetch(query), :extra_fetch) => reading.expect_right_extra_fetch(replica, query)
+    (:repair(changes), _) => {
+      expect reason is :first
+      reading.expect_right_repair(changes)
+      @addressed.push((replica, changes))
+    }
+  }
 
   earlier = reading.pending.put(replica, Pending { request, resend_at: @now + 100ms })
   expect earlier == if reason is :resend { Pending { request, resend_at: @now } } else { none }
@@ -130,6 +180,10 @@ fn Model.see_reply(edit self, id: ReadId, replica: Size, reply: Reply) {
   reading.last_heard_at = @now
 
   :answer(answer) = reply else return
+  :fetch(query) = pending.request else panic("an answer came for a repair")
+  expect answer.span.first == query.span.first and answer.span.last <= query.span.last
+  expect answer.changes.rows.size <= query.limit and answer.changes.deletions.size <= query.limit
+
   history = @histories[replica]
   sent = cells([answer.changes], answer.span)
   var was_ever_true = false
@@ -145,6 +199,7 @@ fn Model.see_page(edit self, id: ReadId, page: Page, is_last: Bool) {
   reading = @readings.swap_remove(id) else panic("a page came for no read")
   expect reading.pending.is_empty()
   @expect_right_page(reading, page)
+  @expect_nothing_stale(reading, page)
 
   Query { span: wanted, limit } = reading.scan.query
   expect is_last == (page.span.last == wanted.last)
@@ -185,7 +240,7 @@ fn Model.expect_was_written(self, changes: Changes) {
 
 fn Model.expect_right_page(self, reading: Reading, page: Page) {
   Query { span: wanted, limit } = reading.scan.query
-  heard = reading.answers.map(((_, answer)) => answer.changes)
+  heard = reading.heard()
 
   // Rules 2 and 4.
   expect page.span.first == wanted.first and page.span.last <= wanted.last
@@ -196,15 +251,33 @@ fn Model.expect_right_page(self, reading: Reading, page: Page) {
 
   for replica in reading.scan.replicas {
     // Rule 1.
-    var next_key = i128(wanted.first)
-    for (from, answer) in reading.answers {
-      if from == replica and answer.span.first == next_key { next_key = i128(answer.span.last) + 1 }
-    }
-
-    expect next_key > page.span.last
+    expect reading.next_key(replica) > page.span.last
 
     // Rule 5: nothing that went into the page would be news to this replica.
     history = @histories[replica]
     expect cells(history + heard, page.span) == cells(history, page.span)
+  }
+}
+
+// Rule 2 again, without looking at any answer: a page is no older than what its replicas held when
+// it started, and it's just that if they've been given nothing new since.
+fn Model.expect_nothing_stale(self, reading: Reading, page: Page) {
+  var at_start = List<Changes>(), at_end = List<Changes>()
+  for replica in reading.scan.replicas {
+    at_start.extend(@histories[replica][..reading.started_at[replica]])
+    at_end.extend(@histories[replica])
+  }
+
+  for key in 0..key_count {
+    if key < page.span.first or key > page.span.last { continue }
+    held = cell(at_start, key)
+    shown = page.rows.first_where(row => row.key == key)
+    if cell(at_end, key) == held { expect shown == held.row }
+    if shown is some(row) {
+      expect cell(at_start + [Changes { rows: [row] }], key).row == row
+      expect at_end.any(changes => changes.rows.has(row))
+    } else if held.row is some(row) {
+      expect row.time < cell(at_end, key).deleted_at
+    }
   }
 }
