@@ -4,6 +4,7 @@ import ./coordinator { PageRead }
 import ./events { Entry, Event, Failure, Node }
 import ./messages { Message, ReadId, Reply, Scan }
 import ./network { Fault, Network }
+import ./promises { Promise, Promises }
 import ./records { Changes, all_keys }
 import ./replica
 import ./store { Query, Store }
@@ -25,11 +26,31 @@ pub type Step =
 // `scan` has just the keys that earlier pages didn't cover.
 data OpenRead { scan: Scan, page_read: PageRead }
 
+// Whether a read of `scan` is a read of just what's owed next.
+spec fn is_promised(scan: Scan, promise: Promise) -> Bool {
+  scan.replicas == promise.scan.replicas
+    and scan.is_one_page == promise.scan.is_one_page
+    and scan.query.limit == promise.scan.query.limit
+    and scan.query.span == promise.unread
+    and scan.query.span.last == promise.scan.query.span.last
+}
+
+spec fn OpenRead.serves(self, promise: Promise, now: Duration) -> Bool {
+  is_promised(@scan, promise)
+    and @page_read.merge.query == @scan.query
+    and @page_read.merge.views.size == @scan.replicas.size
+    and @page_read.deadline == promise.deadline
+    and now <= promise.deadline
+    and if @page_read.status is :timed_out { now == promise.deadline }
+}
+
+type Timeout = Duration where it >= 0ms
+
 pub type Cluster {
   stores: List<Store>,
   network: Network,
   now: Duration = 0ms,
-  page_timeout: Duration = 1s,
+  page_timeout: Timeout = 1s,
   down: Set<Node> = Set(),
   // This is all the coordinator's state, and a crash loses it.
   reads: Map<ReadId, OpenRead> = Map(),
@@ -37,7 +58,14 @@ pub type Cluster {
   scheduled: SortedMap<(Duration, Int), Action>,  // By time, and then by order scheduled.
   scheduled_count: Int = 0,
   log: List<Entry> = [],
+  promises: ProofOnly<Promises> = proof_only(Promises.new()),
 }
+  claim every number: Int { @promises.of_scan(number) is none or number <= @scan_count }
+  claim every id: ReadId {
+    if @reads.get(id) is some(open) {
+      @promises.of_page(id) is some(promise) and open.serves(promise, @now)
+    }
+  }
 
 pub fn Cluster.new(replica_count: Size, seed: Int) -> Cluster {
   stores = List.filled(replica_count, Store.new())
@@ -81,9 +109,21 @@ fn Cluster.flush<E>(edit self, observe: fn(Entry) fails E) {
   for entry in replace(edit @log, []) { observe(entry) }
 }
 
-fn Cluster.record(edit self, take event: Event) { @log.push(Entry { time: @now, event }) }
+// Every event is reported here, so no page or failure can break a promise.
+fn Cluster.record(edit self, take event: Event) {
+  proved require @promises.allow(event, @now)
+  proved require if event is :page(id, _, _) | :failed(id, _, _) { not @reads.has(id) }
+  proved require if event is :scan_started(number, _) { number <= @scan_count }
+
+  @promises = proof_only(@promises.after(event, @now + @page_timeout))
+  @log.push(Entry { time: @now, event })
+}
 
 fn Cluster.next_time(self) -> Duration? {
+  claim every id: ReadId {
+    if @reads.get(id) is some(open) { result is some(time) and time <= open.page_read.deadline }
+  }
+
   var times = @reads.map((_, open) => open.page_read.next_poll())
   if @network.next_arrival() is some(time) { times.push(time) }
   if @scheduled.first() is some(entry) { times.push(entry.key.0) }
@@ -92,6 +132,11 @@ fn Cluster.next_time(self) -> Duration? {
 
 // Does one thing that's due. Timers come last, so a reply that arrives at the deadline counts.
 fn Cluster.advance(edit self, time: Duration) {
+  require time >= @now
+  proved require every id: ReadId {
+    if @reads.get(id) is some(open) { time <= open.page_read.deadline }
+  }
+
   @now = time
   if @scheduled.first()?.key.0 == time and @scheduled.pop_first() is some(entry) {
     @start(entry.value)
@@ -160,6 +205,10 @@ fn Cluster.deliver(edit self, message: Message) {
 }
 
 fn Cluster.start_page(edit self, id: ReadId, scan: Scan) {
+  proved require @promises.of_page(id) is some(promise)
+    and is_promised(scan, promise)
+    and promise.deadline == @now + @page_timeout
+
   page_read = PageRead.new(scan.query, scan.replicas.size, @now + @page_timeout)
   @reads[id] = OpenRead { scan, page_read }
   if @down.has(:coordinator) { @fail_read(id, :coordinator_down) } else { @poll(id) }
@@ -192,8 +241,9 @@ fn Cluster.poll(edit self, id: ReadId) {
     }
     :done(page) => {
       rest = scan.query.span.after(page.span.last)
-      @record(:page(id, page, rest is none))
+      event = Event.page(id, page, rest is none)
       _ = @reads.swap_remove(id)
+      @record(event)
       if rest is some(span) and not scan.is_one_page {
         next = Scan { ..scan, query: Query { ..scan.query, span } }
         @start_page(ReadId { ..id, page: id.page + 1 }, next)
@@ -203,6 +253,10 @@ fn Cluster.poll(edit self, id: ReadId) {
 }
 
 fn Cluster.fail_read(edit self, id: ReadId, failure: Failure) {
+  proved require if failure is :timed_out(_) {
+    @reads.get(id) is some(open) and open.page_read.status is :timed_out
+  }
+
   open = @reads.swap_remove(id) else panic("only an open read can fail")
   @record(:failed(id, open.scan.query.span, failure))
 }

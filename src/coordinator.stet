@@ -20,7 +20,7 @@ type Peer = idle | waiting(Request) | repaired
 pub type PageRead {
   pub readonly status: Status,
   pub readonly deadline: Duration,
-  merge: Merge,
+  pub readonly merge: Merge,
   peers: List<Peer>,
   sent_at: List<Duration?>,  // When each peer's request was last sent, or none if it wasn't yet.
 }
@@ -69,6 +69,7 @@ pub fn PageRead.receive(edit self, source: Size, reply: Reply) -> Bool {
   require source < @peers.size
   claim if not result or (old self).is_over() { identical(self, old self) }
   claim @merge.query == (old @merge).query and @peers.size == (old @peers).size
+  claim if @status is :timed_out { old @status is :timed_out }
 
   // An answer counts for the replica that sent it, and for no other.
   claim if result and reply is :answer(excerpt) {

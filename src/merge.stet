@@ -46,6 +46,7 @@ pub spec fn Merge.is_current(self, row: Row) -> Bool {
 // All that's promised of a page.
 pub spec fn Merge.justifies(self, page: Page) -> Bool {
   page.span.first == @query.span.first
+    and page.span.last <= @query.span.last
     and @is_answered(page.span.last)
     and in_key_order(page.rows)
     and (every row: Row {
