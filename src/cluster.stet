@@ -1,4 +1,6 @@
 // Runs the replicas, the coordinator and their clients on the simulated network, in simulated time.
+part proofs/cluster
+
 import sorted { SortedMap }
 import ./coordinator { PageRead }
 import ./events { Entry, Event, Failure, Node }
@@ -26,24 +28,6 @@ pub type Step =
 // `scan` has just the keys that earlier pages didn't cover.
 data OpenRead { scan: Scan, page_read: PageRead }
 
-// Whether a read of `scan` is a read of just what's owed next.
-spec fn is_promised(scan: Scan, promise: Promise) -> Bool {
-  scan.replicas == promise.scan.replicas
-    and scan.is_one_page == promise.scan.is_one_page
-    and scan.query.limit == promise.scan.query.limit
-    and scan.query.span == promise.unread
-    and scan.query.span.last == promise.scan.query.span.last
-}
-
-spec fn OpenRead.serves(self, promise: Promise, now: Duration) -> Bool {
-  is_promised(@scan, promise)
-    and @page_read.merge.query == @scan.query
-    and @page_read.merge.views.size == @scan.replicas.size
-    and @page_read.deadline == promise.deadline
-    and now <= promise.deadline
-    and if @page_read.status is :timed_out { now == promise.deadline }
-}
-
 type Timeout = Duration where it >= 0ms
 
 pub type Cluster {
@@ -60,11 +44,25 @@ pub type Cluster {
   log: List<Entry> = [],
   promises: ProofOnly<Promises> = proof_only(Promises.new()),
 }
+  // Each open read is of just what its scan is owed next. proofs/cluster.stet defines these terms.
   claim every number: Int { @promises.of_scan(number) is none or number <= @scan_count }
   claim every id: ReadId {
     if @reads.get(id) is some(open) {
       @promises.of_page(id) is some(promise) and open.serves(promise, @now)
     }
+  }
+
+  // What a read has heard is true of the replicas, and so is any answer that's on its way.
+  claim every id: ReadId {
+    if @reads.get(id) is some(open) and @promises.of_page(id) is some(promise) {
+      is_faithful(open.page_read.merge, promise, @stores)
+    }
+  }
+  claim every message: Message {
+    if @network.carries(message) { is_started(message, @promises, @scan_count) }
+  }
+  claim every message: Message {
+    if @network.carries(message) { is_honest(message, @reads, @promises, @stores) }
   }
 
 pub fn Cluster.new(replica_count: Size, seed: Int) -> Cluster {
@@ -111,11 +109,15 @@ fn Cluster.flush<E>(edit self, observe: fn(Entry) fails E) {
 
 // Every event is reported here, so no page or failure can break a promise.
 fn Cluster.record(edit self, take event: Event) {
-  proved require @promises.allow(event, @now)
+  proved require @promises.allow(event, @now, @stores)
   proved require if event is :page(id, _, _) | :failed(id, _, _) { not @reads.has(id) }
-  proved require if event is :scan_started(number, _) { number <= @scan_count }
+  proved require if event is :scan_started(number, _) {
+    number <= @scan_count and every message: Message {
+      if @network.carries(message) and read_of(message) is some(id) { id.scan < number }
+    }
+  }
 
-  @promises = proof_only(@promises.after(event, @now + @page_timeout))
+  @promises = proof_only(@promises.after(event, @now + @page_timeout, @stores))
   @log.push(Entry { time: @now, event })
 }
 
@@ -182,10 +184,14 @@ fn Cluster.start(edit self, action: Action) {
 }
 
 fn Cluster.send(edit self, message: Message) {
+  proved require @may_carry(message)
+
   if not @network.send(@now, message) { @record(:lost(message.body.kind(), message.replica, none)) }
 }
 
 fn Cluster.deliver(edit self, message: Message) {
+  proved require @may_carry(message)
+
   Message { replica: at, body } = message
   receiver: Node = if body is :reply(_, _) { :coordinator } else { :replica(at) }
   if @down.has(receiver) { return @record(:lost(body.kind(), at, receiver)) }
@@ -193,10 +199,18 @@ fn Cluster.deliver(edit self, message: Message) {
   match body {
     :write(changes) => {
       @stores[at].apply(changes)
+      prove all_follow(@stores, old @stores)
       @record(:stored(at, changes))
     }
     :request(id, request) => {
       reply = replica.respond(edit @stores[at], request)
+      prove all_follow(@stores, old @stores)
+      proof if reply is :answer(answer)
+          and @reads.has(id)
+          and @promises.of_page(id) is some(promise) {
+        answer_is_honest(answer, promise.at_start[at], @stores[at])
+      }
+
       if request is :repair(changes) { @record(:stored(at, changes)) }
       @send(Message { replica: at, body: :reply(id, reply) })
     }
@@ -208,6 +222,12 @@ fn Cluster.start_page(edit self, id: ReadId, scan: Scan) {
   proved require @promises.of_page(id) is some(promise)
     and is_promised(scan, promise)
     and promise.deadline == @now + @page_timeout
+    and identical(promise.at_start, @stores)
+  proved require every message: Message {
+    if @network.carries(message) { read_of(message) != id }
+  }
+
+  require scan.replicas.all(replica => replica < @stores.size)
 
   page_read = PageRead.new(scan.query, scan.replicas.size, @now + @page_timeout)
   @reads[id] = OpenRead { scan, page_read }
@@ -215,9 +235,15 @@ fn Cluster.start_page(edit self, id: ReadId, scan: Scan) {
 }
 
 fn Cluster.take_reply(edit self, id: ReadId, replica: Size, reply: Reply) {
+  proved require @may_carry(Message { replica, body: :reply(id, reply) })
+
   edit open = @reads.get(id) else return  // That read is over.
   source = open.scan.replicas.find(replica) else panic("a replica only replies if it was asked")
+  spec before = open.page_read.merge
   if not open.page_read.receive(source, reply) { return }
+  proof if reply is :answer(answer) and @promises.of_page(id) is some(promise) {
+    merge_takes_answer(before, open.page_read.merge, source, answer, promise, @stores)
+  }
 
   // At the deadline, leave it to the timer to fail the read, since more replies may be due now.
   should_poll = open.page_read.is_over() or @now < open.page_read.deadline
@@ -241,6 +267,10 @@ fn Cluster.poll(edit self, id: ReadId) {
     }
     :done(page) => {
       rest = scan.query.span.after(page.span.last)
+      proof if @promises.of_page(id) is some(promise) {
+        page_is_true(open.page_read.merge, page, promise, @stores)
+      }
+
       event = Event.page(id, page, rest is none)
       _ = @reads.swap_remove(id)
       @record(event)

@@ -82,6 +82,13 @@ pub fn PageRead.receive(edit self, source: Size, reply: Reply) -> Bool {
       or identical(@merge.views[other], (old @merge).views[other])
   }
 
+  // No key is passed over, and only an answer changes what the read knows.
+  claim if result and reply is :answer(excerpt) {
+    @merge.is_extension_of(old @merge, source, excerpt)
+  } else {
+    identical(@merge, old @merge)
+  }
+
   // Only its own ack marks a replica as repaired.
   claim every other in 0..@peers.size {
     if @peers[other] is :repaired {

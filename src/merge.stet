@@ -56,6 +56,25 @@ pub spec fn Merge.justifies(self, page: Page) -> Bool {
     and (page.rows.size == @query.limit or page.span == @query.span)
 }
 
+// Whether this is `before` with one more answer, which starts where that replica's last one
+// stopped.
+pub spec fn Merge.is_extension_of(self, before: Merge, source: Size, answer: Excerpt) -> Bool {
+  opaque
+  @query == before.query
+    and source < @views.size == before.views.size
+    and answer.span.first
+      == (if before.views[source].through is some(through) {
+        through + 1
+      } else {
+        @query.span.first
+      })
+    and @views[source].through == answer.span.last
+    and @views[source].known.is_merge_of(before.views[source].known, answer.changes)
+    and every other in 0..@views.size {
+      other == source or identical(@views[other], before.views[other])
+    }
+}
+
 pub fn Merge.new(query: Query, replica_count: Size) -> Merge {
   require replica_count >= 1
   claim result.query == query and result.views.size == replica_count

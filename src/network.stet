@@ -22,12 +22,22 @@ pub type Network {
   in_flight: SortedMap<(Duration, Int), Message>,  // By time of arrival, and then by order sent.
   sent: Int = 0,
 }
+  claim @in_flight.is_valid()
+
+pub spec fn Network.carries(self, message: Message) -> Bool {
+  opaque
+  any key: (Duration, Int) { @in_flight.get(key) == message }
+}
 
 pub fn Network.new(seed: Int) -> Network {
+  claim every message: Message { not result.carries(message) }
+
   Network { rng: random.new(seed), in_flight: SortedMap() }
 }
 
 pub fn Network.inject(edit self, fault: Fault) {
+  claim every message: Message { @carries(message) == (old self).carries(message) }
+
   match fault {
     :loss(percent) => @loss = percent
     :duplicates(percent) => @duplicates = percent
@@ -38,6 +48,11 @@ pub fn Network.inject(edit self, fault: Fault) {
 
 // Returns false if the message is lost.
 pub fn Network.send(edit self, now: Duration, message: Message) -> Bool {
+  // The network never makes up a message, or alters one.
+  claim every other: Message {
+    if @carries(other) { other == message or (old self).carries(other) }
+  }
+
   if edit @to_drop.get((message.body.kind(), message.replica)) is some(count) and count > 0 {
     count -= 1
     return false
@@ -55,6 +70,11 @@ pub fn Network.next_arrival(self) -> Duration? { (try @in_flight.first()).key.0 
 
 // Removes and returns the next message that has arrived by `now`.
 pub fn Network.receive(edit self, now: Duration) -> Message? {
+  claim if result is some(message) { (old self).carries(message) }
+  claim every other: Message {
+    if @carries(other) { (old self).carries(other) }
+  }
+
   if (try @next_arrival()) > now { return none }
   (try @in_flight.pop_first()).value
 }

@@ -7,9 +7,16 @@ import ./events { Event }
 import ./merge { Page }
 import ./messages { ReadId, Scan }
 import ./records { Row, Span, in_key_order }
+import ./store { Store }
 
 // What a scan that hasn't ended is owed next.
-pub data Promise { scan: Scan, pages_shown: Int, unread: Span, deadline: Duration }
+pub data Promise {
+  scan: Scan,
+  pages_shown: Int,
+  unread: Span,
+  deadline: Duration,
+  at_start: List<Store>,  // What each replica held when this page started.
+}
 
 // The promises, by their scans' numbers.
 pub spec type Promises { by_scan: SpecMap<Int, Promise> }
@@ -27,12 +34,15 @@ pub spec fn Promises.of_page(self, id: ReadId) -> Promise? {
   }
 }
 
-pub spec fn Promises.allow(self, event: Event, now: Duration) -> Bool {
+pub spec fn Promises.allow(self, event: Event, now: Duration, stores: [Store]) -> Bool {
   match event {
     :scan_started(number, _) => @of_scan(number) is none
     :sent(id, replica, _, _) => @of_page(id) is some(promise) and promise.scan.replicas.has(replica)
     :page(id, page, is_last) => {
-      @of_page(id) is some(promise) and now <= promise.deadline and promise.fits(page, is_last)
+      @of_page(id) is some(promise)
+        and now <= promise.deadline
+        and promise.fits(page, is_last)
+        and promise.is_true_to_replicas(page, stores)
     }
     :failed(id, unread, failure) => {
       @of_page(id) is some(promise)
@@ -44,7 +54,12 @@ pub spec fn Promises.allow(self, event: Event, now: Duration) -> Bool {
 }
 
 // Returns the promises that follow an event. If it starts a page, that's due by `deadline`.
-pub spec fn Promises.after(self, event: Event, deadline: Duration) -> Promises {
+pub spec fn Promises.after(
+  self,
+  event: Event,
+  deadline: Duration,
+  at_start: List<Store>,
+) -> Promises {
   by_scan = match event {
     :scan_started(number, scan) => {
       @by_scan.with_entry(number, Promise {
@@ -52,13 +67,20 @@ pub spec fn Promises.after(self, event: Event, deadline: Duration) -> Promises {
         pages_shown: 0,
         unread: scan.query.span,
         deadline,
+        at_start,
       })
     }
     :page(id, page, _) => {
       if @of_page(id) is some(Promise { scan, unread: was_unread, .. })
           and not scan.is_one_page
           and was_unread.after(page.span.last) is some(unread) {
-        @by_scan.with_entry(id.scan, Promise { scan, pages_shown: id.page, unread, deadline })
+        @by_scan.with_entry(id.scan, Promise {
+          scan,
+          pages_shown: id.page,
+          unread,
+          deadline,
+          at_start,
+        })
       } else {
         @by_scan.without(id.scan)
       }
@@ -81,4 +103,49 @@ pub spec fn Promise.fits(self, page: Page, is_last: Bool) -> Bool {
     })
     and page.rows.size <= @scan.query.limit
     and (page.rows.size == @scan.query.limit or is_last)
+}
+
+// Rule 2 of NOTES.md, about what the consulted replicas hold. They held `at_start` when the page
+// started, and hold `stores` as it's shown. A write that lands in between may or may not be seen.
+pub spec fn Promise.is_true_to_replicas(self, page: Page, stores: [Store]) -> Bool {
+  opaque
+  every row: Row {
+    if page.rows.has(row) {
+      // It isn't ahead of the replicas, and none of them knew it to be replaced or deleted.
+      (@any_holds(stores, row) or @any_outdates(stores, row)) and not @any_outdates(@at_start, row)
+    } else if page.span.has(row.key) and @any_holds(@at_start, row) {
+      // A row is only left out if it has been replaced or deleted.
+      @any_outdates(stores, row)
+    } else {
+      true
+    }
+  }
+}
+
+pub spec fn Promise.any_holds(self, stores: [Store], row: Row) -> Bool {
+  any replica in @scan.replicas { replica < stores.size and stores[replica].holds(row) }
+}
+
+pub spec fn Promise.any_outdates(self, stores: [Store], row: Row) -> Bool {
+  any replica in @scan.replicas { replica < stores.size and stores[replica].outdates(row) }
+}
+
+// If no write reaches the consulted replicas during a page, it has exactly the newest rows that
+// they held. They may still be repaired, since that only passes on what one of them had.
+pub proof fn quiet_page_is_exact(promise: Promise, page: Page, is_last: Bool, stores: [Store]) {
+  require promise.fits(page, is_last) and promise.is_true_to_replicas(page, stores)
+  require every row: Row {
+    was_outdated = promise.any_outdates(promise.at_start, row)
+    (if promise.any_outdates(stores, row) { was_outdated })
+      and if promise.any_holds(stores, row) {
+        was_outdated or promise.any_holds(promise.at_start, row)
+      }
+  }
+
+  claim every row: Row {
+    page.rows.has(row)
+      == (page.span.has(row.key)
+        and promise.any_holds(promise.at_start, row)
+        and not promise.any_outdates(promise.at_start, row))
+  }
 }

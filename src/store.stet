@@ -32,6 +32,19 @@ pub fn Store.outdates(self, row: Row) -> Bool {
   @tombstones.removes(row) or (@rows.get(row.key) is some(held) and held.replaces(row))
 }
 
+// Whether this store has `row`, or has moved past it.
+pub spec fn Store.is_up_to(self, row: Row) -> Bool { @holds(row) or @outdates(row) }
+
+// Whether this store is at least as up to date as `other`, for each key from `first` to `last`.
+pub spec fn Store.follows_in(self, other: Store, first: Key, last: Key) -> Bool {
+  opaque
+  every row: Row {
+    if first <= row.key <= last {
+      (if other.holds(row) { @is_up_to(row) }) and if other.outdates(row) { @outdates(row) }
+    }
+  }
+}
+
 // Whether this store has just the rows of `before` and `changes` that neither makes out of date.
 pub spec fn Store.is_merge_of(self, before: Store, changes: Changes) -> Bool {
   (every row: Row {

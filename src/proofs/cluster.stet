@@ -1,0 +1,207 @@
+// Why the cluster keeps its promises: what's true of its open reads and of the messages in flight.
+part of cluster
+
+import ../merge { Merge, Page, View }
+import ../records { Key, Row }
+import ../store { Excerpt }
+
+// Whether a read of `scan` is a read of just what's owed next.
+spec fn is_promised(scan: Scan, promise: Promise) -> Bool {
+  scan.replicas == promise.scan.replicas
+    and scan.is_one_page == promise.scan.is_one_page
+    and scan.query.limit == promise.scan.query.limit
+    and scan.query.span == promise.unread
+    and scan.query.span.last == promise.scan.query.span.last
+}
+
+spec fn OpenRead.serves(self, promise: Promise, now: Duration) -> Bool {
+  is_promised(@scan, promise)
+    and @page_read.merge.query == @scan.query
+    and @page_read.merge.views.size == @scan.replicas.size
+    and @page_read.deadline == promise.deadline
+    and now <= promise.deadline
+    and if @page_read.status is :timed_out { now == promise.deadline }
+}
+
+spec fn follows(later: Store, earlier: Store) -> Bool {
+  later.follows_in(earlier, all_keys.first, all_keys.last)
+}
+
+// Whether no replica has lost anything.
+spec fn all_follow(later: [Store], earlier: [Store]) -> Bool {
+  opaque
+  later.size == earlier.size and every at in 0..later.size { follows(later[at], earlier[at]) }
+}
+
+// An answer has all that its replica held at first within its span, and no more than it holds now.
+spec fn lies_between(answer: Excerpt, at_start: Store, store: Store) -> Bool {
+  opaque
+  every row: Row {
+    (if answer.changes.rows.has(row) { store.is_up_to(row) })
+      and (if answer.changes.outdates(row) { store.outdates(row) })
+      and if answer.span.has(row.key) {
+        (if at_start.holds(row) { answer.changes.rows.has(row) or answer.changes.outdates(row) })
+          and if at_start.outdates(row) { answer.changes.outdates(row) }
+      }
+  }
+}
+
+// The same, of all the answers that a replica has given from the key `first` on.
+spec fn view_lies_between(view: View, first: Key, at_start: Store, store: Store) -> Bool {
+  opaque
+  follows(store, view.known)
+    and if view.through is some(last) { view.known.follows_in(at_start, first, last) }
+}
+
+// Whether a merge has a true view of each replica that the scan named.
+spec fn is_faithful(merge: Merge, promise: Promise, stores: [Store]) -> Bool {
+  opaque
+  all_follow(stores, promise.at_start)
+    and merge.views.size == promise.scan.replicas.size
+    and every source, replica in promise.scan.replicas {
+      replica < stores.size
+        and view_lies_between(
+          merge.views[source],
+          merge.query.span.first,
+          promise.at_start[replica],
+          stores[replica],
+        )
+    }
+}
+
+spec fn read_of(message: Message) -> ReadId? {
+  match message.body {
+    :write(_) => none
+    :request(id, _) | :reply(id, _) => id
+  }
+}
+
+// No message is for a page that's still to come, so a late one can't be taken for a newer read's.
+spec fn is_started(message: Message, promises: Promises, scan_count: Int) -> Bool {
+  if read_of(message) is some(id) {
+    id.scan <= scan_count
+      and if promises.of_scan(id.scan) is some(promise) { id.page <= promise.pages_shown + 1 }
+  } else {
+    true
+  }
+}
+
+// Whether the read that gets this message can believe it.
+spec fn is_honest(
+  message: Message,
+  reads: Map<ReadId, OpenRead>,
+  promises: Promises,
+  stores: [Store],
+) -> Bool {
+  at = message.replica
+  if message.body is :reply(id, :answer(answer))
+      and reads.has(id)
+      and promises.of_page(id) is some(promise) {
+    at < stores.size
+      and at < promise.at_start.size
+      and lies_between(answer, promise.at_start[at], stores[at])
+  } else {
+    true
+  }
+}
+
+spec fn Cluster.may_carry(self, message: Message) -> Bool {
+  is_started(message, @promises, @scan_count) and is_honest(message, @reads, @promises, @stores)
+}
+
+proof fn follows_in_turn(first: Store, second: Store, third: Store) {
+  require follows(second, first), follows(third, second)
+  claim follows(third, first)
+}
+
+// What was true of a replica's answers stays true as it takes more writes and repairs.
+proof fn merge_stays_faithful(merge: Merge, promise: Promise, earlier: [Store], later: [Store]) {
+  about is_faithful(merge, promise, earlier), all_follow(later, earlier)
+
+  require is_faithful(merge, promise, earlier), all_follow(later, earlier)
+
+  claim is_faithful(merge, promise, later)
+
+  prove every at in 0..later.size { follows(later[at], promise.at_start[at]) } by {
+    follows_in_turn(promise.at_start[at], earlier[at], later[at])
+  }
+
+  prove every source, replica in promise.scan.replicas {
+    follows(later[replica], merge.views[source].known)
+  } by {
+    follows_in_turn(merge.views[source].known, earlier[replica], later[replica])
+  }
+}
+
+proof fn answer_is_honest(answer: Excerpt, at_start: Store, store: Store) {
+  require store.is_described_by(answer), follows(store, at_start)
+  claim lies_between(answer, at_start, store)
+}
+
+proof fn view_takes_answer(
+  view: View,
+  next: View,
+  answer: Excerpt,
+  first: Key,
+  at_start: Store,
+  store: Store,
+) {
+  require view_lies_between(view, first, at_start, store), lies_between(answer, at_start, store)
+  require answer.span.first == if view.through is some(through) { through + 1 } else { first }
+  require next.through == answer.span.last and next.known.is_merge_of(view.known, answer.changes)
+  claim view_lies_between(next, first, at_start, store)
+}
+
+proof fn merge_takes_answer(
+  merge: Merge,
+  next: Merge,
+  source: Size,
+  answer: Excerpt,
+  promise: Promise,
+  stores: [Store],
+) {
+  require is_faithful(merge, promise, stores), next.is_extension_of(merge, source, answer)
+  require promise.scan.replicas.get(source) is some(at)
+    and at < promise.at_start.size
+    and at < stores.size
+    and lies_between(answer, promise.at_start[at], stores[at])
+  claim is_faithful(next, promise, stores)
+
+  replica = promise.scan.replicas[source]
+  view_takes_answer(
+    merge.views[source],
+    next.views[source],
+    answer,
+    merge.query.span.first,
+    promise.at_start[replica],
+    stores[replica],
+  )
+}
+
+// This joins what's claimed of a page in terms of the answers to what the replicas hold.
+proof fn page_is_true(merge: Merge, page: Page, promise: Promise, stores: [Store]) {
+  require is_faithful(merge, promise, stores), merge.justifies(page)
+  claim promise.is_true_to_replicas(page, stores)
+
+  prove every row: Row {
+    if merge.is_outdated(row) { promise.any_outdates(stores, row) }
+  }
+
+  prove every row: Row {
+    if merge.is_current(row) {
+      promise.any_holds(stores, row) or promise.any_outdates(stores, row)
+    }
+  }
+
+  prove every row: Row {
+    if page.span.has(row.key) and promise.any_outdates(promise.at_start, row) {
+      merge.is_outdated(row)
+    }
+  }
+
+  prove every row: Row {
+    if page.span.has(row.key) and promise.any_holds(promise.at_start, row) {
+      merge.is_current(row) or merge.is_outdated(row)
+    }
+  }
+}
