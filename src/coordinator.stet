@@ -2,6 +2,7 @@
 // the stale replicas, and only then return it. Its caller carries the messages and keeps the time.
 import ./merge { Merge, Page }
 import ./messages { Reply, Request }
+import ./records { Changes }
 import ./store { Query }
 
 pub const resend_interval = 100ms
@@ -35,8 +36,8 @@ pub type PageRead {
   claim if @status is :repairing(_) | :done(_) {
     every source in 0..@peers.size {
       match @peers[source] {
-        :idle => @merge.correction(source).is_empty()
-        :waiting(request) => request == :repair(@merge.correction(source))
+        :idle => @merge.is_correction(source, Changes {})
+        :waiting(request) => request is :repair(changes) and @merge.is_correction(source, changes)
         :repaired => true
       }
     }

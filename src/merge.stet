@@ -56,6 +56,23 @@ pub spec fn Merge.justifies(self, page: Page) -> Bool {
     and (page.rows.size == @query.limit or page.span == @query.span)
 }
 
+// All that's promised of a replica's repair.
+pub spec fn Merge.is_correction(self, source: Size, repair: Changes) -> Bool {
+  opaque
+  source < @views.size and every row: Row {
+    known = @views[source].known
+    is_current = @was_read(row.key) and @is_current(row)
+    is_outdated = @was_read(row.key) and @is_outdated(row)
+
+    // It invents nothing, and removes nothing that the replicas' own answers don't.
+    (if repair.rows.has(row) { is_current })
+      and (if repair.outdates(row) { is_outdated })
+      // It leaves nothing out.
+      and (if is_current { repair.rows.has(row) != known.holds(row) })
+      and if is_outdated { repair.outdates(row) or known.outdates(row) }
+  }
+}
+
 // Whether this is `before` with one more answer, which starts where that replica's last one
 // stopped.
 pub spec fn Merge.is_extension_of(self, before: Merge, source: Size, answer: Excerpt) -> Bool {
@@ -146,28 +163,7 @@ pub fn Merge.next_fetch(self, source: Size) -> Query? {
 // about a row doesn't mean that it lacks it.
 pub fn Merge.correction(self, source: Size) -> Changes {
   require source < @views.size
-
-  // It invents nothing, and removes nothing that the replicas' own answers don't.
-  claim every row: Row {
-    if result.rows.has(row) { @was_read(row.key) and @is_current(row) }
-  }
-
-  claim every row: Row {
-    if result.outdates(row) { @was_read(row.key) and @is_outdated(row) }
-  }
-
-  // It leaves nothing out.
-  claim every row: Row {
-    if @was_read(row.key) and @is_current(row) {
-      result.rows.has(row) != @views[source].known.holds(row)
-    }
-  }
-
-  claim every row: Row {
-    if @was_read(row.key) and @is_outdated(row) {
-      result.outdates(row) or @views[source].known.outdates(row)
-    }
-  }
+  claim @is_correction(source, result)
 
   span = @answered() else return Changes {}
   everything = @merged.excerpt(Query { span, limit: Int.max_value() })
