@@ -65,6 +65,14 @@ pub type Cluster {
     if @network.carries(message) { is_honest(message, @reads, @promises, @stores) }
   }
 
+  // A replica only counts as repaired once it is.
+  claim every id: ReadId {
+    if @reads.get(id) is some(open) { open.has_true_acks(@stores) }
+  }
+  claim every message: Message {
+    if @network.carries(message) { is_sound_repair(message, @reads, @stores) }
+  }
+
 pub fn Cluster.new(replica_count: Size, seed: Int) -> Cluster {
   stores = List.filled(replica_count, Store.new())
   Cluster { stores, network: Network.new(seed), scheduled: SortedMap() }
@@ -116,6 +124,9 @@ fn Cluster.record(edit self, take event: Event) {
       if @network.carries(message) and read_of(message) is some(id) { id.scan < number }
     }
   }
+
+  claim identical(@promises, (old @promises).after(event, @now + @page_timeout, @stores))
+  claim identical(self, Cluster { ..old self, promises: @promises, log: @log })
 
   @promises = proof_only(@promises.after(event, @now + @page_timeout, @stores))
   @log.push(Entry { time: @now, event })
@@ -211,6 +222,10 @@ fn Cluster.deliver(edit self, message: Message) {
         answer_is_honest(answer, promise.at_start[at], @stores[at])
       }
 
+      proof if request is :repair(changes) and @reads.get(id) is some(open) {
+        repair_catches_up((old @stores)[at], @stores[at], changes, open.page_read.merge)
+      }
+
       if request is :repair(changes) { @record(:stored(at, changes)) }
       @send(Message { replica: at, body: :reply(id, reply) })
     }
@@ -259,6 +274,12 @@ fn Cluster.poll(edit self, id: ReadId) {
   match open.page_read.status {
     :fetching | :repairing(_) => for send in sends {
       replica = scan.replicas[send.to]
+      proof if send.request is :repair(changes)
+          and @reads.get(id) is some(current)
+          and @promises.of_page(id) is some(promise) {
+        correction_is_right(current.page_read.merge, send.to, changes, promise, @stores)
+      }
+
       @record(:sent(id, replica, send.request, send.reason))
       @send(Message { replica, body: :request(id, send.request) })
     }
@@ -269,6 +290,7 @@ fn Cluster.poll(edit self, id: ReadId) {
       rest = scan.query.span.after(page.span.last)
       proof if @promises.of_page(id) is some(promise) {
         page_is_true(open.page_read.merge, page, promise, @stores)
+        page_is_repaired(open, page, promise, @stores)
       }
 
       event = Event.page(id, page, rest is none)

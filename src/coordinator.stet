@@ -16,13 +16,13 @@ pub type Reason = first | extra_fetch | resend
 pub data Send { to: Size, request: Request, reason: Reason }
 
 // A replica has at most one request to answer at a time.
-type Peer = idle | waiting(Request) | repaired
+pub type Peer = idle | waiting(Request) | repaired
 
 pub type PageRead {
   pub readonly status: Status,
   pub readonly deadline: Duration,
   pub readonly merge: Merge,
-  peers: List<Peer>,
+  pub readonly peers: List<Peer>,
   sent_at: List<Duration?>,  // When each peer's request was last sent, or none if it wasn't yet.
 }
   claim @peers.size == @merge.views.size and @sent_at.size == @peers.size
@@ -89,6 +89,9 @@ pub fn PageRead.receive(edit self, source: Size, reply: Reply) -> Bool {
   } else {
     identical(@merge, old @merge)
   }
+
+  claim if result and reply is :answer(_) { old @status is :fetching }
+  claim if @status is :fetching { old @status is :fetching }
 
   // Only its own ack marks a replica as repaired.
   claim every other in 0..@peers.size {

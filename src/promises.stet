@@ -6,7 +6,7 @@
 import ./events { Event }
 import ./merge { Page }
 import ./messages { ReadId, Scan }
-import ./records { Row, Span, in_key_order }
+import ./records { Changes, Row, Span, in_key_order }
 import ./store { Store }
 
 // What a scan that hasn't ended is owed next.
@@ -37,12 +37,17 @@ pub spec fn Promises.of_page(self, id: ReadId) -> Promise? {
 pub spec fn Promises.allow(self, event: Event, now: Duration, stores: [Store]) -> Bool {
   match event {
     :scan_started(number, _) => @of_scan(number) is none
-    :sent(id, replica, _, _) => @of_page(id) is some(promise) and promise.scan.replicas.has(replica)
+    :sent(id, replica, request, _) => {
+      @of_page(id) is some(promise)
+        and promise.scan.replicas.has(replica)
+        and if request is :repair(changes) { promise.is_harmless(changes, stores) }
+    }
     :page(id, page, is_last) => {
       @of_page(id) is some(promise)
         and now <= promise.deadline
         and promise.fits(page, is_last)
         and promise.is_true_to_replicas(page, stores)
+        and promise.is_repaired(page, stores)
     }
     :failed(id, unread, failure) => {
       @of_page(id) is some(promise)
@@ -119,6 +124,29 @@ pub spec fn Promise.is_true_to_replicas(self, page: Page, stores: [Store]) -> Bo
     } else {
       true
     }
+  }
+}
+
+// Rule 5: each consulted replica has caught up with the page's rows, and with all that the others
+// held in its span, including their deletions.
+pub spec fn Promise.is_repaired(self, page: Page, stores: [Store]) -> Bool {
+  opaque
+  every replica in @scan.replicas {
+    replica < stores.size and every row: Row {
+      if page.span.has(row.key) {
+        (if page.rows.has(row) or @any_holds(@at_start, row) { stores[replica].is_up_to(row) })
+          and if @any_outdates(@at_start, row) { stores[replica].outdates(row) }
+      }
+    }
+  }
+}
+
+// Rule 6: a repair has nothing that isn't already known to one of the consulted replicas.
+pub spec fn Promise.is_harmless(self, repair: Changes, stores: [Store]) -> Bool {
+  opaque
+  every row: Row {
+    (if repair.rows.has(row) { @any_holds(stores, row) or @any_outdates(stores, row) })
+      and if repair.outdates(row) { @any_outdates(stores, row) }
   }
 }
 

@@ -105,8 +105,56 @@ spec fn is_honest(
   }
 }
 
+// Whether a replica has caught up with a merge, among the keys that all have answered for.
+spec fn has_caught_up(store: Store, merge: Merge) -> Bool {
+  opaque
+  every row: Row {
+    if merge.was_read(row.key) {
+      (if merge.is_current(row) { store.is_up_to(row) })
+        and if merge.is_outdated(row) { store.outdates(row) }
+    }
+  }
+}
+
+// Whether it will have, once it takes this repair.
+spec fn will_catch_up(store: Store, repair: Changes, merge: Merge) -> Bool {
+  opaque
+  every row: Row {
+    if merge.was_read(row.key) {
+      (if merge.is_current(row) { store.is_up_to(row) or repair.rows.has(row) })
+        and if merge.is_outdated(row) { store.outdates(row) or repair.outdates(row) }
+    }
+  }
+}
+
+spec fn OpenRead.has_true_acks(self, stores: [Store]) -> Bool {
+  every source, replica in @scan.replicas {
+    if @page_read.peers.get(source) is some(:repaired) {
+      replica < stores.size and has_caught_up(stores[replica], @page_read.merge)
+    }
+  }
+}
+
+// A repair or an ack is only in flight once its read's merge is final.
+spec fn is_sound_repair(message: Message, reads: Map<ReadId, OpenRead>, stores: [Store]) -> Bool {
+  at = message.replica
+  if read_of(message) is some(id) and reads.get(id) is some(open) {
+    is_ready = open.page_read.status is not :fetching and at < stores.size
+    match message.body {
+      :request(_, :repair(changes)) =>
+        is_ready and will_catch_up(stores[at], changes, open.page_read.merge)
+      :reply(_, :ack) => is_ready and has_caught_up(stores[at], open.page_read.merge)
+      else => true
+    }
+  } else {
+    true
+  }
+}
+
 spec fn Cluster.may_carry(self, message: Message) -> Bool {
-  is_started(message, @promises, @scan_count) and is_honest(message, @reads, @promises, @stores)
+  is_started(message, @promises, @scan_count)
+    and is_honest(message, @reads, @promises, @stores)
+    and is_sound_repair(message, @reads, @stores)
 }
 
 proof fn follows_in_turn(first: Store, second: Store, third: Store) {
@@ -178,30 +226,94 @@ proof fn merge_takes_answer(
   )
 }
 
-// This joins what's claimed of a page in terms of the answers to what the replicas hold.
-proof fn page_is_true(merge: Merge, page: Page, promise: Promise, stores: [Store]) {
-  require is_faithful(merge, promise, stores), merge.justifies(page)
-  claim promise.is_true_to_replicas(page, stores)
-
-  prove every row: Row {
+// This joins what's claimed in terms of the answers to what the replicas hold.
+proof fn merge_is_true(merge: Merge, promise: Promise, stores: [Store]) {
+  require is_faithful(merge, promise, stores)
+  claim every row: Row {
     if merge.is_outdated(row) { promise.any_outdates(stores, row) }
   }
 
-  prove every row: Row {
+  claim every row: Row {
     if merge.is_current(row) {
       promise.any_holds(stores, row) or promise.any_outdates(stores, row)
     }
   }
 
-  prove every row: Row {
-    if page.span.has(row.key) and promise.any_outdates(promise.at_start, row) {
+  claim every row: Row {
+    if merge.was_read(row.key) and promise.any_outdates(promise.at_start, row) {
       merge.is_outdated(row)
     }
   }
 
-  prove every row: Row {
-    if page.span.has(row.key) and promise.any_holds(promise.at_start, row) {
+  claim every row: Row {
+    if merge.was_read(row.key) and promise.any_holds(promise.at_start, row) {
       merge.is_current(row) or merge.is_outdated(row)
+    }
+  }
+}
+
+proof fn page_is_true(merge: Merge, page: Page, promise: Promise, stores: [Store]) {
+  require is_faithful(merge, promise, stores), merge.justifies(page)
+  claim promise.is_true_to_replicas(page, stores)
+
+  merge_is_true(merge, promise, stores)
+}
+
+proof fn stays_caught_up(merge: Merge, earlier: [Store], later: [Store], at: Size) {
+  about has_caught_up(earlier[at], merge), all_follow(later, earlier)
+
+  require at < earlier.size, has_caught_up(earlier[at], merge), all_follow(later, earlier)
+
+  claim at < later.size and has_caught_up(later[at], merge)
+}
+
+proof fn repair_stays_enough(
+  merge: Merge,
+  repair: Changes,
+  earlier: [Store],
+  later: [Store],
+  at: Size,
+) {
+  about will_catch_up(earlier[at], repair, merge), all_follow(later, earlier)
+
+  require at < earlier.size, will_catch_up(earlier[at], repair, merge), all_follow(later, earlier)
+
+  claim at < later.size and will_catch_up(later[at], repair, merge)
+}
+
+proof fn repair_catches_up(before: Store, store: Store, repair: Changes, merge: Merge) {
+  require will_catch_up(before, repair, merge), store.is_merge_of(before, repair)
+  claim has_caught_up(store, merge)
+}
+
+proof fn correction_is_right(
+  merge: Merge,
+  source: Size,
+  repair: Changes,
+  promise: Promise,
+  stores: [Store],
+) {
+  require is_faithful(merge, promise, stores), merge.is_correction(source, repair)
+  claim promise.is_harmless(repair, stores)
+  claim promise.scan.replicas.get(source) is some(at)
+    and at < stores.size
+    and will_catch_up(stores[at], repair, merge)
+
+  merge_is_true(merge, promise, stores)
+}
+
+proof fn page_is_repaired(open: OpenRead, page: Page, promise: Promise, stores: [Store]) {
+  require is_faithful(open.page_read.merge, promise, stores), open.has_true_acks(stores)
+  require open.scan.replicas == promise.scan.replicas, open.page_read.status == :done(page)
+  claim promise.is_repaired(page, stores)
+
+  merge = open.page_read.merge
+  merge_is_true(merge, promise, stores)
+  prove every source, replica in promise.scan.replicas {
+    replica < stores.size and has_caught_up(stores[replica], merge)
+  } by {
+    if open.page_read.peers[source] is :idle {
+      correction_is_right(merge, source, Changes {}, promise, stores)
     }
   }
 }
