@@ -105,3 +105,18 @@ test "a page whose repairs aren't all confirmed fails at its first deadline" {
   failed = Event.failed(ReadId { scan: 1, page: 1 }, all_keys, :timed_out([1]))
   expect entries.last() == Entry { time: 1030ms, event: failed }
 }
+
+test "each step starts when the one above it has ended, and an `after` holds up nothing" {
+  entries = entries_of([
+    :run(:inject(:delay(network.Delay { min_ms: 1, max_ms: 30 }))),
+    :run(:write(put_each([1, 2], 1), [0, 1])),  // It takes the longest delay.
+    :after(7ms, :restart(:replica(0))),
+    :after(1h, :restart(:replica(1))),
+    :wait(100ms),
+    :run(:inject(:delay(network.Delay { min_ms: 5, max_ms: 5 }))),
+    :run(scan_by(1)),  // Its two pages take 10ms each.
+    :run(:restart(:coordinator)),
+  ])
+  starts = entries.filter(entry => entry.event is :restarted(_) | :scan_started(_, _))
+  expect starts.map(entry => entry.time) == [37ms, 130ms, 150ms, 1h + 30ms]
+}

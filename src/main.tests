@@ -1,5 +1,5 @@
 // These tests run the real main on a simulated machine.
-import server/scenarios { CommandResult, run_command }
+import server/scenarios { CommandResult, run_command, write_file }
 
 const short_page: Str = embed "../examples/short-page.txt"
 const faults: Str = embed "../examples/faults.txt"
@@ -110,6 +110,12 @@ test "a script that can't be read runs nothing, and exits with 2" with scenarios
       == CommandResult { exit_code: 2, stderr }
     expect run_command("x")
       == CommandResult { exit_code: 2, stderr: "pagescan: \"x\": no such file or folder\n" }
+
+    write_file("latin-1.txt", concat(["replicas caf", [0xe9]]))
+    expect run_command("latin-1.txt")
+      == CommandResult { exit_code: 2, stderr: "pagescan: the script isn't UTF-8\n" }
+    expect run_command("--seed many short-page.txt")
+      is CommandResult { exit_code: 2, stdout: "", .. }
   })
 }
 

@@ -46,6 +46,7 @@ test "faults and times" {
     :run(:inject(:drop(:ack, 1, 2))),
     :run(:set_timeout(3s)),
   ]
+  expect steps_of("delay 7ms") == [:run(:inject(:delay(Delay { min_ms: 7, max_ms: 7 })))]
   expect steps_of("after 5ms crash b\nwait 1s\nrestart coordinator\nshow")
     == [:after(5ms, :crash(:replica(1))), :wait(1s), :run(:restart(:coordinator)), :run(:show)]
 }

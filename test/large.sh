@@ -46,3 +46,9 @@ printf 'replicas a b\nput 1 x\ncrash b\nscan\n' | "$PROGRAM" > out || code=$?
 test "$code" = 1
 grep -q 'FAILED: timed out waiting for b' out
 grep -q '^0 pages, 1 failure' out
+
+# Output that can't be written exits with 3.
+code=0
+printf 'replicas a\nscan\n' | "$PROGRAM" > /dev/full 2> errors || code=$?
+test "$code" = 3
+grep -q 'output was lost' errors
