@@ -161,6 +161,13 @@ fn Cluster.advance(edit self, time: Duration) {
 }
 
 fn Cluster.start(edit self, action: Action) {
+  // The scan that's promised is the one that was asked for.
+  claim if action is :scan(scan) {
+    any Cluster.record(_, event) returned _ {
+      event is :scan_started(_, started) and started == scan
+    }
+  }
+
   match action {
     :write(changes, replicas) => {
       @record(:wrote(changes, replicas))

@@ -83,6 +83,10 @@ test "every reply that arrives just at the deadline counts" {
 
   late = events_of(disagreement() + [:run(:set_timeout(79ms)), :run(scan_by(3))])
   expect pages(late).is_empty() and failures(late) == [:timed_out([0, 1])]
+
+  // Here each page takes one round trip.
+  agreed = Step.run(:write(put_each([1, 2, 3], 1), [0, 1]))
+  expect pages(events_of([agreed, :run(:set_timeout(20ms)), :run(scan_by(1))])) == [[1], [2], [3]]
 }
 
 test "a later page has a whole timeout of its own, and no more" {
