@@ -157,11 +157,6 @@ spec fn Cluster.may_carry(self, message: Message) -> Bool {
     and is_sound_repair(message, @reads, @stores)
 }
 
-proof fn follows_in_turn(first: Store, second: Store, third: Store) {
-  require follows(second, first), follows(third, second)
-  claim follows(third, first)
-}
-
 // What was true of a replica's answers stays true as it takes more writes and repairs.
 proof fn merge_stays_faithful(merge: Merge, promise: Promise, earlier: [Store], later: [Store]) {
   about is_faithful(merge, promise, earlier), all_follow(later, earlier)
@@ -169,16 +164,6 @@ proof fn merge_stays_faithful(merge: Merge, promise: Promise, earlier: [Store], 
   require is_faithful(merge, promise, earlier), all_follow(later, earlier)
 
   claim is_faithful(merge, promise, later)
-
-  prove every at in 0..later.size { follows(later[at], promise.at_start[at]) } by {
-    follows_in_turn(promise.at_start[at], earlier[at], later[at])
-  }
-
-  prove every source, replica in promise.scan.replicas {
-    follows(later[replica], merge.views[source].known)
-  } by {
-    follows_in_turn(merge.views[source].known, earlier[replica], later[replica])
-  }
 }
 
 proof fn answer_is_honest(answer: Excerpt, at_start: Store, store: Store) {
@@ -298,8 +283,6 @@ proof fn correction_is_right(
   claim promise.scan.replicas.get(source) is some(at)
     and at < stores.size
     and will_catch_up(stores[at], repair, merge)
-
-  merge_is_true(merge, promise, stores)
 }
 
 proof fn page_is_repaired(open: OpenRead, page: Page, promise: Promise, stores: [Store]) {
