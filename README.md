@@ -53,28 +53,55 @@ Without `on`, a step uses every replica.
 | `after TIME STEP` | Takes a step that much later, in the middle of the lines below. It can't be `wait` or `after`. |
 
 ## What's proved
-These hold for any rows and deletions, and any order of replies.
-- A row is returned only after every consulted replica has answered past its key.
-- A page has, in key order, exactly the rows in its range that some replica sent and that none sent
-  a newer version or a deletion for. A replica's answer has all that it holds as far as it reaches.
-- A page is short only if every consulted replica has answered to the end of the scan's range. Time
-  passing never makes a page: at its deadline, an unfinished read fails for good.
+These hold of every page and failure that the cluster reports, for any number of replicas and any
+writes, overlapping scans, crashes, and lost, late or repeated messages. src/promises.stet has most
+of them in one place, and `Cluster.record` has to prove it of each event.
+- A page is read from all the replicas that its scan named, and a row is returned only after each of
+  them has answered past its key.
+- A page has the newest rows that those replicas hold, in key order. It never has a row that one of
+  them knew to be replaced or deleted when the page started. It leaves out a row that one of them
+  held then only if one of them knows it to be replaced or deleted by the time it's shown. Each row
+  that it has is one that a replica holds or has moved past. So if they learn nothing new between
+  them meanwhile, the page is exactly their newest rows.
+- Each page starts just after the one before. It has as many rows as the scan asked for, or fewer
+  only if it reaches the end of the scan's range. A failure ends its scan and names the keys left.
+- Every page, first or later, is due one timeout after it starts, and nothing moves that deadline.
+  No page is shown after it, and a timeout is reported just at it. Time passing never makes a page.
+- Once a page is shown, each replica that it consulted has caught up with its rows, and with all the
+  rows and deletions that the others had in its range when it started.
+
+These hold of a replica and of a repair, for any rows and deletions.
 - A range deletion removes exactly the older rows within its bounds, whichever arrives first.
-- A page is returned only after each replica that lacked something in it has confirmed its repair.
-  A replica stores a repair before it confirms it.
-- A repair has all that its replica lacked among the keys that everyone answered for. It invents no
-  row, removes nothing that the answers didn't, and can't undo a newer write.
+- A replica's answer has all that it holds as far as it reaches.
+- A repair has all that its replica lacked among the keys that everyone answered for. It has no row
+  that the answers didn't, removes nothing that they didn't, and can't undo a newer write.
+
+The proofs stop at the cluster's events, and say what may be reported, not that anything is. A
+cluster that never answered would meet them. They share the code's `Row.replaces` and
+`Deletion.removes`, whose rules have claims of their own, except for which value wins a tie.
+
+## What's checked as it runs
+Time never goes back, a timeout isn't negative, and a scan names at least one replica and only ones
+that exist. The proofs rely on these checks, which stop the program if they fail.
 
 ## What's only tested
-- That a read finishes when its messages get through, and that replicas which agree get no repairs.
-- Matching a reply to its read and its replica, and starting each page where the last one stopped.
-- The simulated network and crashes, the script's syntax and the printed lines.
+- That a scan goes on to its end when its messages get through, that a reply just at the deadline
+  counts, and that replicas which agree get no repairs.
+- That the timeout is the one that the script last set, which replicas a timeout blames, and that
+  the coordinator is down when a failure says so.
+- When requests are sent again, who gets an extra fetch and for how much, and how many deletions fit
+  in an answer.
+- That writes reach the replicas that they name, that the repairs which arrive are the ones that
+  were reported, and so that a replica only ever has what some client wrote.
+- The network's delays and losses, when each step starts, the script's syntax and the printed lines.
 
-Random runs with overlapping scans, writes and faults are checked, event by event, against a plain
-model of the rules. A script runs a million rows through the built program.
+Random runs on one to six replicas, with overlapping scans, writes, faults and changing timeouts,
+are checked event by event against a plain model of the rules. The model works out each page's
+replicas, range, size and deadline from what was asked for. A script runs a million rows through
+the built program.
 
 ## The code
 The nodes' rules use no clock or network of their own. They're in src/: `records`, `tombstones` and
 `store` hold data, `replica` answers, `merge` decides pages, extra fetches and corrections, and
 `coordinator` runs one page's read. `network` and `cluster` simulate, and `script`, `report` and
-`main` are the command.
+`main` are the command. `promises` and `proofs/cluster` are only for the prover, and never run.

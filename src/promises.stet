@@ -158,8 +158,8 @@ pub spec fn Promise.any_outdates(self, stores: [Store], row: Row) -> Bool {
   any replica in @scan.replicas { replica < stores.size and stores[replica].outdates(row) }
 }
 
-// If no write reaches the consulted replicas during a page, it has exactly the newest rows that
-// they held. They may still be repaired, since that only passes on what one of them had.
+// If the consulted replicas, taken together, learn nothing new during a page, it has exactly the
+// newest rows that they held. One of them may still be given what another already had.
 pub proof fn quiet_page_is_exact(promise: Promise, page: Page, is_last: Bool, stores: [Store]) {
   require promise.fits(page, is_last) and promise.is_true_to_replicas(page, stores)
   require every row: Row {
