@@ -240,6 +240,7 @@ fn Cluster.deliver(edit self, message: Message) {
   }
 }
 
+// allow(slow-guard): starting a page goes through its replicas anyway.
 fn Cluster.start_page(edit self, id: ReadId, scan: Scan) {
   proved require @promises.of_page(id) is some(promise)
     and is_promised(scan, promise)
