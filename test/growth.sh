@@ -23,4 +23,38 @@ check() {
 } > in
 check 'overlapping scans' '100,000 pages, 0 failures'
 
+{
+  echo 'replicas a b'
+  echo 'crash b'
+  yes 'after 5ms page' | head -n 20000
+} > in
+check 'scans that resend and time out' '0 pages, 20,000 failures'
+
+{
+  echo 'replicas a b c'
+  echo 'put 1..10 x'
+  yes 'after 5ms scan by 2' | head -n 40000
+  echo 'wait 10ms'
+  echo 'scan by 1'
+} > in
+check 'a line that waits among other scans' '200,010 pages, 0 failures'
+
+{
+  echo 'replicas a b c'
+  echo 'delay 1ms 400ms'
+  seq -f 'after 5ms put %.0f x' 1 200000
+  echo 'wait 1s'
+  echo 'scan'
+} > in
+check 'overlapping writes' '10,000 pages, 0 failures'
+
+# All the replicas but the first have missed a deletion, so they get extra fetches and repairs.
+{
+  echo "replicas $(seq -s ' ' -f 'r%.0f' 1 3000)"
+  echo 'put 1..9 x'
+  echo 'delete 1..8 on r1'
+  echo 'scan by 1'
+} > in
+check 'many replicas' '1 page, 0 failures, 11,996 extra fetches, 2,999 repairs'
+
 exit $failed
