@@ -10,6 +10,7 @@ import ./promises { Promise, Promises }
 import ./records { Changes, all_keys }
 import ./replica
 import ./store { Query, Store }
+import ./timers { Timers }
 
 pub type Action =
   | write(Changes, replicas: List<Size>)
@@ -38,6 +39,8 @@ pub type Cluster {
   down: Set<Node> = Set(),
   // This is all the coordinator's state, and a crash loses it.
   reads: Map<ReadId, OpenRead> = Map(),
+  timers: Timers = Timers.new(),
+  open_scans: Set<Int> = Set(),  // The numbers of the scans that haven't ended.
   scan_count: Int = 0,
   scheduled: SortedMap<(Duration, Int), Action>,  // By time, and then by order scheduled.
   scheduled_count: Int = 0,
@@ -49,6 +52,13 @@ pub type Cluster {
   claim every id: ReadId {
     if @reads.get(id) is some(open) {
       @promises.of_page(id) is some(promise) and open.serves(promise, @now)
+    }
+  }
+
+  // Each open read will be polled by its deadline.
+  claim every id: ReadId {
+    if @reads.get(id) is some(open) {
+      @timers.time_of(id) is some(time) and time <= open.page_read.deadline
     }
   }
 
@@ -96,7 +106,7 @@ pub fn Cluster.run<E>(edit self, steps: [Step], observe: fn(Entry) fails E) {
     }
 
     while @next_time() is some(time)
-        and (time <= until or @reads.any((id, _) => id.scan == awaited_scan)) {
+        and (time <= until or (awaited_scan is some(number) and @open_scans.has(number))) {
       @advance(time)
       @flush(observe)
     }
@@ -137,13 +147,14 @@ fn Cluster.next_time(self) -> Duration? {
     if @reads.get(id) is some(open) { result is some(time) and time <= open.page_read.deadline }
   }
 
-  var times = @reads.map((_, open) => open.page_read.next_poll())
+  var times = List<Duration>()
+  if @timers.first() is some(timer) { times.push(timer.time) }
   if @network.next_arrival() is some(time) { times.push(time) }
   if @scheduled.first() is some(entry) { times.push(entry.key.0) }
   times.min()
 }
 
-// Does one thing that's due. Timers come last, so a reply that arrives at the deadline counts.
+// Does what's due next. Timers come last, so a reply that arrives at the deadline counts.
 fn Cluster.advance(edit self, time: Duration) {
   require time >= @now
   proved require every id: ReadId {
@@ -156,7 +167,7 @@ fn Cluster.advance(edit self, time: Duration) {
   } else if @network.receive(time) is some(message) {
     @deliver(message)
   } else {
-    for id in @reads.keys() { @poll(id) }
+    while @timers.first() is some(timer) and timer.time == time { @poll(timer.id) }
   }
 }
 
@@ -175,6 +186,7 @@ fn Cluster.start(edit self, action: Action) {
     }
     :scan(scan) => {
       @scan_count += 1
+      @open_scans.add(@scan_count)
       @record(:scan_started(@scan_count, scan))
       @start_page(ReadId { scan: @scan_count, page: 1 }, scan)
     }
@@ -253,6 +265,7 @@ fn Cluster.start_page(edit self, id: ReadId, scan: Scan) {
   require scan.replicas.all(replica => replica < @stores.size)
 
   page_read = PageRead.new(scan.query, scan.replicas.size, @now + @page_timeout)
+  @timers.set(id, page_read.deadline)
   @reads[id] = OpenRead { scan, page_read }
   if @down.has(:coordinator) { @fail_read(id, :coordinator_down) } else { @poll(id) }
 }
@@ -278,6 +291,7 @@ fn Cluster.take_reply(edit self, id: ReadId, replica: Size, reply: Reply) {
 fn Cluster.poll(edit self, id: ReadId) {
   edit open = @reads.get(id) else panic("only an open read is polled")
   sends = open.page_read.poll(@now)
+  @timers.set(id, open.page_read.next_poll())
   scan = open.scan
   match open.page_read.status {
     :fetching | :repairing(_) => for send in sends {
@@ -303,10 +317,13 @@ fn Cluster.poll(edit self, id: ReadId) {
 
       event = Event.page(id, page, rest is none)
       _ = @reads.swap_remove(id)
+      @timers.cancel(id)
       @record(event)
       if rest is some(span) and not scan.is_one_page {
         next = Scan { ..scan, query: Query { ..scan.query, span } }
         @start_page(ReadId { ..id, page: id.page + 1 }, next)
+      } else {
+        @open_scans.swap_remove(id.scan)
       }
     }
   }
@@ -318,5 +335,7 @@ fn Cluster.fail_read(edit self, id: ReadId, failure: Failure) {
   }
 
   open = @reads.swap_remove(id) else panic("only an open read can fail")
+  @timers.cancel(id)
+  @open_scans.swap_remove(id.scan)
   @record(:failed(id, open.scan.query.span, failure))
 }

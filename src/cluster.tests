@@ -124,3 +124,24 @@ test "each step starts when the one above it has ended, and an `after` holds up 
   starts = entries.filter(entry => entry.event is :restarted(_) | :scan_started(_, _))
   expect starts.map(entry => entry.time) == [37ms, 130ms, 150ms, 1h + 30ms]
 }
+
+test "a step waits for its own scan, and for no other" {
+  entries = entries_of([
+    :run(:write(put_each([1, 2, 3], 1), [0, 1])),
+    :after(5ms, scan_by(1)),  // This is the second to start, and it ends at 75ms.
+    :run(scan_by(2)),         // It runs from 10ms to 50ms.
+    :run(:restart(:coordinator)),
+  ])
+  expect entries.has(Entry { time: 50ms, event: :restarted(:coordinator) })
+  expect entries.last() is some(Entry { time: end, event: :page(_, _, true) }) and end == 75ms
+}
+
+test "scans that time out together all do so before the next step" {
+  events = events_of([
+    :run(:crash(:replica(1))),
+    :after(0ms, scan_by(1)),
+    :run(scan_by(1)),
+    :run(:crash(:coordinator)),
+  ])
+  expect failures(events) == [:timed_out([1]), :timed_out([1])]
+}
