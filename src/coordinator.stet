@@ -175,8 +175,8 @@ fn PageRead.reason_to_send(self, source: Size) -> Reason {
 fn PageRead.fetch_more(edit self) {
   proved require @status is :fetching
 
-  for source in 0..@peers.size {
-    if @peers[source] is :idle and @merge.next_fetch(source) is some(query) {
+  for source, fetch in @merge.next_fetches() {
+    if @peers[source] is :idle and fetch is some(query) {
       @peers[source] = :waiting(:fetch(query))
       @sent_at[source] = none
     }

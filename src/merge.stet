@@ -148,15 +148,16 @@ pub fn Merge.page(self) -> Page? {
   Page { span, rows: changes.rows }
 }
 
-// Returns what to ask a replica while there's no page, or none if another one is further behind.
-pub fn Merge.next_fetch(self, source: Size) -> Query? {
-  require source < @views.size
+// Returns what to ask each replica while there's no page, or none for one that's ahead of another.
+pub fn Merge.next_fetches(self) -> List<Query?> {
+  least_far = @answered()?.last
+  List.filled_by(@views.size, source => {
+    view = @views[source]
+    if view.through != least_far { return none }
 
-  view = @views[source]
-  if view.through is some(through) and @answered()?.last != through { return none }
-
-  // Asking for as much as it has sent so far crosses a long run of deleted rows in few trips.
-  Query { span: try @unanswered(source), limit: max(@query.limit, view.received) }
+    // Asking for as much as it has sent so far crosses a long run of deleted rows in few trips.
+    Query { span: try @unanswered(source), limit: max(@query.limit, view.received) }
+  })
 }
 
 // Returns what a replica lacks among the keys that all have answered for. Beyond those, its silence

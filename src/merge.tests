@@ -4,7 +4,7 @@ fn merge_of_two(limit: Int) -> Merge { Merge.new(Query { span: span(0, 99), limi
 
 // Answers the fetch that the merge wants from this replica next.
 fn Merge.hear(edit self, source: Size, replica: Store) {
-  query = @next_fetch(source) else panic("nothing is wanted from this replica")
+  query = @next_fetches()[source] else panic("nothing is wanted from this replica")
   expect @add(source, replica.answer(query))
 }
 
@@ -12,7 +12,7 @@ test "there's no page until every replica has answered" {
   var merge = merge_of_two(2)
   merge.hear(0, store_of([put_each([1, 2, 3], 1)]))
   expect merge.page() is none
-  expect merge.next_fetch(0) is none
+  expect merge.next_fetches()[0] is none
 
   merge.hear(1, store_of([put(2, 2, "new")]))
   expect merge.page() == Page { span: span(0, 2), rows: put(1, 1).rows + put(2, 2, "new").rows }
@@ -25,8 +25,8 @@ test "a row waits while a replica that's full of deleted rows may have one befor
   merge.hear(0, missed_insert)
   merge.hear(1, missed_deletion)
   expect merge.page() is none
-  expect merge.next_fetch(0) is none
-  expect merge.next_fetch(1) == Query { span: span(3, 99), limit: 2 }
+  expect merge.next_fetches()[0] is none
+  expect merge.next_fetches()[1] == Query { span: span(3, 99), limit: 2 }
 
   merge.hear(1, missed_deletion)
   expect merge.page() == Page { span: span(0, 8), rows: put_each([3, 8], 1).rows }
@@ -39,7 +39,7 @@ test "a page is short only once every replica has reached the end" {
   merge.hear(0, deleted)
   for limit in [2, 2, 4] {
     expect merge.page() is none
-    expect merge.next_fetch(1)?.limit == limit
+    expect merge.next_fetches()[1]?.limit == limit
     merge.hear(1, stale)
   }
 
