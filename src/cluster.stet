@@ -137,6 +137,7 @@ fn Cluster.record(edit self, take event: Event) {
 
   claim identical(@promises, (old @promises).after(event, @now + @page_timeout, @stores))
   claim identical(self, Cluster { ..old self, promises: @promises, log: @log })
+  claim @log == old @log + [Entry { time: @now, event: old event }]
 
   @promises = proof_only(@promises.after(event, @now + @page_timeout, @stores))
   @log.push(Entry { time: @now, event })
@@ -216,11 +217,22 @@ fn Cluster.start(edit self, action: Action) {
 fn Cluster.send(edit self, message: Message) {
   proved require @may_carry(message)
 
+  // What's promised of a request that's reported also holds of the one that's really sent.
+  proved require if message.body is :request(id, request) {
+    @promises.allow_request(id, message.replica, request, @stores)
+  }
+
   if not @network.send(@now, message) { @record(:lost(message.body.kind(), message.replica, none)) }
 }
 
 fn Cluster.deliver(edit self, message: Message) {
   proved require @may_carry(message)
+
+  // A replica that's up takes just what a write or a repair carries.
+  claim if message.body is :write(changes) | :request(_, :repair(changes))
+      and not (old @down).has(:replica(message.replica)) {
+    @stores[message.replica].is_merge_of((old @stores)[message.replica], changes)
+  }
 
   Message { replica: at, body } = message
   receiver: Node = if body is :reply(_, _) { :coordinator } else { :replica(at) }

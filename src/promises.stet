@@ -5,7 +5,7 @@
 // It never looks at the coordinator's state, so it can't share a mistake with that.
 import ./events { Event }
 import ./merge { Page }
-import ./messages { ReadId, Scan }
+import ./messages { ReadId, Request, Scan }
 import ./records { Changes, Row, Span, in_key_order }
 import ./store { Store }
 
@@ -37,11 +37,7 @@ pub spec fn Promises.of_page(self, id: ReadId) -> Promise? {
 pub spec fn Promises.allow(self, event: Event, now: Duration, stores: [Store]) -> Bool {
   match event {
     :scan_started(number, _) => @of_scan(number) is none
-    :sent(id, replica, request, _) => {
-      @of_page(id) is some(promise)
-        and promise.scan.replicas.has(replica)
-        and if request is :repair(changes) { promise.is_harmless(changes, stores) }
-    }
+    :sent(id, replica, request, _) => @allow_request(id, replica, request, stores)
     :page(id, page, is_last) => {
       @of_page(id) is some(promise)
         and now <= promise.deadline
@@ -56,6 +52,19 @@ pub spec fn Promises.allow(self, event: Event, now: Duration, stores: [Store]) -
     }
     else => true
   }
+}
+
+// A request only goes to a replica that its scan named.
+pub spec fn Promises.allow_request(
+  self,
+  id: ReadId,
+  replica: Size,
+  request: Request,
+  stores: [Store],
+) -> Bool {
+  @of_page(id) is some(promise)
+    and promise.scan.replicas.has(replica)
+    and if request is :repair(changes) { promise.is_harmless(changes, stores) }
 }
 
 // Returns the promises that follow an event. If it starts a page, that's due by `deadline`.
