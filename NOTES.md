@@ -27,7 +27,8 @@ SPEC.md leaves these open. Each has the answer that the program gives today.
   or for as much as that replica has already sent for this page if that's more.
 - A request with no reply is sent again every 100ms, until the page's timeout.
 - Each page has the timeout that was set when it started. A reply that arrives just as that runs
-  out still counts.
+  out still counts, but nothing more is sent then. So a timeout may name a replica whose extra fetch
+  or repair there was no time to send, and `timeout 0ms` fails every page.
 - Repairs cover the keys that every consulted replica has answered for, which may go past the page.
   A replica that wasn't consulted isn't repaired.
 - A scan isn't a snapshot. A write that lands during it may be seen in whole, in part or not at all.
@@ -37,6 +38,8 @@ SPEC.md leaves these open. Each has the answer that the program gives today.
   for the longest delay. Writes don't go through the coordinator.
 - A replica keeps its data through a crash, and loses the messages that arrive while it's down. A
   crash of the coordinator fails the pages in progress at once.
+- A `drop` replaces what's left of an earlier one for the same kind and replica.
 - Deletions are remembered forever.
+- The clock stops after about 36,500 simulated years, and every page from then on times out.
 - A script is checked in full before any of it runs. A TIME has to fit in 32 bits of milliseconds,
   which is about 49 days. A `put` of more rows than fit in memory stops the program with code 102.

@@ -32,7 +32,8 @@ With no file, the script is read from standard input. The same script and seed g
 It exits with 1 if a page failed, 2 if the script or the options are wrong, and 3 if output was lost.
 
 ## Scripts
-A line has one step, and `#` starts a comment. Keys are 64-bit integers, and a value is one word.
+A line has one step. A word that begins with `#` starts a comment, so `x#1` is an ordinary word.
+Keys are 64-bit integers, and a value is one word.
 KEYS is `5`, `3..7` (which includes both ends), `3..`, `..7` or `..`. TIME is like `50ms` or `2s`.
 Without `on`, a step uses every replica.
 

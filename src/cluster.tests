@@ -89,6 +89,16 @@ test "every reply that arrives just at the deadline counts" {
   expect pages(events_of([agreed, :run(:set_timeout(20ms)), :run(scan_by(1))])) == [[1], [2], [3]]
 }
 
+test "nothing is sent at the deadline, and the timeout names who was still needed" {
+  stale = Step.run(:write(put(1, 1), [0]))
+  events = events_of([stale, :run(:set_timeout(20ms)), :run(scan_by(2))])
+  expect repair_count(events) == 0 and failures(events) == [:timed_out([1])]
+
+  at_once = events_of([:run(:set_timeout(0ms)), :run(scan_by(2))])
+  expect not at_once.any(event => event is :sent(_, _, _, _))
+  expect failures(at_once) == [:timed_out([0, 1])]
+}
+
 test "a later page has a whole timeout of its own, and no more" {
   timeout = each(70ms, 5s)
   entries = entries_of([

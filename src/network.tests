@@ -42,3 +42,10 @@ test "a drop loses just so many messages of one kind, for one replica" {
   expect not network.send(0ms, write_to(1)) and not network.send(0ms, write_to(1))
   expect network.send(0ms, write_to(1))
 }
+
+test "a drop replaces what's left of an earlier one" {
+  var network = Network.new(1)
+  network.inject(:drop(:write, 0, 3))
+  network.inject(:drop(:write, 0, 1))
+  expect not network.send(0ms, write_to(0)) and network.send(0ms, write_to(0))
+}

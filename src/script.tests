@@ -38,6 +38,10 @@ test "a scan reads every key from every replica, twenty at a time, unless it say
   ]
 }
 
+test "only a word that begins with # starts a comment" {
+  expect steps_of("put 1 x#1 #on b") == [:run(:write(put(1, 1, "x#1"), [0, 1]))]
+}
+
 test "faults and times" {
   expect steps_of("loss 5%\nduplicates 100%\ndelay 1ms 2s\ndrop 2 ack b\ntimeout 3s") == [
     :run(:inject(:loss(5))),
