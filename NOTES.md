@@ -9,6 +9,15 @@ SPEC.md leaves these open. Each has the answer that the program gives today.
   their corrections, and it fails if they don't in time. That's what makes rule 5 hold.
 - **Which replicas are consulted?** The ones that the scan names, or else all of them. A silent one
   is never dropped or swapped for another.
+- **Should a page that runs out of time repair what it has read so far?** It doesn't: repairs start
+  only once the page is certain. So a page that can't cross a long run of deleted rows within its
+  timeout fails the same way every time, with no fault, until the timeout is raised. With the
+  defaults, 100,000 such rows are enough if four stale replicas differ slightly, since they take
+  turns at extra fetches. Repairing early would let a retry get further, and asking every replica
+  that's short at once would take fewer trips but fetch more.
+- **Will scripts have thousands of wide deletions that remove little?** It's assumed that they won't.
+  A deletion visits each row and earlier deletion in its range, even those that are newer. 20,000 of
+  them over 20,000 newer rows take about half a minute. An index by timestamp would avoid that.
 
 ## Rules that must always hold
 1. I'm shown a row only after every consulted replica has answered past its key.

@@ -74,8 +74,10 @@ of them in one place, and `Cluster.record` has to prove it of each event.
 These hold of a replica and of a repair, for any rows and deletions.
 - A range deletion removes exactly the older rows within its bounds, whichever arrives first.
 - A replica's answer has all that it holds as far as it reaches.
+- When a write or a repair arrives at a replica that's up, it takes just what that carries.
 - A repair has all that its replica lacked among the keys that everyone answered for. It has no row
   that the answers didn't, removes nothing that they didn't, and can't undo a newer write.
+- A repair is only sent to a consulted replica, and has nothing that would be news to all of them.
 
 The proofs stop at the cluster's events, and say what may be reported, not that anything is. A
 cluster that never answered would meet them. They share the code's `Row.replaces` and
@@ -98,11 +100,12 @@ that exist. The proofs rely on these checks, which stop the program if they fail
 
 Random runs on one to six replicas, with overlapping scans, writes, faults and changing timeouts,
 are checked event by event against a plain model of the rules. The model works out each page's
-replicas, range, size and deadline from what was asked for. A script runs a million rows through
-the built program.
+replicas, range, size and deadline from what was asked for. Scripts run a million rows through the
+built program, and check that it stays quick with 40,000 scans at once or 3,000 replicas.
 
 ## The code
 The nodes' rules use no clock or network of their own. They're in src/: `records`, `tombstones` and
 `store` hold data, `replica` answers, `merge` decides pages, extra fetches and corrections, and
-`coordinator` runs one page's read. `network` and `cluster` simulate, and `script`, `report` and
-`main` are the command. `promises` and `proofs/cluster` are only for the prover, and never run.
+`coordinator` runs one page's read. `network`, `timers` and `cluster` simulate, and `script`,
+`report` and `main` are the command. `promises` and `proofs/cluster` are only for the prover, and
+never run.
