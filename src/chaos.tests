@@ -76,6 +76,14 @@ fn some_steps(seed: Int, count: ReplicaCount, has_outages: Bool) -> List<Step> {
   steps
 }
 
+// Replicas that disagree, and a timeout that allows just a few round trips, or parts of them.
+fn hurried_start(edit rng: Rng, count: ReplicaCount) -> List<Step> {
+  old_rows = put_each(List.filled_by(key_count, key => key), 0)
+  var steps: List<Step> = [:run(:write(old_rows, all_replicas(count)))]
+  for _ in 0..rng.between(1, 6) { steps.push(:run(some_write(edit rng, count))) }
+  steps + [:run(:set_timeout(10ms * rng.between(2, 7)))]
+}
+
 fn actions_of(steps: [Step]) -> List<Action> {
   steps.filter_map(step => match step {
     :run(action) | :after(_, action) => action
@@ -108,6 +116,17 @@ fn expect_writes_arrived(events: [Event], replica: Size) {
   expect missed <= events.count(event => event is :lost(:write, to, _) and to == replica)
 }
 
+// The same goes for a repair, even if its page has failed.
+fn expect_repairs_arrived(events: [Event], replica: Size) {
+  missed = events.count(event => {
+    event is :sent(_, to, :repair(changes), :first)
+      and to == replica
+      and not events.has(:stored(replica, changes))
+  })
+
+  expect missed <= events.count(event => event is :lost(:repair, to, _) and to == replica)
+}
+
 fn checked_events(steps: [Step], seed: Int, count: ReplicaCount) -> List<Event> {
   var cluster = Cluster.new(count, seed), model = Model.new(count), events = List<Event>()
   cluster.run(steps, entry => {
@@ -117,7 +136,11 @@ fn checked_events(steps: [Step], seed: Int, count: ReplicaCount) -> List<Event> 
 
   expect model.is_idle()
   expect_steps_were_taken(steps, events)
-  for replica in all_replicas(count) { expect_writes_arrived(events, replica) }
+  for replica in all_replicas(count) {
+    expect_writes_arrived(events, replica)
+    expect_repairs_arrived(events, replica)
+  }
+
   events
 }
 
@@ -147,6 +170,47 @@ test "given time, every scan ends, and one full scan leaves the replicas the sam
   // Replicas that agree only need an extra fetch for deletions that don't fit in one answer.
   expect shown[0].deletions.size > 3
     or not rescan.any(event => event is :sent(_, _, _, :extra_fetch))
+}
+
+test "hurried scans follow the rules, however late their repairs arrive" (
+  seed: Int,
+  count: ReplicaCount,
+) {
+  set_time_limit(120s)
+  var rng = random.new(seed)
+  var steps = hurried_start(edit rng, count)
+  steps.push(:run(:inject(:duplicates(30))))
+  steps.push(:run(:inject(:loss(rng.below(10)))))
+  for _ in 0..6 {
+    // A scan often runs with one delay, and sends its last repairs with a much longer one.
+    slow = Delay { min_ms: 0, max_ms: 300 }
+    steps.push(:run(:inject(:delay(Delay { min_ms: u32(rng.between(9, 10)), max_ms: 10 }))))
+    steps.push(:after(10ms * rng.below(8), :inject(:delay(slow))))
+    steps.push(:after(10ms * rng.below(8), some_write(edit rng, count)))
+    if rng.chance(0.3) { steps.push(:after(0ms, some_scan(edit rng, count))) }
+    steps.push(:run(some_scan(edit rng, count)))
+  }
+
+  _ = checked_events(steps + [:wait(1s), :run(:show)], seed, count)
+}
+
+test "with no faults, retries end in a page unless there are too many deletions to cross" (
+  seed: Int,
+  count: ReplicaCount,
+) {
+  set_time_limit(120s)
+  var rng = random.new(seed)
+  query = Query { span: all_keys, limit: rng.between(1, 4) }
+  retry = Step.run(:scan(Scan { query, replicas: all_replicas(count), is_one_page: true }))
+
+  // Each try that fails has to get at least one key further.
+  steps = hurried_start(edit rng, count) + List.filled(key_count + 2, retry) + [:run(:show)]
+  events = checked_events(steps, seed, count)
+  outcomes = events.filter(event => event is :page(_, _, _) | :failed(_, _, _))
+  expect outcomes.last() is some(:page(_, _, _)) or events.all(event => match event {
+    :contents(_, changes) => changes.deletions.size >= query.limit
+    else => true
+  })
 }
 
 test "the random runs reach the hard cases" {

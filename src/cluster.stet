@@ -342,8 +342,11 @@ fn Cluster.poll(edit self, id: ReadId) {
 }
 
 fn Cluster.fail_read(edit self, id: ReadId, failure: Failure) {
+  // What a page has read isn't wasted when it times out.
   proved require if failure is :timed_out(_) {
-    @reads.get(id) is some(open) and open.page_read.status is :timed_out
+    @reads.get(id) is some(open)
+      and open.page_read.status is :timed_out
+      and open.is_passed_on(id, @network, @stores)
   }
 
   open = @reads.swap_remove(id) else panic("only an open read can fail")

@@ -2,7 +2,7 @@
 // any that breaks one. It keeps every change in a list, and uses none of the program's logic.
 // It works out what each page has to be from the scan that was asked for.
 import ./coordinator { Reason }
-import ./events { Entry, Failure, Node }
+import ./events { Entry, Event, Failure, Node }
 import ./merge { Page }
 import ./messages { ReadId, Reply, Request, Scan }
 import ./records { Changes, Key, Row, Span }
@@ -43,6 +43,8 @@ data Reading {
   pending: Map<Size, Pending> = Map(),
   last_heard_at: Duration,  // When its latest reply came, or else when it started.
   answers: List<(Size, Excerpt)> = [],
+  repairs: Map<Size, Changes> = Map(),
+  repaired_at_deadline: List<Size> = [],
 }
 
 // Returns the first key that a replica hasn't answered for.
@@ -62,12 +64,15 @@ fn Reading.frontier(self) -> i128 {
 
 fn Reading.heard(self) -> List<Changes> { @answers.map(((_, answer)) => answer.changes) }
 
+fn Reading.heard_from(self, replica: Size) -> List<Changes> {
+  @answers.filter(((from, _)) => from == replica).map(((_, answer)) => answer.changes)
+}
+
 fn Reading.expect_right_extra_fetch(self, replica: Size, query: Query) {
   expect query.span.first == @next_key(replica) and query.span.first == @frontier()
   expect query.span.last == @scan.query.span.last
 
-  own = @answers.filter(((from, _)) => from == replica).map(((_, answer)) => answer.changes)
-  received = own.sum(changes => changes.rows.size + changes.deletions.size)
+  received = @heard_from(replica).sum(changes => changes.rows.size + changes.deletions.size)
   expect query.limit == max(@scan.query.limit, received)
 }
 
@@ -91,6 +96,7 @@ pub type Model {
   histories: List<List<Changes>>,
   scan_count: Int = 0,
   readings: Map<ReadId, Reading> = Map(),
+  failing: ReadId? = none,  // A page that has sent a repair at its deadline, and has yet to fail.
 }
 
 pub fn Model.new(replica_count: Size) -> Model {
@@ -102,6 +108,7 @@ pub fn Model.is_idle(self) -> Bool { @readings.is_empty() }
 
 pub fn Model.observe(edit self, entry: Entry) {
   if entry.time != @now { @pass_time(entry.time) }
+  if @failing is some(id) { expect is_part_of_timeout(entry.event, id) }
   match entry.event {
     :wrote(changes, replicas) => {
       @written.push(changes)
@@ -132,6 +139,14 @@ pub fn Model.observe(edit self, entry: Entry) {
   }
 }
 
+fn is_part_of_timeout(event: Event, failing: ReadId) -> Bool {
+  match event {
+    :sent(id, _, :repair(_), :first) | :failed(id, _, :timed_out(_)) => id == failing
+    :lost(:repair, _, none) => true
+    else => false
+  }
+}
+
 // Nothing that's owed may be put off.
 fn Model.pass_time(edit self, time: Duration) {
   expect time > @now
@@ -155,17 +170,25 @@ fn Model.start_page(edit self, id: ReadId, scan: Scan) {
 
 fn Model.see_request(edit self, id: ReadId, replica: Size, request: Request, reason: Reason) {
   edit reading = @readings.get(id) else panic("a request was sent for no read")
-  expect not @down.has(:coordinator) and @now < reading.deadline
+  expect not @down.has(:coordinator) and @now <= reading.deadline
   expect reading.scan.replicas.has(replica)
   match (request, reason) {
     (_, :resend) => {}
     (:fetch(query), :first) => expect query == reading.scan.query
     (:fetch(query), :extra_fetch) => reading.expect_right_extra_fetch(replica, query)
     (:repair(changes), _) => {
-      expect reason is :first
+      expect reason is :first and reading.repairs.put(replica, changes) is none
       reading.expect_right_repair(changes)
       @addressed.push((replica, changes))
     }
+  }
+
+  // Only repairs go out at the deadline, and nothing waits for them.
+  if @now == reading.deadline {
+    expect request is :repair(_) and reason is :first
+    reading.repaired_at_deadline.push(replica)
+    @failing = id
+    return
   }
 
   earlier = reading.pending.put(replica, Pending { request, resend_at: @now + 100ms })
@@ -217,11 +240,40 @@ fn Model.see_failure(edit self, id: ReadId, unread: Span, failure: Failure) {
 
   :timed_out(awaited) = failure else return
   expect @now == reading.deadline
+  @failing = none
+  @expect_nothing_wasted(reading)
   if reading.pending.is_empty() {
     // It had more to ask, but no time was left to send that.
     expect reading.last_heard_at == @now and not awaited.is_empty()
   } else {
     expect awaited == reading.scan.replicas.filter(replica => reading.pending.has(replica))
+  }
+}
+
+// Rule 7: once the repairs of a page that timed out arrive, nothing that it read is news to any of
+// its replicas, among the keys that they all answered for. One that lacked nothing was sent
+// nothing.
+fn Model.expect_nothing_wasted(self, reading: Reading) {
+  replicas = reading.scan.replicas
+  late = reading.repaired_at_deadline
+  expect late == replicas.filter(replica => late.has(replica))
+
+  first = reading.scan.query.span.first
+  if reading.frontier() == first {
+    expect reading.repairs.is_empty()
+    return
+  }
+
+  answered = Span { first, last: Int(reading.frontier() - 1) }
+  heard = reading.heard()
+  at_start = replicas.flat_map(replica => copy @histories[replica][..reading.started_at[replica]])
+  for replica in replicas {
+    was_stale = cells(reading.heard_from(replica), answered) != cells(heard, answered)
+    expect reading.repairs.has(replica) == was_stale
+
+    var repaired = copy @histories[replica]
+    if reading.repairs.get(replica) is some(repair) { repaired.push(repair) }
+    expect cells(repaired + heard + at_start, answered) == cells(repaired, answered)
   }
 }
 

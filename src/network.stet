@@ -21,6 +21,7 @@ pub type Network {
   to_drop: Map<(Kind, Size), Size> = Map(),
   in_flight: SortedMap<(Duration, Int), Message>,  // By time of arrival, and then by order sent.
   sent: Int = 0,
+  history: ProofOnly<List<Message>> = proof_only([]),
 }
   claim @in_flight.is_valid()
 
@@ -28,6 +29,9 @@ pub spec fn Network.carries(self, message: Message) -> Bool {
   opaque
   any key: (Duration, Int) { @in_flight.get(key) == message }
 }
+
+// Whether `message` was ever sent, even if it was lost or has arrived.
+pub spec fn Network.was_sent(self, message: Message) -> Bool { @history.has(message) }
 
 pub fn Network.new(seed: Int) -> Network {
   claim every message: Message { not result.carries(message) }
@@ -53,6 +57,7 @@ pub fn Network.send(edit self, now: Duration, message: Message) -> Bool {
     if @carries(other) { other == message or (old self).carries(other) }
   }
 
+  @history = proof_only(@history + [message])
   if edit @to_drop.get((message.body.kind(), message.replica)) is some(count) and count > 0 {
     count -= 1
     return false

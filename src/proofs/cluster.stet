@@ -127,6 +127,18 @@ spec fn will_catch_up(store: Store, repair: Changes, merge: Merge) -> Bool {
   }
 }
 
+// Rule 7: each consulted replica has caught up with what the page has read, or else has been sent
+// a repair that will see to that.
+spec fn OpenRead.is_passed_on(self, id: ReadId, network: Network, stores: [Store]) -> Bool {
+  every replica in @scan.replicas {
+    replica < stores.size
+      and (has_caught_up(stores[replica], @page_read.merge) or any repair: Changes {
+        network.was_sent(Message { replica, body: :request(id, :repair(repair)) })
+          and will_catch_up(stores[replica], repair, @page_read.merge)
+      })
+  }
+}
+
 spec fn OpenRead.has_true_acks(self, stores: [Store]) -> Bool {
   every source, replica in @scan.replicas {
     if @page_read.peers.get(source) is some(:repaired) {
