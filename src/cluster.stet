@@ -2,7 +2,7 @@
 part proofs/cluster
 
 import sorted { SortedMap }
-import ./coordinator { PageRead }
+import ./coordinator { PageRead, Send }
 import ./events { Entry, Event, Failure, Node }
 import ./messages { Message, ReadId, Reply, Scan }
 import ./network { Fault, Network }
@@ -306,19 +306,11 @@ fn Cluster.poll(edit self, id: ReadId) {
   @timers.set(id, open.page_read.next_poll())
   scan = open.scan
   match open.page_read.status {
-    :fetching | :repairing(_) => for send in sends {
-      replica = scan.replicas[send.to]
-      proof if send.request is :repair(changes)
-          and @reads.get(id) is some(current)
-          and @promises.of_page(id) is some(promise) {
-        correction_is_right(current.page_read.merge, send.to, changes, promise, @stores)
-      }
-
-      @record(:sent(id, replica, send.request, send.reason))
-      @send(Message { replica, body: :request(id, send.request) })
-    }
+    :fetching | :repairing(_) => @send_requests(id, scan.replicas, sends)
     :timed_out => {
-      @fail_read(id, :timed_out(open.page_read.awaited().map(source => scan.replicas[source])))
+      awaited = open.page_read.awaited().map(source => scan.replicas[source])
+      @send_requests(id, scan.replicas, sends)
+      @fail_read(id, :timed_out(awaited))
     }
     :done(page) => {
       rest = scan.query.span.after(page.span.last)
@@ -338,6 +330,20 @@ fn Cluster.poll(edit self, id: ReadId) {
         @open_scans.swap_remove(id.scan)
       }
     }
+  }
+}
+
+fn Cluster.send_requests(edit self, id: ReadId, consulted: [Size], sends: [Send]) {
+  for send in sends {
+    replica = consulted[send.to]
+    proof if send.request is :repair(changes)
+        and @reads.get(id) is some(open)
+        and @promises.of_page(id) is some(promise) {
+      correction_is_right(open.page_read.merge, send.to, changes, promise, @stores)
+    }
+
+    @record(:sent(id, replica, send.request, send.reason))
+    @send(Message { replica, body: :request(id, send.request) })
   }
 }
 

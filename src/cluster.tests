@@ -89,14 +89,43 @@ test "every reply that arrives just at the deadline counts" {
   expect pages(events_of([agreed, :run(:set_timeout(20ms)), :run(scan_by(1))])) == [[1], [2], [3]]
 }
 
-test "nothing is sent at the deadline, and the timeout names who was still needed" {
+test "only repairs are sent at the deadline, and the timeout names who was still needed" {
   stale = Step.run(:write(put(1, 1), [0]))
   events = events_of([stale, :run(:set_timeout(20ms)), :run(scan_by(2))])
-  expect repair_count(events) == 0 and failures(events) == [:timed_out([1])]
+  expect repair_count(events) == 1 and failures(events) == [:timed_out([1])]
+
+  // Replica 1 is due an extra fetch, and gets just a repair.
+  unfilled = events_of(disagreement() + [:run(:set_timeout(20ms)), :run(scan_by(2))])
+  expect not unfilled.any(event => event is :sent(_, _, _, :extra_fetch))
+  expect repair_count(unfilled) == 1 and failures(unfilled) == [:timed_out([1])]
 
   at_once = events_of([:run(:set_timeout(0ms)), :run(scan_by(2))])
   expect not at_once.any(event => event is :sent(_, _, _, _))
   expect failures(at_once) == [:timed_out([0, 1])]
+}
+
+test "a crash of the coordinator just at the deadline sends no repair" {
+  hurry: List<Step> = [:run(:set_timeout(30ms)), :after(30ms, :crash(:coordinator))]
+  events = events_of(disagreement() + hurry + [:run(scan_by(2))])
+  expect repair_count(events) == 0 and failures(events) == [:coordinator_down]
+}
+
+test "a failed page's repair can't undo the writes that overtake it" {
+  events = events_of([
+    :run(:write(put_each([1, 2], 1), [0])),
+    :run(:write(delete(3, 4, 2), [0])),
+    :run(:set_timeout(20ms)),
+    :after(15ms, :inject(:delay(network.Delay { min_ms: 5000, max_ms: 5000 }))),
+    :run(scan_by(9)),
+    :run(:inject(:delay(network.Delay { min_ms: 10, max_ms: 10 }))),
+    :run(:write(put_each([1, 3], 3), [1])),
+    :run(:write(delete(2, 2, 3), [1])),
+    :wait(5s),
+    :run(:show),
+  ])
+  deletions = delete(2, 2, 3).deletions + delete(3, 4, 2).deletions
+  expect failures(events) == [:timed_out([1])]
+  expect events.last() == :contents(1, Changes { ..put_each([1, 3], 3), deletions })
 }
 
 test "a later page has a whole timeout of its own, and no more" {

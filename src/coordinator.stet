@@ -1,5 +1,6 @@
 // The rules that the coordinator follows to read one page: fetch until the page is certain, repair
-// the stale replicas, and only then return it. Its caller carries the messages and keeps the time.
+// the stale replicas, and only then return it. If time runs out, repair what was read, and fail.
+// Its caller carries the messages and keeps the time.
 import ./merge { Merge, Page }
 import ./messages { Reply, Request }
 import ./records { Changes }
@@ -28,7 +29,7 @@ pub type PageRead {
   claim @peers.size == @merge.views.size and @sent_at.size == @peers.size
   claim if @status is :repairing(page) | :done(page) { @merge.justifies(page) }
 
-  // No repair is sent until the page is certain, and each is just the replica's correction.
+  // No repair is awaited until the page is certain, and each is just the replica's correction.
   claim if @status is :fetching {
     every peer in @peers { peer is :idle | :waiting(:fetch(_)) }
   }
@@ -116,18 +117,27 @@ pub fn PageRead.receive(edit self, source: Size, reply: Reply) -> Bool {
   true
 }
 
-// Returns the requests to send now. Call it after `new` and `receive`, and at `next_poll`.
+// Returns the requests to send now, which are its last repairs if it has just timed out. Call it
+// after `new` and `receive`, and at `next_poll`.
 pub fn PageRead.poll(edit self, now: Duration) -> List<Send> {
   // Time passing never makes a page. It only ends the read with a failure, at the deadline.
   claim @status
     == if now >= @deadline and not (old self).is_over() { :timed_out } else { old @status }
   claim identical(self, PageRead { ..old self, status: @status, sent_at: @sent_at })
   claim every send in result {
-    send.to < @peers.size and @peers[send.to] == :waiting(send.request)
+    send.to < @peers.size
+      and if now < @deadline {
+        @peers[send.to] == :waiting(send.request)
+      } else {
+        send.request is :repair(changes) and @merge.is_correction(send.to, changes)
+      }
   }
 
-  if now >= @deadline and not @is_over() { @status = :timed_out }
   if @is_over() { return [] }
+  if now >= @deadline {
+    @status = :timed_out
+    return @unsent_repairs()
+  }
 
   var sends = List<Send>()
   for source, peer in @peers {
@@ -170,6 +180,23 @@ fn PageRead.reason_to_send(self, source: Size) -> Reason {
   if @sent_at[source] is not none { return :resend }
   has_answered = @merge.views[source].through is not none
   if @status is :fetching and has_answered { :extra_fetch } else { :first }
+}
+
+fn PageRead.has_sent_repair(self, source: Size) -> Bool {
+  @peers[source] is :waiting(:repair(_)) | :repaired and @sent_at[source] is not none
+}
+
+// Returns a repair for each stale replica that hasn't been sent one, even if there's no page yet.
+fn PageRead.unsent_repairs(self) -> List<Send> {
+  var sends = List<Send>()
+  for source in 0..@peers.size {
+    if @has_sent_repair(source) { continue }
+    correction = @merge.correction(source)
+    if correction.is_empty() { continue }
+    sends.push(Send { to: source, request: :repair(correction), reason: :first })
+  }
+
+  sends
 }
 
 fn PageRead.fetch_more(edit self) {

@@ -58,12 +58,18 @@ test "an extra fetch, a repair or an ack gives a read no more time" {
 
   // The replies are two answers, the answer to an extra fetch, and one of the two acks.
   var unanswered = List<Send>()
-  for reply_count in 0..each(0..=4) {
+  replies = each(0..=4)
+  for reply_count in 0..replies {
     unanswered.append(page_read.poll(10ms * reply_count))
     page_read.exchange([unanswered.remove(0)], edit stores)
   }
 
   _ = page_read.poll(49ms)
   expect not page_read.is_over() and page_read.next_poll() == 50ms
-  expect page_read.poll(50ms).is_empty() and page_read.status == :timed_out
+
+  // With fewer replies nothing was read, and with more the repairs have been sent.
+  repair = Send { to: 1, request: :repair(delete(1, 2, 2)), reason: :first }
+  last_sends: List<Send> = if replies == 2 { [repair] } else { [] }
+  expect page_read.poll(50ms) == last_sends and page_read.status == :timed_out
+  expect page_read.poll(150ms).is_empty()
 }
