@@ -83,14 +83,25 @@ pub type Cluster {
     if @network.carries(message) { is_sound_repair(message, @reads, @stores) }
   }
 
+  // Whatever a read has to send is sent before anything else happens.
+  claim every method {
+    if (old self).is_settled() { @is_settled() }
+  }
+
 pub fn Cluster.new(replica_count: Size, seed: Int) -> Cluster {
+  claim result.is_settled()
+
   stores = List.filled(replica_count, Store.new())
   Cluster { stores, network: Network.new(seed), scheduled: SortedMap() }
 }
 
 // Takes each step, and goes on until nothing is left to happen. Tells `observe` of every event.
 pub fn Cluster.run<E>(edit self, steps: [Step], observe: fn(Entry) fails E) {
+  proved require @is_settled()
+
   for step in steps {
+    invariant @is_settled()
+
     var until = @now, awaited_scan: Int? = none
     match step {
       :run(action) => {
@@ -107,6 +118,8 @@ pub fn Cluster.run<E>(edit self, steps: [Step], observe: fn(Entry) fails E) {
 
     while @next_time() is some(time)
         and (time <= until or (awaited_scan is some(number) and @open_scans.has(number))) {
+      invariant @is_settled()
+
       @advance(time)
       @flush(observe)
     }
@@ -116,6 +129,8 @@ pub fn Cluster.run<E>(edit self, steps: [Step], observe: fn(Entry) fails E) {
   }
 
   while @next_time() is some(time) {
+    invariant @is_settled()
+
     @advance(time)
     @flush(observe)
   }
@@ -158,6 +173,7 @@ fn Cluster.next_time(self) -> Duration? {
 // Does what's due next. Timers come last, so a reply that arrives at the deadline counts.
 fn Cluster.advance(edit self, time: Duration) {
   require time >= @now
+  proved require @is_settled()
   proved require every id: ReadId {
     if @reads.get(id) is some(open) { time <= open.page_read.deadline }
   }
@@ -173,12 +189,17 @@ fn Cluster.advance(edit self, time: Duration) {
 }
 
 fn Cluster.start(edit self, action: Action) {
+  proved require @is_settled()
+
   // The scan that's promised is the one that was asked for.
   claim if action is :scan(scan) {
     any Cluster.record(_, event) returned _ {
       event is :scan_started(_, started) and started == scan
     }
   }
+
+  // A crash sends nothing, even if it fails some pages.
+  claim if action is :crash(_) { identical(@network, old @network) }
 
   match action {
     :write(changes, replicas) => {
@@ -222,10 +243,17 @@ fn Cluster.send(edit self, message: Message) {
     @promises.allow_request(id, message.replica, request, @stores)
   }
 
+  claim identical(self, Cluster { ..old self, network: @network, log: @log })
+  claim @network.was_sent(message)
+  claim every other: Message {
+    if (old @network).was_sent(other) { @network.was_sent(other) }
+  }
+
   if not @network.send(@now, message) { @record(:lost(message.body.kind(), message.replica, none)) }
 }
 
 fn Cluster.deliver(edit self, message: Message) {
+  proved require @is_settled()
   proved require @may_carry(message)
 
   // A replica that's up takes just what a write or a repair carries.
@@ -266,6 +294,7 @@ fn Cluster.deliver(edit self, message: Message) {
 
 // allow(slow-guard): starting a page goes through its replicas anyway.
 fn Cluster.start_page(edit self, id: ReadId, scan: Scan) {
+  proved require @is_settled()
   proved require @promises.of_page(id) is some(promise)
     and is_promised(scan, promise)
     and promise.deadline == @now + @page_timeout
@@ -283,6 +312,7 @@ fn Cluster.start_page(edit self, id: ReadId, scan: Scan) {
 }
 
 fn Cluster.take_reply(edit self, id: ReadId, replica: Size, reply: Reply) {
+  proved require @is_settled()
   proved require @may_carry(Message { replica, body: :reply(id, reply) })
 
   edit open = @reads.get(id) else return  // That read is over.
@@ -301,6 +331,8 @@ fn Cluster.take_reply(edit self, id: ReadId, replica: Size, reply: Reply) {
 
 // Sends what a read has to send. If it's over, reports that, and starts the scan's next page.
 fn Cluster.poll(edit self, id: ReadId) {
+  proved require @is_settled()
+
   edit open = @reads.get(id) else panic("only an open read is polled")
   sends = open.page_read.poll(@now)
   @timers.set(id, open.page_read.next_poll())
@@ -310,6 +342,10 @@ fn Cluster.poll(edit self, id: ReadId) {
     :timed_out => {
       awaited = open.page_read.awaited().map(source => scan.replicas[source])
       @send_requests(id, scan.replicas, sends)
+      proof if @reads.get(id) is some(failed) and @promises.of_page(id) is some(promise) {
+        timeout_passes_on(failed, id, sends, promise, @network, @stores)
+      }
+
       @fail_read(id, :timed_out(awaited))
     }
     :done(page) => {
@@ -334,6 +370,25 @@ fn Cluster.poll(edit self, id: ReadId) {
 }
 
 fn Cluster.send_requests(edit self, id: ReadId, consulted: [Size], sends: [Send]) {
+  proved require @reads.get(id) is some(open)
+    and consulted == open.scan.replicas
+    and every send in sends {
+      send.to < consulted.size
+        and if send.request is :repair(changes) {
+          open.page_read.status is not :fetching
+            and open.page_read.merge.is_correction(send.to, changes)
+        }
+    }
+
+  claim identical(self, Cluster { ..old self, network: @network, log: @log })
+  claim every send in sends {
+    @network.was_sent(Message { replica: consulted[send.to], body: :request(id, send.request) })
+  }
+
+  claim every other: Message {
+    if (old @network).was_sent(other) { @network.was_sent(other) }
+  }
+
   for send in sends {
     replica = consulted[send.to]
     proof if send.request is :repair(changes)
@@ -353,6 +408,11 @@ fn Cluster.fail_read(edit self, id: ReadId, failure: Failure) {
     @reads.get(id) is some(open)
       and open.page_read.status is :timed_out
       and open.is_passed_on(id, @network, @stores)
+  }
+
+  claim identical(@network, old @network) and identical(@stores, old @stores)
+  claim every other: ReadId {
+    identical(@reads.get(other), if other == id { none } else { (old @reads).get(other) })
   }
 
   open = @reads.swap_remove(id) else panic("only an open read can fail")

@@ -52,10 +52,27 @@ pub type PageRead {
   // The deadline is for the whole page, with its extra fetches and repairs, so nothing moves it.
   claim every method { @deadline == old @deadline }
 
+// Returns the repair that `poll` has given out for a replica, if that's yet to be confirmed.
+pub spec fn PageRead.unconfirmed(self, source: Size) -> Changes? {
+  some(:waiting(:repair(changes))) = @peers.get(source) else return none
+  if @sent_at[source] is none { none } else { changes }
+}
+
+// Whether each replica has been sent its correction, or gets one of `sends`, or lacks nothing.
+pub spec fn PageRead.leaves_none_stale(self, sends: [Send]) -> Bool {
+  every source in 0..@peers.size {
+    @peers[source] is :repaired
+      or (@unconfirmed(source) is some(repair) and @merge.is_correction(source, repair))
+      or (any send in sends { send.to == source })
+      or @merge.is_correction(source, Changes {})
+  }
+}
+
 pub fn PageRead.new(query: Query, replica_count: Size, deadline: Duration) -> PageRead {
   require replica_count >= 1
   claim result.status is :fetching and result.deadline == deadline
   claim identical(result.merge, Merge.new(query, replica_count))
+  claim every source: Size { result.unconfirmed(source) is none }
 
   PageRead {
     status: :fetching,
@@ -101,6 +118,11 @@ pub fn PageRead.receive(edit self, source: Size, reply: Reply) -> Bool {
     }
   }
 
+  // Only `poll` makes a repair count as sent.
+  claim every other: Size {
+    if @unconfirmed(other) is some(repair) { (old self).unconfirmed(other) == repair }
+  }
+
   match (@status, reply) {
     (:fetching, :answer(excerpt)) => {
       if not @merge.add(source, excerpt) { return false }
@@ -131,6 +153,20 @@ pub fn PageRead.poll(edit self, now: Duration) -> List<Send> {
       } else {
         send.request is :repair(changes) and @merge.is_correction(send.to, changes)
       }
+  }
+
+  claim every source: Size {
+    if @unconfirmed(source) is some(repair) and (old self).unconfirmed(source) != repair {
+      any send in result { send.to == source and send.request == :repair(repair) }
+    }
+  }
+
+  // A timeout repairs every stale replica, except those that were sent their repairs already.
+  claim if now >= @deadline and not (old self).is_over() { @leaves_none_stale(result) }
+  claim if now >= @deadline {
+    every send in result {
+      @peers[send.to] is not :repaired and (old self).unconfirmed(send.to) is none
+    }
   }
 
   if @is_over() { return [] }
@@ -183,7 +219,11 @@ fn PageRead.reason_to_send(self, source: Size) -> Reason {
 }
 
 fn PageRead.has_sent_repair(self, source: Size) -> Bool {
-  @peers[source] is :waiting(:repair(_)) | :repaired and @sent_at[source] is not none
+  match @peers[source] {
+    :repaired => true
+    :waiting(:repair(_)) => @sent_at[source] is not none
+    :idle | :waiting(:fetch(_)) => false
+  }
 }
 
 // Returns a repair for each stale replica that hasn't been sent one, even if there's no page yet.
@@ -213,6 +253,7 @@ fn PageRead.fetch_more(edit self) {
 fn PageRead.start_repairs(edit self, take page: Page) {
   proved require @merge.justifies(page)
   claim every peer in @peers { peer is not :repaired }
+  claim every time in @sent_at { time is none }
 
   for source in 0..@peers.size {
     correction = @merge.correction(source)

@@ -57,6 +57,11 @@ pub fn Network.send(edit self, now: Duration, message: Message) -> Bool {
     if @carries(other) { other == message or (old self).carries(other) }
   }
 
+  claim @was_sent(message)
+  claim every other: Message {
+    if (old self).was_sent(other) { @was_sent(other) }
+  }
+
   @history = proof_only(@history + [message])
   if edit @to_drop.get((message.body.kind(), message.replica)) is some(count) and count > 0 {
     count -= 1

@@ -139,6 +139,24 @@ spec fn OpenRead.is_passed_on(self, id: ReadId, network: Network, stores: [Store
   }
 }
 
+// Whether no open read has timed out, and each repair that one is waiting on was really sent. This
+// can't be one of Cluster's own claims, since it's false in the middle of `poll`.
+pub spec fn Cluster.is_settled(self) -> Bool {
+  every id: ReadId {
+    if @reads.get(id) is some(open) {
+      open.page_read.status is not :timed_out and open.has_sent_repairs(id, @network)
+    }
+  }
+}
+
+spec fn OpenRead.has_sent_repairs(self, id: ReadId, network: Network) -> Bool {
+  every source, replica in @scan.replicas {
+    if @page_read.unconfirmed(source) is some(repair) {
+      network.was_sent(Message { replica, body: :request(id, :repair(repair)) })
+    }
+  }
+}
+
 spec fn OpenRead.has_true_acks(self, stores: [Store]) -> Bool {
   every source, replica in @scan.replicas {
     if @page_read.peers.get(source) is some(:repaired) {
@@ -311,4 +329,64 @@ proof fn page_is_repaired(open: OpenRead, page: Page, promise: Promise, stores: 
       correction_is_right(merge, source, Changes {}, promise, stores)
     }
   }
+}
+
+proof fn timeout_passes_on(
+  open: OpenRead,
+  id: ReadId,
+  sends: [Send],
+  promise: Promise,
+  network: Network,
+  stores: [Store],
+) {
+  spec merge = open.page_read.merge
+
+  require is_faithful(merge, promise, stores), open.scan.replicas == promise.scan.replicas
+  require open.has_true_acks(stores), open.has_sent_repairs(id, network)
+  require open.page_read.leaves_none_stale(sends)
+  require every send in sends {
+    open.scan.replicas.get(send.to) is some(replica)
+      and network.was_sent(Message { replica, body: :request(id, send.request) })
+      and send.request is :repair(repair)
+      and merge.is_correction(send.to, repair)
+  }
+
+  claim open.is_passed_on(id, network, stores)
+
+  prove every source, replica in open.scan.replicas {
+    replica < stores.size
+      and (has_caught_up(stores[replica], merge) or any repair: Changes {
+        network.was_sent(Message { replica, body: :request(id, :repair(repair)) })
+          and will_catch_up(stores[replica], repair, merge)
+      })
+  } by {
+    if open.page_read.unconfirmed(source) is some(repair) and merge.is_correction(source, repair) {
+      correction_is_right(merge, source, repair, promise, stores)
+    } else if sends.first_where(send => send.to == source)?.request is some(:repair(repair)) {
+      correction_is_right(merge, source, repair, promise, stores)
+    } else if merge.is_correction(source, Changes {}) {
+      correction_is_right(merge, source, Changes {}, promise, stores)
+    }
+  }
+}
+
+// However much the replicas have taken since a repair was sent, it's still enough, it still has
+// nothing that's news to them all, and it undoes nothing.
+pub proof fn late_repair_is_right(
+  merge: Merge,
+  promise: Promise,
+  repair: Changes,
+  when_sent: [Store],
+  later: [Store],
+  at: Size,
+  repaired: Store,
+) {
+  require at < when_sent.size, will_catch_up(when_sent[at], repair, merge)
+  require promise.is_harmless(repair, when_sent), all_follow(later, when_sent)
+  require at < later.size, repaired.is_merge_of(later[at], repair)
+  claim has_caught_up(repaired, merge)
+  claim promise.is_harmless(repair, later)
+  claim follows(repaired, later[at])
+
+  repair_catches_up(later[at], repaired, repair, merge)
 }
