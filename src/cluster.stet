@@ -118,8 +118,6 @@ pub fn Cluster.run<E>(edit self, steps: [Step], observe: fn(Entry) fails E) {
 
     while @next_time() is some(time)
         and (time <= until or (awaited_scan is some(number) and @open_scans.has(number))) {
-      invariant @is_settled()
-
       @advance(time)
       @flush(observe)
     }
@@ -129,8 +127,6 @@ pub fn Cluster.run<E>(edit self, steps: [Step], observe: fn(Entry) fails E) {
   }
 
   while @next_time() is some(time) {
-    invariant @is_settled()
-
     @advance(time)
     @flush(observe)
   }

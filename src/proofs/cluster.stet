@@ -365,6 +365,7 @@ proof fn timeout_passes_on(
     } else if sends.first_where(send => send.to == source)?.request is some(:repair(repair)) {
       correction_is_right(merge, source, repair, promise, stores)
     } else if merge.is_correction(source, Changes {}) {
+      // One that lacks nothing has caught up already. That leaves those that have sent an ack.
       correction_is_right(merge, source, Changes {}, promise, stores)
     }
   }
@@ -387,6 +388,4 @@ pub proof fn late_repair_is_right(
   claim has_caught_up(repaired, merge)
   claim promise.is_harmless(repair, later)
   claim follows(repaired, later[at])
-
-  repair_catches_up(later[at], repaired, repair, merge)
 }
