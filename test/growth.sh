@@ -31,6 +31,16 @@ check 'overlapping scans' '100,000 pages, 0 failures'
 check 'scans that resend and time out' '0 pages, 20,000 failures'
 
 {
+  echo 'replicas a b'
+  echo 'put 1..100 x'
+  echo 'delete 1..98 on a'
+  echo 'timeout 50ms'
+  yes 'after 5ms page by 3' | head -n 40000
+} > in
+check 'scans that time out and repair' \
+  '0 pages, 40,000 failures, 80,000 extra fetches, 40,000 repairs'
+
+{
   echo 'replicas a b c'
   echo 'put 1..10 x'
   yes 'after 5ms scan by 2' | head -n 40000

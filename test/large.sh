@@ -47,6 +47,18 @@ test "$code" = 1
 grep -q 'FAILED: timed out waiting for b' out
 grep -q '^0 pages, 1 failure' out
 
+# Replicas that agree, with one more deletion than README.md says that a page can cross in 1s.
+# Retrying doesn't help, but a narrower range, a larger page and a longer timeout each do.
+code=0
+{
+  echo 'replicas a b'
+  seq -f 'delete %.0f' 2 2 81922
+  printf 'delay 40ms\nscan\nscan\nscan ..81920\nscan by 21\ntimeout 1040ms\nscan\n'
+} | "$PROGRAM" > out || code=$?
+test "$code" = 1
+test "$(grep -c 'scan [12] page 1 => FAILED' out)" = 2
+grep -q '^3 pages, 2 failures, .* 0 repairs' out
+
 # Output that can't be written exits with 3.
 code=0
 printf 'replicas a\nscan\n' | "$PROGRAM" > /dev/full 2> errors || code=$?
