@@ -28,6 +28,9 @@ page with a's rows 9 and 10 yet, since b may have a row before them, and it does
     110ms  scan 1 page 1 => 1=old 5=new 9=old 10=old (next key 11)
     130ms  scan 1 page 2 => 11=old 12=old (end)
 
+A page that runs out of time fails, but first sends the stale replicas what it has read so far. So
+scanning again gets further.
+
 With no file, the script is read from standard input. The same script and seed give the same run.
 It exits with 1 if a page failed, 2 if the script or the options are wrong, and 3 if output was lost.
 
@@ -53,6 +56,16 @@ Without `on`, a step uses every replica.
 | `wait TIME` | Lets time pass. |
 | `after TIME STEP` | Takes a step that much later, in the middle of the lines below. It can't be `wait` or `after`. |
 
+## Limits
+- **Retrying can't help if the replicas agree and a page has too many deletions to cross in time.**
+  Deletions are never forgotten, so there's nothing to repair, and each try fails in the same way.
+  Each round trip doubles how many separate deletions a page has crossed, starting from its size.
+  With `delay 40ms` and the other defaults, it can cross 40,960. Raise the `timeout`, ask for larger
+  pages with `by`, or scan a narrower range of keys at a time.
+- **Thousands of wide deletions over newer rows are slow.** A deletion visits each row and earlier
+  deletion in its range, even those that it spares. 20,000 of them over 20,000 newer rows take up to
+  about half a minute.
+
 ## What's proved
 These hold of every page and failure that the cluster reports, for any number of replicas and any
 writes, overlapping scans, crashes, and lost, late or repeated messages. src/promises.stet has most
@@ -70,6 +83,9 @@ of them in one place, and `Cluster.record` has to prove it of each event.
   No page is shown after it, and a timeout is reported just at it. Time passing never makes a page.
 - Once a page is shown, each replica that it consulted has caught up with its rows, and with all the
   rows and deletions that the others had in its range when it started.
+- When a page times out, each replica that it consulted has caught up with all that it had read,
+  among the keys that they had all answered for, or has been sent a repair that will see to that.
+- A crash sends nothing, and a page sends nothing once it has been shown or has failed.
 
 These hold of a replica and of a repair, for any rows and deletions.
 - A range deletion removes exactly the older rows within its bounds, whichever arrives first.
@@ -78,6 +94,7 @@ These hold of a replica and of a repair, for any rows and deletions.
 - A repair has all that its replica lacked among the keys that everyone answered for. It has no row
   that the answers didn't, removes nothing that they didn't, and can't undo a newer write.
 - A repair is only sent to a consulted replica, and has nothing that would be news to all of them.
+  That goes for a failed page's too, and a repair is as complete and as harmless if it arrives late.
 
 The proofs stop at the cluster's events, and say what may be reported, not that anything is. A
 cluster that never answered would meet them. They share the code's `Row.replaces` and
@@ -90,6 +107,8 @@ that exist. The proofs rely on these checks, which stop the program if they fail
 ## What's only tested
 - That a scan goes on to its end when its messages get through, that a reply just at the deadline
   counts, and that replicas which agree get no repairs.
+- That a timeout's repairs go out in the scan's order, and only to the replicas that lack something
+  and haven't been sent one. That with no faults, retries end in a page, within the limit above.
 - That the timeout is the one that the script last set, which replicas a timeout blames, and that
   the coordinator is down when a failure says so.
 - When requests are sent again, who gets an extra fetch and for how much, and how many deletions fit
