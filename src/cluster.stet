@@ -83,7 +83,7 @@ pub type Cluster {
     if @network.carries(message) { is_sound_repair(message, @reads, @stores) }
   }
 
-  // Whatever a read has to send is sent before anything else happens.
+  // A repair that a read counts as sent really was, so a timeout needn't send that one.
   claim every method {
     if (old self).is_settled() { @is_settled() }
   }
