@@ -1,7 +1,11 @@
 # Notes
 
 ## Open questions
-None.
+- **May a crash of the coordinator fail pages by number in a script without `need` too?** The ticket
+  on quorums says that it fails them by number, and also that such a script prints what it did
+  before, which isn't always by number. With `put 1..9 x`, `after 0ms scan by 1`,
+  `after 5ms scan by 1` and `after 22ms crash coordinator`, scan 2 fails before scan 1. So for now a
+  script with no `need` keeps the old order, and one with a `need` on any line goes by number.
 
 ## Rules that must always hold
 1. I'm shown a row only after every consulted replica has answered past its key.
@@ -12,13 +16,31 @@ None.
 5. Once I've seen a page, every replica that it consulted is at least as up to date as that page.
 6. A repair never invents a row, undoes a newer write or deletes more than someone asked for, even
    if its page has failed, and however late it arrives. It goes only to a consulted replica.
-7. When a page times out and its repairs get through, each replica that it consulted has caught up
-   with all that the page had read, among the keys that they had all answered for.
+7. When a page times out or starts over, and its repairs get through, each replica that it consulted
+   has caught up with all that the page had read, among the keys that they had all answered for.
+8. If W replicas confirmed a write, a page that starts later needs R, and R + W exceeds the number
+   of replicas, then that page reflects the write, whatever is lost, delayed, repeated or crashed.
+   It shows no row that the write replaced or deleted, and misses none that it put within the page's
+   range, unless that has been replaced or deleted.
+9. No replica counts twice toward `need`, and an ack confirms only the write or repair that it
+   answers.
+10. A script without `need` prints what it did before there was `need`, for any seed, and is no
+    slower.
 
 ## Other rules
 - A row survives a deletion with the same timestamp.
-- A scan consults the replicas that it names, or else all of them. A silent one is never dropped or
-  swapped for another.
+- A scan without `need` consults the replicas that it names, or else all of them. A silent one is
+  never dropped or swapped for another.
+- Each page of a scan with `need N` sends its first fetch to every listed replica, consults the first
+  N to answer, and sends the others nothing more. If fewer answer in time, it fails, names all that
+  haven't, and repairs nothing.
+- If more than N are listed, a page starts over when an extra fetch or a repair has had no reply for
+  half the page's timeout, rounded up to a millisecond, since it was first sent. A reply at that
+  instant still counts, no resend goes out then, and if it's the deadline the page fails instead.
+- A page that starts over sends the repairs that a timeout would, and moves the silent replicas, in
+  order, to the end of its scan's list. It forgets what it read, ignores replies to all that it sent
+  before, and sends first fetches again. Its deadline stays, so it can only start over once.
+- Replicas are sent to, and named, in the list's current order, and not in the order they replied.
 - A page waits for its repairs, and fails if they aren't confirmed in time.
 - An answer has no more rows than the fetch asked for, and no more deletions than that either. So
   a page that crosses many deletions takes extra fetches even if the replicas agree.
@@ -39,10 +61,17 @@ None.
 - A scan isn't a snapshot. A write that lands during it may be seen in whole, in part or not at all.
 - A full page may be followed by an empty last one, if the replicas hadn't yet answered to the end.
 - A failed page ends its scan, and names the keys that are left. Repairs that it had sent still apply.
-- A write is sent once, so a replica that's down or loses the message misses it. The next line waits
-  for the longest delay. Writes don't go through the coordinator.
+- A write without `need` is sent once, so a replica that's down or loses the message misses it. The
+  next line waits for the longest delay. It doesn't go through the coordinator, and has no number.
+- A write with `need N` goes through the coordinator, and ends at the Nth replica's ack. The next
+  line waits until it ends. Until then it goes again every 100ms to those not heard from, and an ack
+  that arrives just then saves its resend. Nothing is sent once it has ended.
+- Such a write times out as a page does, so `timeout 0ms` fails it and sends nothing. A write that
+  fails isn't undone, and may be stored later.
+- When timers tie, writes come before pages, each by number. So they do when the coordinator
+  crashes, but see the open question.
 - A replica keeps its data through a crash, and loses the messages that arrive while it's down. A
-  crash of the coordinator fails the pages in progress at once, and sends no repairs.
+  crash of the coordinator fails the writes and pages in progress at once, and sends no repairs.
 - A `drop` replaces what's left of an earlier one for the same kind and replica.
 - Deletions are remembered forever. Thousands of wide ones over newer rows may be slow.
 - The clock stops after about 36,500 simulated years, and every page from then on times out.
