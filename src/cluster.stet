@@ -39,7 +39,7 @@ pub type Cluster {
   down: Set<Node> = Set(),
   // This is all the coordinator's state, and a crash loses it.
   reads: Map<ReadId, OpenRead> = Map(),
-  timers: Timers = Timers.new(),
+  timers: Timers<ReadId> = Timers.new(),
   open_scans: Set<Int> = Set(),  // The numbers of the scans that haven't ended.
   scan_count: Int = 0,
   scheduled: SortedMap<(Duration, Int), Action>,  // By time, and then by order scheduled.

@@ -14,6 +14,8 @@ pub data Scan { query: Query, replicas: List<Size>, is_one_page: Bool = false }
 // crashes. Otherwise a late reply could be taken for one to a newer read.
 pub data ReadId { scan: Int, page: Int }
 
+ReadId is Ordered
+
 // A write comes straight from a client. It's sent once and isn't confirmed, which is how replicas
 // come to disagree.
 pub type Body = write(Changes) | request(ReadId, Request) | reply(ReadId, Reply)

@@ -1,45 +1,48 @@
-// When each open read is next to be polled. The earliest is found without looking at the others.
+// When each open read or write is next to be polled. The earliest is found without looking at the
+// others.
 import sorted { SortedMap }
-import ./messages { ReadId }
 
-pub data Timer { time: Duration, id: ReadId }
+pub data Timer<Id> { time: Duration, id: Id }
 
-pub type Timers { times: Map<ReadId, Duration>, queue: SortedMap<(Duration, Int, Int), ()> }
+pub type Timers<Id: Key + Ordered + Plain> {
+  times: Map<Id, Duration>,
+  queue: SortedMap<(Duration, Id), ()>,
+}
   claim @queue.is_valid()
-  claim every id: ReadId {
-    if @times.get(id) is some(time) { @queue.has((time, id.scan, id.page)) }
+  claim every id: Id {
+    if @times.get(id) is some(time) { @queue.has((time, id)) }
   }
 
-pub fn Timers.new() -> Timers { Timers { times: Map(), queue: SortedMap() } }
+pub fn Timers.new() -> Timers<Id> { Timers { times: Map(), queue: SortedMap() } }
 
-pub fn Timers.time_of(self, id: ReadId) -> Duration? { @times.get(id) }
+pub fn Timers.time_of(self, id: Id) -> Duration? { @times.get(id) }
 
-// Returns the earliest timer. Of those that tie, it's the one whose scan started first.
-pub fn Timers.first(self) -> Timer? {
-  claim every id: ReadId {
+// Returns the earliest timer. Of those that tie, it's the one with the least id.
+pub fn Timers.first(self) -> Timer<Id>? {
+  claim every id: Id {
     if @time_of(id) is some(time) { result is some(timer) and timer.time <= time }
   }
 
-  (time, scan, page) = (try @queue.first()).key
-  Timer { time, id: ReadId { scan, page } }
+  (time, id) = (try @queue.first()).key
+  Timer { time, id }
 }
 
-// Sets a read's timer, in place of any that it had.
-pub fn Timers.set(edit self, id: ReadId, time: Duration) {
-  claim every other: ReadId {
+// Sets a timer, in place of any that this id had.
+pub fn Timers.set(edit self, id: Id, time: Duration) {
+  claim every other: Id {
     @time_of(other) == if other == id { time } else { (old self).time_of(other) }
   }
 
   @cancel(id)
-  _ = @queue.put((time, id.scan, id.page), ())
+  _ = @queue.put((time, id), ())
   @times[id] = time
 }
 
-pub fn Timers.cancel(edit self, id: ReadId) {
-  claim every other: ReadId {
+pub fn Timers.cancel(edit self, id: Id) {
+  claim every other: Id {
     @time_of(other) == if other == id { none } else { (old self).time_of(other) }
   }
 
   time = @times.swap_remove(id) else return
-  _ = @queue.remove((time, id.scan, id.page))
+  _ = @queue.remove((time, id))
 }

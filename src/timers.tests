@@ -1,7 +1,9 @@
+import ./messages { ReadId }
+
 fn read_of(scan: Int) -> ReadId { ReadId { scan, page: 1 } }
 
 test "the earliest timer is first, and the older scan breaks a tie" {
-  var timers = Timers.new()
+  var timers = Timers<ReadId>.new()
   timers.set(read_of(3), 5ms)
   timers.set(read_of(1), 9ms)
   timers.set(read_of(2), 5ms)
@@ -9,7 +11,7 @@ test "the earliest timer is first, and the older scan breaks a tie" {
 }
 
 test "a timer that's moved or canceled leaves nothing behind" {
-  var timers = Timers.new()
+  var timers = Timers<ReadId>.new()
   timers.set(read_of(1), 5ms)
   timers.set(read_of(1), 9ms)
   expect timers.first() == Timer { time: 9ms, id: read_of(1) }
