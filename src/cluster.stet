@@ -4,16 +4,18 @@ part proofs/cluster
 import sorted { SortedMap }
 import ./coordinator { PageRead, Send }
 import ./events { Entry, Event, Failure, Node }
-import ./messages { Message, ReadId, Reply, Scan }
+import ./messages { Message, ReadId, Reply, Scan, Write }
 import ./network { Fault, Network }
 import ./promises { Promise, Promises }
 import ./records { Changes, all_keys }
 import ./replica
 import ./store { Query, Store }
 import ./timers { Timers }
+import ./writer { OpenWrite }
 
 pub type Action =
   | write(Changes, replicas: List<Size>)
+  | quorum_write(Write)
   | scan(Scan)
   | crash(Node)
   | restart(Node)
@@ -35,13 +37,16 @@ pub type Cluster {
   stores: List<Store>,
   network: Network,
   now: Duration = 0ms,
-  page_timeout: Timeout = 1s,
+  timeout: Timeout = 1s,
   down: Set<Node> = Set(),
   // This is all the coordinator's state, and a crash loses it.
   reads: Map<ReadId, OpenRead> = Map(),
-  timers: Timers<ReadId> = Timers.new(),
+  read_timers: Timers<ReadId> = Timers.new(),
+  writes: Map<Int, OpenWrite> = Map(),
+  write_timers: Timers<Int> = Timers.new(),
   open_scans: Set<Int> = Set(),  // The numbers of the scans that haven't ended.
   scan_count: Int = 0,
+  write_count: Int = 0,
   scheduled: SortedMap<(Duration, Int), Action>,  // By time, and then by order scheduled.
   scheduled_count: Int = 0,
   log: List<Entry> = [],
@@ -58,7 +63,7 @@ pub type Cluster {
   // Each open read will be polled by its deadline.
   claim every id: ReadId {
     if @reads.get(id) is some(open) {
-      @timers.time_of(id) is some(time) and time <= open.page_read.deadline
+      @read_timers.time_of(id) is some(time) and time <= open.page_read.deadline
     }
   }
 
@@ -102,11 +107,12 @@ pub fn Cluster.run<E>(edit self, steps: [Step], observe: fn(Entry) fails E) {
   for step in steps {
     invariant @is_settled()
 
-    var until = @now, awaited_scan: Int? = none
+    var until = @now, awaited_scan: Int? = none, awaited_write: Int? = none
     match step {
       :run(action) => {
         @start(action)
         if action is :write(_, _) { until += @network.longest_delay() }
+        if action is :quorum_write(_) { awaited_write = @write_count }
         if action is :scan(_) { awaited_scan = @scan_count }
       }
       :after(delay, action) => {
@@ -117,7 +123,9 @@ pub fn Cluster.run<E>(edit self, steps: [Step], observe: fn(Entry) fails E) {
     }
 
     while @next_time() is some(time)
-        and (time <= until or (awaited_scan is some(number) and @open_scans.has(number))) {
+        and (time <= until
+          or (awaited_scan is some(number) and @open_scans.has(number))
+          or (awaited_write is some(number) and @writes.has(number))) {
       @advance(time)
       @flush(observe)
     }
@@ -146,11 +154,11 @@ fn Cluster.record(edit self, take event: Event) {
     }
   }
 
-  claim identical(@promises, (old @promises).after(event, @now + @page_timeout, @stores))
+  claim identical(@promises, (old @promises).after(event, @now + @timeout, @stores))
   claim identical(self, Cluster { ..old self, promises: @promises, log: @log })
   claim @log == old @log + [Entry { time: @now, event: old event }]
 
-  @promises = proof_only(@promises.after(event, @now + @page_timeout, @stores))
+  @promises = proof_only(@promises.after(event, @now + @timeout, @stores))
   @log.push(Entry { time: @now, event })
 }
 
@@ -160,7 +168,8 @@ fn Cluster.next_time(self) -> Duration? {
   }
 
   var times = List<Duration>()
-  if @timers.first() is some(timer) { times.push(timer.time) }
+  if @write_timers.first() is some(timer) { times.push(timer.time) }
+  if @read_timers.first() is some(timer) { times.push(timer.time) }
   if @network.next_arrival() is some(time) { times.push(time) }
   if @scheduled.first() is some(entry) { times.push(entry.key.0) }
   times.min()
@@ -180,7 +189,8 @@ fn Cluster.advance(edit self, time: Duration) {
   } else if @network.receive(time) is some(message) {
     @deliver(message)
   } else {
-    while @timers.first() is some(timer) and timer.time == time { @poll(timer.id) }
+    while @write_timers.first() is some(timer) and timer.time == time { @poll_write(timer.id) }
+    while @read_timers.first() is some(timer) and timer.time == time { @poll(timer.id) }
   }
 }
 
@@ -202,6 +212,7 @@ fn Cluster.start(edit self, action: Action) {
       @record(:wrote(changes, replicas))
       for replica in replicas { @send(Message { replica, body: :write(copy changes) }) }
     }
+    :quorum_write(write) => @start_write(write)
     :scan(scan) => {
       @scan_count += 1
       @open_scans.add(@scan_count)
@@ -212,6 +223,7 @@ fn Cluster.start(edit self, action: Action) {
       @down.add(node)
       @record(:crashed(node))
       if node is :coordinator {
+        for number in @writes.keys().sorted() { @fail_write(number, :coordinator_down) }
         for id in @reads.keys() { @fail_read(id, :coordinator_down) }
       }
     }
@@ -221,7 +233,7 @@ fn Cluster.start(edit self, action: Action) {
     }
     :inject(fault) => @network.inject(fault)
     :set_timeout(timeout) => {
-      @page_timeout = timeout
+      @timeout = timeout
       @record(:timeout_set(timeout))
     }
     :show => for replica in 0..@stores.size {
@@ -253,21 +265,27 @@ fn Cluster.deliver(edit self, message: Message) {
   proved require @may_carry(message)
 
   // A replica that's up takes just what a write or a repair carries.
-  claim if message.body is :write(changes) | :request(_, :repair(changes))
+  claim if message.body is :write(changes)
+        | :quorum_write(_, changes)
+        | :request(_, :repair(changes))
       and not (old @down).has(:replica(message.replica)) {
     @stores[message.replica].is_merge_of((old @stores)[message.replica], changes)
   }
 
   Message { replica: at, body } = message
-  receiver: Node = if body is :reply(_, _) { :coordinator } else { :replica(at) }
+  receiver: Node = if body is :reply(_, _) | :write_ack(_) { :coordinator } else { :replica(at) }
   if @down.has(receiver) { return @record(:lost(body.kind(), at, receiver)) }
 
   match body {
-    :write(changes) => {
+    :write(changes) | :quorum_write(_, changes) => {
       @stores[at].apply(changes)
       prove all_follow(@stores, old @stores)
       @record(:stored(at, changes))
+      if body is :quorum_write(number, _) {
+        @send(Message { replica: at, body: :write_ack(number) })
+      }
     }
+    :write_ack(number) => @take_write_ack(number, at)
     :request(id, request) => {
       reply = replica.respond(edit @stores[at], request)
       prove all_follow(@stores, old @stores)
@@ -288,12 +306,54 @@ fn Cluster.deliver(edit self, message: Message) {
   }
 }
 
+fn Cluster.start_write(edit self, write: Write) {
+  @write_count += 1
+  number = @write_count
+  @record(:write_started(number, write))
+  @writes[number] = OpenWrite.new(write, @now + @timeout)
+  if @down.has(:coordinator) {
+    @fail_write(number, :coordinator_down)
+  } else {
+    @poll_write(number, is_resend: false)
+  }
+}
+
+// Sends a write to the replicas that haven't been heard from, or fails it if it's out of time.
+fn Cluster.poll_write(edit self, number: Int, is_resend: Bool = true) {
+  open = @writes.get(number) else panic("only an open write is polled")
+  if @now >= open.deadline { return @fail_write(number, :timed_out(open.awaited())) }
+
+  @write_timers.set(number, open.next_poll(@now))
+  for replica in open.awaited() {
+    if is_resend { @record(:write_resent(number, replica)) }
+    @send(Message { replica, body: :quorum_write(number, copy open.write.changes) })
+  }
+}
+
+fn Cluster.take_write_ack(edit self, number: Int, replica: Size) {
+  edit open = @writes.get(number) else return  // That write is over.
+  if not open.receive_ack(replica) { return }
+  confirmed_by = open.confirmed_by()
+  @record(:write_acked(number, replica))
+
+  replicas = confirmed_by else return
+  _ = @writes.swap_remove(number)
+  @write_timers.cancel(number)
+  @record(:write_confirmed(number, replicas))
+}
+
+fn Cluster.fail_write(edit self, number: Int, failure: Failure) {
+  _ = @writes.swap_remove(number)
+  @write_timers.cancel(number)
+  @record(:write_failed(number, failure))
+}
+
 // allow(slow-guard): starting a page goes through its replicas anyway.
 fn Cluster.start_page(edit self, id: ReadId, scan: Scan) {
   proved require @is_settled()
   proved require @promises.of_page(id) is some(promise)
     and is_promised(scan, promise)
-    and promise.deadline == @now + @page_timeout
+    and promise.deadline == @now + @timeout
     and identical(promise.at_start, @stores)
   proved require every message: Message {
     if @network.carries(message) { read_of(message) != id }
@@ -301,8 +361,8 @@ fn Cluster.start_page(edit self, id: ReadId, scan: Scan) {
 
   require scan.replicas.all(replica => replica < @stores.size)
 
-  page_read = PageRead.new(scan.query, scan.replicas.size, @now + @page_timeout)
-  @timers.set(id, page_read.deadline)
+  page_read = PageRead.new(scan.query, scan.replicas.size, @now + @timeout)
+  @read_timers.set(id, page_read.deadline)
   @reads[id] = OpenRead { scan, page_read }
   if @down.has(:coordinator) { @fail_read(id, :coordinator_down) } else { @poll(id) }
 }
@@ -331,7 +391,7 @@ fn Cluster.poll(edit self, id: ReadId) {
 
   edit open = @reads.get(id) else panic("only an open read is polled")
   sends = open.page_read.poll(@now)
-  @timers.set(id, open.page_read.next_poll())
+  @read_timers.set(id, open.page_read.next_poll())
   scan = open.scan
   match open.page_read.status {
     :fetching | :repairing(_) => @send_requests(id, scan.replicas, sends)
@@ -353,7 +413,7 @@ fn Cluster.poll(edit self, id: ReadId) {
 
       event = Event.page(id, page, rest is none)
       _ = @reads.swap_remove(id)
-      @timers.cancel(id)
+      @read_timers.cancel(id)
       @record(event)
       if rest is some(span) and not scan.is_one_page {
         next = Scan { ..scan, query: Query { ..scan.query, span } }
@@ -412,7 +472,7 @@ fn Cluster.fail_read(edit self, id: ReadId, failure: Failure) {
   }
 
   open = @reads.swap_remove(id) else panic("only an open read can fail")
-  @timers.cancel(id)
+  @read_timers.cancel(id)
   @open_scans.swap_remove(id.scan)
   @record(:failed(id, open.scan.query.span, failure))
 }

@@ -1,7 +1,7 @@
 // What can be seen to happen in a simulated cluster.
 import ./coordinator { Reason }
 import ./merge { Page }
-import ./messages { Kind, ReadId, Reply, Request, Scan }
+import ./messages { Kind, ReadId, Reply, Request, Scan, Write }
 import ./records { Changes, Span }
 
 pub type Node = coordinator | replica(Size)
@@ -10,6 +10,11 @@ pub type Failure = timed_out(awaited: List<Size>) | coordinator_down
 
 pub type Event =
   | wrote(Changes, replicas: List<Size>)
+  | write_started(number: Int, Write)
+  | write_resent(number: Int, replica: Size)
+  | write_acked(number: Int, replica: Size)
+  | write_confirmed(number: Int, replicas: List<Size>)
+  | write_failed(number: Int, Failure)
   | stored(replica: Size, Changes)   // It took a write or a repair.
   | scan_started(number: Int, Scan)  // This is what the client asked for.
   | sent(ReadId, replica: Size, Request, Reason)

@@ -23,7 +23,7 @@ fn read_script(file: cli.FileOrDash?) -> Script {
   script.parse(bytes.utf8() else fail NotText {})
 }
 
-// Returns whether every page succeeded.
+// Returns whether every page, and every write with `need`, succeeded.
 fn run(plan: Script, options: Options) -> Bool {
   var cluster = Cluster.new(plan.replicas.size, options.seed)
   var report = Report.new(plan.replicas, options.verbose)

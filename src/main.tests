@@ -133,6 +133,12 @@ test "a scan consults and repairs all its replicas, however many there are" with
   })
 }
 
+fn expect_success(input: Str, stdout: Str) {
+  with_tool(() => {
+    expect run_command("", input: input) == CommandResult { stdout }
+  })
+}
+
 fn expect_failure(input: Str, stdout: Str) {
   with_tool(() => {
     expect run_command("", input: input) == CommandResult { exit_code: 1, stdout }
@@ -390,6 +396,97 @@ test "a later page that times out repairs what it has read too" with scenarios {
       140ms  a holds: put 1..2 x at 1, put 11..12 x at 1, delete 3..10 at 2
       140ms  b holds: put 1..2 x at 1, put 11..12 x at 1, delete 3..10 at 2
     2 pages, 2 failures, 2 extra fetches, 2 repairs, 0 resends, 0 lost messages
+
+    """
+  expect_failure(input, stdout)
+}
+
+test "a write is resent until it's confirmed or times out, and isn't undone" with scenarios {
+  input = """
+    replicas a b c
+    timeout 250ms
+    drop 1 write a
+    drop 1 ack b
+    put 1 x need 3
+    crash b
+    drop 9 ack c
+    put 2 y need 2
+    show
+    """
+  stdout = """
+        0ms  write 1 to a b c: put 1 x at 1
+        0ms  lost: write to a
+       10ms  lost: ack from b
+      100ms  write 1 resends to a
+      100ms  write 1 resends to b
+      120ms  write 1 => confirmed by a b c
+      120ms  b crashes
+      120ms  write 2 to a b c: put 2 y at 2
+      130ms  lost: write to b (b is down)
+      130ms  lost: ack from c
+      220ms  write 2 resends to b
+      220ms  write 2 resends to c
+      230ms  lost: write to b (b is down)
+      230ms  lost: ack from c
+      320ms  write 2 resends to b
+      320ms  write 2 resends to c
+      330ms  lost: write to b (b is down)
+      330ms  lost: ack from c
+      370ms  write 2 => FAILED: timed out waiting for b c
+      370ms  a holds: put 1 x at 1, put 2 y at 2
+      370ms  b holds: put 1 x at 1
+      370ms  c holds: put 1 x at 1, put 2 y at 2
+    0 pages, 1 failure, 0 extra fetches, 0 repairs, 6 resends, 8 lost messages
+
+    """
+  expect_failure(input, stdout)
+}
+
+test "an ack just at a write's resend saves it, and one just at the deadline counts"
+    with scenarios {
+  input = """
+    replicas a b c
+    delay 50ms
+    put 1 x need 3 on c a b
+    timeout 100ms
+    put 2 x need 2 on c a b
+    drop 1 ack a
+    put 3 x need 3 on c a b
+    timeout 0ms
+    put 4 x need 1 on b
+    """
+  stdout = """
+        0ms  write 1 to c a b: put 1 x at 1
+      100ms  write 1 => confirmed by c a b
+      100ms  write 2 to c a b: put 2 x at 2
+      200ms  write 2 => confirmed by c a
+      200ms  write 3 to c a b: put 3 x at 3
+      250ms  lost: ack from a
+      300ms  write 3 => FAILED: timed out waiting for a
+      300ms  write 4 to b: put 4 x at 4
+      300ms  write 4 => FAILED: timed out waiting for b
+    0 pages, 2 failures, 0 extra fetches, 0 repairs, 0 resends, 1 lost message
+
+    """
+  expect_failure(input, stdout)
+}
+
+test "a repeated ack, or one for an earlier write, confirms nothing" with scenarios {
+  input = """
+    replicas a b
+    duplicates 100%
+    timeout 50ms
+    put 1 x need 1
+    drop 1 write b
+    put 2 x need 2
+    """
+  stdout = """
+        0ms  write 1 to a b: put 1 x at 1
+       20ms  write 1 => confirmed by a
+       20ms  write 2 to a b: put 2 x at 2
+       20ms  lost: write to b
+       70ms  write 2 => FAILED: timed out waiting for b
+    0 pages, 1 failure, 0 extra fetches, 0 repairs, 0 resends, 1 lost message
 
     """
   expect_failure(input, stdout)

@@ -7,6 +7,12 @@ pub type Request = fetch(Query) | repair(Changes)
 
 pub type Reply = answer(Excerpt) | ack
 
+// How many replicas are enough.
+pub type Need = Int where it >= 1
+
+// A write that goes through the coordinator, and ends once `need` of these replicas confirm it.
+pub data Write { changes: Changes, replicas: List<Size>, need: Need }
+
 // Reads the query's span from these replicas, a page at a time. The query's limit is a page's size.
 pub data Scan { query: Query, replicas: List<Size>, is_one_page: Bool = false }
 
@@ -16,21 +22,26 @@ pub data ReadId { scan: Int, page: Int }
 
 ReadId is Ordered
 
-// A write comes straight from a client. It's sent once and isn't confirmed, which is how replicas
-// come to disagree.
-pub type Body = write(Changes) | request(ReadId, Request) | reply(ReadId, Reply)
+// A plain write comes straight from a client. It's sent once and isn't confirmed, which is how
+// replicas come to disagree. A quorum write's number, like a ReadId, is never used again.
+pub type Body =
+  | write(Changes)
+  | quorum_write(number: Int, Changes)
+  | write_ack(number: Int)
+  | request(ReadId, Request)
+  | reply(ReadId, Reply)
 
-// A reply is from `replica`, and any other message is to it.
+// A reply or an ack is from `replica`, and any other message is to it.
 pub data Message { replica: Size, body: Body }
 
 pub type Kind = write | fetch | answer | repair | ack
 
 pub fn Body.kind(self) -> Kind {
   match self {
-    :write(_) => :write
+    :write(_) | :quorum_write(_, _) => :write
     :request(_, :fetch(_)) => :fetch
     :request(_, :repair(_)) => :repair
     :reply(_, :answer(_)) => :answer
-    :reply(_, :ack) => :ack
+    :reply(_, :ack) | :write_ack(_) => :ack
   }
 }

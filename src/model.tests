@@ -114,6 +114,11 @@ pub fn Model.observe(edit self, entry: Entry) {
       @written.push(changes)
       for replica in replicas { @addressed.push((replica, changes)) }
     }
+    :write_started(_, _)
+      | :write_resent(_, _)
+      | :write_acked(_, _)
+      | :write_confirmed(_, _)
+      | :write_failed(_, _) => panic("the random runs have no writes with `need` yet")
     :stored(replica, changes) => {
       expect not @down.has(:replica(replica)) and @addressed.has((replica, changes))
       @expect_was_written(changes)

@@ -22,10 +22,10 @@ pub fn Report.new(names: [Text], is_verbose: Bool) -> Report { Report { names, i
 pub fn Report.add(edit self, entry: Entry) -> Text? {
   match entry.event {
     :page(_, _, _) => @pages += 1
-    :failed(_, _, _) => @failures += 1
+    :failed(_, _, _) | :write_failed(_, _) => @failures += 1
     :sent(_, _, _, :extra_fetch) => @extra_fetches += 1
     :sent(_, _, :repair(_), :first) => @repairs += 1
-    :sent(_, _, _, :resend) => @resends += 1
+    :sent(_, _, _, :resend) | :write_resent(_, _) => @resends += 1
     :lost(_, _, _) => @losses += 1
     else => {}
   }
@@ -50,7 +50,7 @@ pub fn Report.summary(self) -> Text {
 }
 
 fn is_routine(event: Event) -> Bool {
-  event is :stored(_, _) | :accepted(_, _, _) | :sent(_, _, :fetch(_), :first)
+  event is :stored(_, _) | :write_acked(_, _) | :accepted(_, _, _) | :sent(_, _, :fetch(_), :first)
 }
 
 // Returns none for an event that would only repeat a line of the script.
@@ -58,6 +58,13 @@ fn Report.describe(self, event: Event) -> Text? {
   match event {
     :scan_started(_, _) | :timeout_set(_) => none
     :wrote(changes, replicas) => "write to {@list(replicas)}: {changes_text(changes)}"
+    :write_started(number, write) => {
+      "write {number} to {@list(write.replicas)}: {changes_text(write.changes)}"
+    }
+    :write_resent(number, replica) => "write {number} resends to {@names[replica]}"
+    :write_acked(number, replica) => "write {number} hears from {@names[replica]}"
+    :write_confirmed(number, replicas) => "write {number} => confirmed by {@list(replicas)}"
+    :write_failed(number, failure) => "write {number} => FAILED: {@failure_text(failure)}"
     :stored(replica, changes) => "{@names[replica]} stores: {changes_text(changes)}"
     :sent(id, replica, request, :resend) => {
       "{id_text(id)} resends its {Body.request(id, request).kind()} to {@names[replica]}"

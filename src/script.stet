@@ -1,7 +1,7 @@
 // Reads a script, which has a step on each line. README.md describes them.
 import ./cluster { Action, Step }
 import ./events { Node }
-import ./messages { Kind, Scan }
+import ./messages { Kind, Need, Scan, Write }
 import ./network { Delay, Fault, Percent }
 import ./records { Changes, Deletion, Key, Row, Span, Timestamp, all_keys }
 import ./store { Limit, Query }
@@ -73,8 +73,8 @@ fn Parser.declare_replicas(edit self) {
 }
 
 fn Parser.action(edit self) -> Action {
-  if @skip("put") { return :write(@rows(), @chosen_replicas()) }
-  if @skip("delete") { return :write(@deletion(), @chosen_replicas()) }
+  if @skip("put") { return @write(@rows()) }
+  if @skip("delete") { return @write(@deletion()) }
   if @skip("scan") { return :scan(@scan(is_one_page: false)) }
   if @skip("page") { return :scan(@scan(is_one_page: true)) }
   if @skip("crash") { return :crash(@node()) }
@@ -86,6 +86,13 @@ fn Parser.action(edit self) -> Action {
   if @skip("timeout") { return :set_timeout(@duration()) }
   if @skip("show") { return :show }
   fail @expected("a step, such as put, delete or scan")
+}
+
+fn Parser.write(edit self, take changes: Changes) -> Action {
+  match take @quorum() {
+    (some(need), replicas) => :quorum_write(Write { changes, replicas, need })
+    (none, replicas) => :write(changes, replicas)
+  }
 }
 
 fn Parser.rows(edit self) -> Changes {
@@ -138,6 +145,20 @@ fn Parser.timestamp(edit self) -> Timestamp {
 
   @newest = max(@newest, time)
   time
+}
+
+// Reads `[need N] [on a b]`.
+fn Parser.quorum(edit self) -> (Need?, List<Size>) {
+  if not @skip("need") { return (none, @chosen_replicas()) }
+
+  need = @next("a number of replicas, 1 or more", word => Need.of(try word.to_int()))
+  replicas = @chosen_replicas()
+  if need > replicas.size {
+    listed = replicas.size.with_noun("replica", "replicas")
+    fail Mistake { problem: "`need {need}` is more than the {listed} listed" }
+  }
+
+  (need, replicas)
 }
 
 fn Parser.chosen_replicas(edit self) -> List<Size> {

@@ -27,6 +27,14 @@ test "a write is newer than those above it, unless it says otherwise" {
   ]
 }
 
+test "`need` goes just before `on`, and is an ordinary word anywhere else" {
+  expect steps_of("put 1 need need 2\ndelete 2 at 7 need 1 on b\nput 3 need") == [
+    :run(:quorum_write(Write { changes: put(1, 1, "need"), replicas: [0, 1], need: 2 })),
+    :run(:quorum_write(Write { changes: delete(2, 2, 7), replicas: [1], need: 1 })),
+    :run(:write(put(3, 8, "need"), [0, 1])),
+  ]
+}
+
 test "a scan reads every key from every replica, twenty at a time, unless it says otherwise" {
   expect steps_of("scan\npage 1..9 by 3 on b") == [
     :run(:scan(Scan { query: Query { span: all_keys, limit: 20 }, replicas: [0, 1] })),
@@ -63,6 +71,11 @@ test problem_with {
   "put 1 x at -1"                            => "expected a timestamp of 0 or more, but found `-1`"
   "put 1 x at 9223372036854775807\ndelete 1" => "no timestamp is newer than 9223372036854775807"
   "put 1 \u{1b}[2J"                          => "a word has a control character"
+  "put 1 x need 0"                           => "expected a number of replicas, 1 or more, but found `0`"
+  "put 1 x need 3"                           => "`need 3` is more than the 2 replicas listed"
+  "delete 1 need 2 on a"                     => "`need 2` is more than the 1 replica listed"
+  "delete 1 need 1 at 5"                     => "expected the end of the line, but found `at`"
+  "delete 1 on a need 1"                     => "expected the name of a replica, but found `need`"
   "scan by 0"                                => "expected a page size of 1 or more, but found `0`"
   "scan on"                                  => "expected the name of a replica, but found nothing"
   "scan on a a"                              => "a is named twice"

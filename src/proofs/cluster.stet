@@ -71,7 +71,7 @@ spec fn is_faithful(merge: Merge, promise: Promise, stores: [Store]) -> Bool {
 
 spec fn read_of(message: Message) -> ReadId? {
   match message.body {
-    :write(_) => none
+    :write(_) | :quorum_write(_, _) | :write_ack(_) => none
     :request(id, _) | :reply(id, _) => id
   }
 }
