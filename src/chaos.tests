@@ -2,7 +2,7 @@
 import random { Rng }
 import ./cluster { Action, Cluster, Step }
 import ./events { Event, Node }
-import ./messages { Scan }
+import ./messages { Scan, Write }
 import ./model { Model, key_count }
 import ./network { Delay }
 import ./records { Changes, Row, Span, all_keys }
@@ -84,6 +84,26 @@ fn hurried_start(edit rng: Rng, count: ReplicaCount) -> List<Step> {
   steps + [:run(:set_timeout(10ms * rng.between(2, 7)))]
 }
 
+// Gives most of the writes a `need`.
+fn with_needs(steps: [Step], seed: Int) -> List<Step> {
+  var rng = random.new(~seed)
+  steps.map(step => match step {
+    :run(action) => Step.run(with_need(edit rng, action))
+    :after(delay, action) => Step.after(delay, with_need(edit rng, action))
+    :wait(duration) => Step.wait(duration)
+  })
+}
+
+fn with_need(edit rng: Rng, action: Action) -> Action {
+  if rng.chance(0.2) { return action }
+  match action {
+    :write(changes, replicas) => {
+      :quorum_write(Write { changes, replicas, need: rng.between(1, replicas.size) })
+    }
+    else => action
+  }
+}
+
 fn actions_of(steps: [Step]) -> List<Action> {
   steps.filter_map(step => match step {
     :run(action) | :after(_, action) => action
@@ -93,9 +113,11 @@ fn actions_of(steps: [Step]) -> List<Action> {
 
 // The model learns what was asked for from the events, so they have to repeat the steps exactly.
 fn expect_steps_were_taken(steps: [Step], events: [Event]) {
-  asked = actions_of(steps).filter(action => action is :write(_, _) | :scan(_) | :set_timeout(_))
+  asked = actions_of(steps)
+    .filter(action => action is :write(_, _) | :quorum_write(_) | :scan(_) | :set_timeout(_))
   taken = events.filter_map(event => match event {
     :wrote(changes, replicas) => Action.write(changes, replicas)
+    :write_started(_, write) => Action.quorum_write(write)
     :scan_started(_, scan) => Action.scan(scan)
     :timeout_set(timeout) => Action.set_timeout(timeout)
     else => none
@@ -147,6 +169,11 @@ fn checked_events(steps: [Step], seed: Int, count: ReplicaCount) -> List<Event> 
 test "every page follows the rules, whatever fails" (seed: Int, count: ReplicaCount) {
   set_time_limit(120s)
   _ = checked_events(some_steps(seed, count, true) + [:run(:show)], seed, count)
+}
+
+test "steps with `need` follow the rules, whatever fails" (seed: Int, count: ReplicaCount) {
+  set_time_limit(120s)
+  _ = checked_events(with_needs(some_steps(seed, count, true), seed) + [:run(:show)], seed, count)
 }
 
 test "given time, every scan ends, and one full scan leaves the replicas the same" (
@@ -228,4 +255,18 @@ test "the random runs reach the hard cases" {
   expect events.any(event => event is :failed(_, _, :timed_out(_)))
   expect events.any(event => event is :failed(id, _, :timed_out(_)) and id.page > 1)
   expect events.any(event => event is :failed(_, _, :coordinator_down))
+}
+
+test "the random runs with `need` reach the hard cases" {
+  set_time_limit(120s)
+  var events = List<Event>()
+  for seed in 0..60 {
+    count = 1 + seed % 6
+    events.append(checked_events(with_needs(some_steps(seed, count, true), seed), seed, count))
+  }
+
+  expect events.count(event => event is :write_confirmed(_, replicas) and replicas.size > 1) >= 20
+  expect events.count(event => event is :write_resent(_, _)) >= 20
+  expect events.any(event => event is :write_failed(_, :timed_out(_)))
+  expect events.any(event => event is :write_failed(_, :coordinator_down))
 }

@@ -4,7 +4,7 @@
 import ./coordinator { Reason }
 import ./events { Entry, Event, Failure, Node }
 import ./merge { Page }
-import ./messages { ReadId, Reply, Request, Scan }
+import ./messages { ReadId, Reply, Request, Scan, Write }
 import ./records { Changes, Key, Row, Span }
 import ./store { Excerpt, Query }
 
@@ -87,6 +87,18 @@ fn Reading.expect_right_repair(self, repair: Changes) {
   }
 }
 
+// A write with `need` that hasn't ended.
+data Writing {
+  write: Write,
+  started_at: List<Size>,  // How long each replica's history was.
+  deadline: Duration,
+  resend_at: Map<Size, Duration>,  // It has just the replicas that haven't been heard from.
+}
+
+fn Writing.heard_from(self) -> List<Size> {
+  @write.replicas.filter(replica => not @resend_at.has(replica))
+}
+
 pub type Model {
   now: Duration = 0ms,
   timeout: Duration = 1s,
@@ -94,6 +106,8 @@ pub type Model {
   written: List<Changes> = [],
   addressed: List<(Size, Changes)> = [],  // The writes and repairs that were sent to each replica.
   histories: List<List<Changes>>,
+  write_count: Int = 0,
+  writings: Map<Int, Writing> = Map(),
   scan_count: Int = 0,
   readings: Map<ReadId, Reading> = Map(),
   failing: ReadId? = none,  // A page that has sent a repair at its deadline, and has yet to fail.
@@ -103,8 +117,8 @@ pub fn Model.new(replica_count: Size) -> Model {
   Model { histories: List.filled(replica_count, List<Changes>()) }
 }
 
-// Whether every scan has reached its last page, or failed.
-pub fn Model.is_idle(self) -> Bool { @readings.is_empty() }
+// Whether every write has ended, and every scan has reached its last page or failed.
+pub fn Model.is_idle(self) -> Bool { @writings.is_empty() and @readings.is_empty() }
 
 pub fn Model.observe(edit self, entry: Entry) {
   if entry.time != @now { @pass_time(entry.time) }
@@ -114,11 +128,11 @@ pub fn Model.observe(edit self, entry: Entry) {
       @written.push(changes)
       for replica in replicas { @addressed.push((replica, changes)) }
     }
-    :write_started(_, _)
-      | :write_resent(_, _)
-      | :write_acked(_, _)
-      | :write_confirmed(_, _)
-      | :write_failed(_, _) => panic("the random runs have no writes with `need` yet")
+    :write_started(number, write) => @start_write(number, write)
+    :write_resent(number, replica) => @see_write_resent(number, replica)
+    :write_acked(number, replica) => @see_write_ack(number, replica)
+    :write_confirmed(number, replicas) => @see_confirmation(number, replicas)
+    :write_failed(number, failure) => @see_write_failure(number, failure)
     :stored(replica, changes) => {
       expect not @down.has(:replica(replica)) and @addressed.has((replica, changes))
       @expect_was_written(changes)
@@ -155,6 +169,12 @@ fn is_part_of_timeout(event: Event, failing: ReadId) -> Bool {
 // Nothing that's owed may be put off.
 fn Model.pass_time(edit self, time: Duration) {
   expect time > @now
+  for _, writing in @writings {
+    expect not @down.has(:coordinator)
+    expect time <= writing.deadline and writing.heard_from().size < writing.write.need
+    expect writing.resend_at.all((_, resend_at) => time <= resend_at)
+  }
+
   for _, reading in @readings {
     expect not @down.has(:coordinator)
     expect time <= reading.deadline
@@ -166,6 +186,49 @@ fn Model.pass_time(edit self, time: Duration) {
   }
 
   @now = time
+}
+
+fn Model.start_write(edit self, number: Int, write: Write) {
+  @write_count += 1
+  expect number == @write_count
+  @writings[number] = Writing {
+    write,
+    started_at: @histories.map(history => history.size),
+    deadline: @now + @timeout,
+    resend_at: Map.of(write.replicas, replica => (replica, @now + 100ms)),
+  }
+
+  if @down.has(:coordinator) or @timeout == 0ms { return }
+  @written.push(write.changes)
+  for replica in write.replicas { @addressed.push((replica, write.changes)) }
+}
+
+fn Model.see_write_resent(edit self, number: Int, replica: Size) {
+  edit writing = @writings.get(number) else panic("a write was resent after it ended")
+  expect not @down.has(:coordinator) and @now < writing.deadline
+  expect writing.resend_at.put(replica, @now + 100ms) == @now
+}
+
+// Rule 9: a replica counts once, and only if it has stored this write since it started.
+fn Model.see_write_ack(edit self, number: Int, replica: Size) {
+  edit writing = @writings.get(number) else panic("an ack came for no write")
+  expect not @down.has(:coordinator) and writing.resend_at.swap_remove(replica) is not none
+  expect @histories[replica][writing.started_at[replica]..].has(writing.write.changes)
+}
+
+fn Model.see_confirmation(edit self, number: Int, replicas: [Size]) {
+  writing = @writings.swap_remove(number) else panic("no such write was open")
+  expect replicas == writing.heard_from() and replicas.size == writing.write.need
+}
+
+fn Model.see_write_failure(edit self, number: Int, failure: Failure) {
+  writing = @writings.swap_remove(number) else panic("no such write was open")
+  expect writing.heard_from().size < writing.write.need
+  expect (failure is :coordinator_down) == @down.has(:coordinator)
+
+  :timed_out(awaited) = failure else return
+  expect @now == writing.deadline
+  expect awaited == writing.write.replicas.filter(replica => writing.resend_at.has(replica))
 }
 
 fn Model.start_page(edit self, id: ReadId, scan: Scan) {
