@@ -233,8 +233,8 @@ test "with no faults, retries end in a page unless there are too many deletions 
   // Each try that fails has to get at least one key further.
   steps = hurried_start(edit rng, count) + List.filled(key_count + 2, retry) + [:run(:show)]
   events = checked_events(steps, seed, count)
-  outcomes = events.filter(event => event is :page(_, _, _) | :failed(_, _, _))
-  expect outcomes.last() is some(:page(_, _, _)) or events.all(event => match event {
+  outcomes = events.filter(event => event is :page(_, _, _, _) | :failed(_, _, _))
+  expect outcomes.last() is some(:page(_, _, _, _)) or events.all(event => match event {
     :contents(_, changes) => changes.deletions.size >= query.limit
     else => true
   })
@@ -249,7 +249,7 @@ test "the random runs reach the hard cases" {
   }
 
   expect events.count(event => event is :scan_started(_, scan) and scan.replicas.size > 3) >= 20
-  expect events.count(event => event is :page(id, _, _) and id.page > 1) >= 20
+  expect events.count(event => event is :page(id, _, _, _) and id.page > 1) >= 20
   expect events.count(event => event is :sent(_, _, _, :extra_fetch)) >= 20
   expect events.count(event => event is :sent(_, _, :repair(_), :resend)) >= 20
   expect events.any(event => event is :failed(_, _, :timed_out(_)))

@@ -29,7 +29,11 @@ pub type Step =
   | wait(Duration)
 
 // `scan` has just the keys that earlier pages didn't cover.
-data OpenRead { scan: Scan, page_read: PageRead }
+data OpenRead {
+  scan: Scan,
+  consulted: List<Size>,  // The scan's replicas, or once it has chosen, the first that answered.
+  page_read: PageRead,
+}
 
 type Timeout = Duration where it >= 0ms
 
@@ -147,7 +151,7 @@ fn Cluster.flush<E>(edit self, observe: fn(Entry) fails E) {
 // Every event is reported here, so no page or failure can break a promise.
 fn Cluster.record(edit self, take event: Event) {
   proved require @promises.allow(event, @now, @stores)
-  proved require if event is :page(id, _, _) | :failed(id, _, _) { not @reads.has(id) }
+  proved require if event is :page(id, _, _, _) | :failed(id, _, _) { not @reads.has(id) }
   proved require if event is :scan_started(number, _) {
     number <= @scan_count and every message: Message {
       if @network.carries(message) and read_of(message) is some(id) { id.scan < number }
@@ -361,9 +365,9 @@ fn Cluster.start_page(edit self, id: ReadId, scan: Scan) {
 
   require scan.replicas.all(replica => replica < @stores.size)
 
-  page_read = PageRead.new(scan.query, scan.replicas.size, @now + @timeout)
+  page_read = PageRead.new(scan.query, scan.replicas.size, @now + @timeout, scan.need)
   @read_timers.set(id, page_read.deadline)
-  @reads[id] = OpenRead { scan, page_read }
+  @reads[id] = OpenRead { scan, consulted: scan.replicas, page_read }
   if @down.has(:coordinator) { @fail_read(id, :coordinator_down) } else { @poll(id) }
 }
 
@@ -371,17 +375,21 @@ fn Cluster.take_reply(edit self, id: ReadId, replica: Size, reply: Reply) {
   proved require @is_settled()
   proved require @may_carry(Message { replica, body: :reply(id, reply) })
 
-  edit open = @reads.get(id) else return  // That read is over.
-  source = open.scan.replicas.find(replica) else panic("a replica only replies if it was asked")
+  edit open = @reads.get(id) else return             // That read is over.
+  source = open.consulted.find(replica) else return  // Others answered first.
   spec before = open.page_read.merge
   if not open.page_read.receive(source, reply) { return }
   proof if reply is :answer(answer) and @promises.of_page(id) is some(promise) {
     merge_takes_answer(before, open.page_read.merge, source, answer, promise, @stores)
   }
 
+  chosen = open.page_read.choose().map(sources => sources.map(kept => open.consulted[kept]))
+  if chosen is some(replicas) { open.consulted = replicas }
+
   // At the deadline, leave it to the timer to fail the read, since more replies may be due now.
   should_poll = open.page_read.is_over() or @now < open.page_read.deadline
   @record(:accepted(id, replica, reply))
+  if chosen is some(replicas) { @record(:chose(id, replicas)) }
   if should_poll { @poll(id) }
 }
 
@@ -392,12 +400,12 @@ fn Cluster.poll(edit self, id: ReadId) {
   edit open = @reads.get(id) else panic("only an open read is polled")
   sends = open.page_read.poll(@now)
   @read_timers.set(id, open.page_read.next_poll())
-  scan = open.scan
+  consulted = open.consulted
   match open.page_read.status {
-    :fetching | :repairing(_) => @send_requests(id, scan.replicas, sends)
+    :fetching | :repairing(_) => @send_requests(id, consulted, sends)
     :timed_out => {
-      awaited = open.page_read.awaited().map(source => scan.replicas[source])
-      @send_requests(id, scan.replicas, sends)
+      awaited = open.page_read.awaited().map(source => consulted[source])
+      @send_requests(id, consulted, sends)
       proof if @reads.get(id) is some(failed) and @promises.of_page(id) is some(promise) {
         timeout_passes_on(failed, id, sends, promise, @network, @stores)
       }
@@ -405,13 +413,14 @@ fn Cluster.poll(edit self, id: ReadId) {
       @fail_read(id, :timed_out(awaited))
     }
     :done(page) => {
+      scan = open.scan
       rest = scan.query.span.after(page.span.last)
       proof if @promises.of_page(id) is some(promise) {
         page_is_true(open.page_read.merge, page, promise, @stores)
         page_is_repaired(open, page, promise, @stores)
       }
 
-      event = Event.page(id, page, rest is none)
+      event = Event.page(id, page, rest is none, scan.need.map(_ => copy consulted))
       _ = @reads.swap_remove(id)
       @read_timers.cancel(id)
       @record(event)
@@ -427,7 +436,7 @@ fn Cluster.poll(edit self, id: ReadId) {
 
 fn Cluster.send_requests(edit self, id: ReadId, consulted: [Size], sends: [Send]) {
   proved require @reads.get(id) is some(open)
-    and consulted == open.scan.replicas
+    and consulted == open.consulted
     and every send in sends {
       send.to < consulted.size
         and if send.request is :repair(changes) {

@@ -10,7 +10,7 @@ fn entries_of(steps: [Step]) -> List<Entry> {
 fn events_of(steps: [Step]) -> List<Event> { entries_of(steps).map(entry => entry.event) }
 
 fn pages(events: [Event]) -> List<List<Key>> {
-  events.filter_map(event => if event is :page(_, page, _) { keys_of(page.rows) } else { none })
+  events.filter_map(event => if event is :page(_, page, _, _) { keys_of(page.rows) } else { none })
 }
 
 fn failures(events: [Event]) -> List<Failure> {
@@ -172,7 +172,7 @@ test "a step waits for its own scan, and for no other" {
     :run(:restart(:coordinator)),
   ])
   expect entries.has(Entry { time: 50ms, event: :restarted(:coordinator) })
-  expect entries.last() is some(Entry { time: end, event: :page(_, _, true) }) and end == 75ms
+  expect entries.last() is some(Entry { time: end, event: :page(_, _, true, _) }) and end == 75ms
 }
 
 test "scans that time out together all do so before the next step" {

@@ -1,8 +1,9 @@
 // The rules that the coordinator follows to read one page: fetch until the page is certain, repair
 // the stale replicas, and only then return it. If time runs out, repair what was read, and fail.
+// If it asks more replicas than it needs, it goes on with the first to answer.
 // Its caller carries the messages and keeps the time.
 import ./merge { Merge, Page }
-import ./messages { Reply, Request }
+import ./messages { Need, Reply, Request }
 import ./records { Changes }
 import ./store { Query }
 
@@ -22,6 +23,7 @@ pub type Peer = idle | waiting(Request) | repaired
 pub type PageRead {
   pub readonly status: Status,
   pub readonly deadline: Duration,
+  pub readonly need: Need?,
   pub readonly merge: Merge,
   pub readonly peers: List<Peer>,
   sent_at: List<Duration?>,  // When each peer's request was last sent, or none if it wasn't yet.
@@ -68,7 +70,12 @@ pub spec fn PageRead.leaves_none_stale(self, sends: [Send]) -> Bool {
   }
 }
 
-pub fn PageRead.new(query: Query, replica_count: Size, deadline: Duration) -> PageRead {
+pub fn PageRead.new(
+  query: Query,
+  replica_count: Size,
+  deadline: Duration,
+  need: Need? = none,
+) -> PageRead {
   require replica_count >= 1
   claim result.status is :fetching and result.deadline == deadline
   claim identical(result.merge, Merge.new(query, replica_count))
@@ -77,6 +84,7 @@ pub fn PageRead.new(query: Query, replica_count: Size, deadline: Duration) -> Pa
   PageRead {
     status: :fetching,
     deadline,
+    need,
     merge: Merge.new(query, replica_count),
     peers: List.filled(replica_count, Peer.waiting(:fetch(query))),
     sent_at: List.filled(replica_count, none),
@@ -127,7 +135,7 @@ pub fn PageRead.receive(edit self, source: Size, reply: Reply) -> Bool {
     (:fetching, :answer(excerpt)) => {
       if not @merge.add(source, excerpt) { return false }
       @peers[source] = :idle
-      if @merge.page() is some(page) { @start_repairs(page) } else { @fetch_more() }
+      @repair_or_fetch()
     }
     (:repairing(page), :ack) if @peers[source] is :waiting(_) => {
       @peers[source] = :repaired
@@ -139,8 +147,22 @@ pub fn PageRead.receive(edit self, source: Size, reply: Reply) -> Bool {
   true
 }
 
+// Once `need` replicas have answered, drops the others. Returns the positions that were kept, which
+// count from 0 after that, or none if nothing has changed. Call it after `receive`.
+pub fn PageRead.choose(edit self) -> List<Size>? {
+  if not @is_choosing() or @status is not :fetching { return none }
+  chosen = @merge.answerers()
+  if chosen.size != @need { return none }
+
+  @merge.narrow(chosen)
+  @peers = List.filled(chosen.size, Peer.idle)
+  @sent_at = List.filled(chosen.size, none)
+  @repair_or_fetch()
+  chosen
+}
+
 // Returns the requests to send now, which are its last repairs if it has just timed out. Call it
-// after `new` and `receive`, and at `next_poll`.
+// after `new` and `choose`, and at `next_poll`.
 pub fn PageRead.poll(edit self, now: Duration) -> List<Send> {
   // Time passing never makes a page. It only ends the read with a failure, at the deadline.
   claim @status
@@ -200,6 +222,9 @@ pub fn PageRead.next_poll(self) -> Duration {
 
 pub fn PageRead.is_over(self) -> Bool { @status is :done(_) | :timed_out }
 
+// Whether it's still asking more replicas than it needs.
+pub fn PageRead.is_choosing(self) -> Bool { @need is some(need) and need < @peers.size }
+
 // Returns the replicas that haven't replied to their latest request.
 pub fn PageRead.awaited(self) -> List<Size> {
   claim result.is_empty() == every peer in @peers { peer is not :waiting(_) }
@@ -237,6 +262,12 @@ fn PageRead.unsent_repairs(self) -> List<Send> {
   }
 
   sends
+}
+
+fn PageRead.repair_or_fetch(edit self) {
+  proved require @status is :fetching
+
+  if @merge.page() is some(page) { @start_repairs(page) } else { @fetch_more() }
 }
 
 fn PageRead.fetch_more(edit self) {

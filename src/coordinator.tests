@@ -73,3 +73,16 @@ test "an extra fetch, a repair or an ack gives a read no more time" {
   expect page_read.poll(50ms) == last_sends and page_read.status == :timed_out
   expect page_read.poll(150ms).is_empty()
 }
+
+test "a read that needs two of three goes on with the first two to answer" {
+  var stores = [store_of([put(1, 1)]), store_of([put(2, 1)]), Store.new()]
+  var page_read = PageRead.new(query, 3, 1s, need: 2)
+  fetches = page_read.poll(0ms)
+  page_read.exchange([fetches[2]], edit stores)
+  expect not page_read.receive(2, :answer(stores[2].answer(query)))
+  expect page_read.choose() is none and page_read.poll(1ms).is_empty()
+
+  page_read.exchange([fetches[0]], edit stores)
+  expect page_read.choose() == [0, 2] and page_read.choose() is none
+  expect page_read.poll(100ms) == [Send { to: 1, request: :repair(put(1, 1)), reason: :first }]
+}

@@ -19,8 +19,9 @@ pub type Event =
   | scan_started(number: Int, Scan)  // This is what the client asked for.
   | sent(ReadId, replica: Size, Request, Reason)
   | accepted(ReadId, replica: Size, Reply)
+  | chose(ReadId, replicas: List<Size>)  // It asked more than it needs, and these answered first.
   | lost(Kind, replica: Size, down: Node?)  // If no node was down, the network lost it.
-  | page(ReadId, Page, is_last: Bool)
+  | page(ReadId, Page, is_last: Bool, from: List<Size>?)  // Only a scan with `need` says from whom.
   | failed(ReadId, unread: Span, Failure)
   | crashed(Node)
   | restarted(Node)

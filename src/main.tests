@@ -491,3 +491,146 @@ test "a repeated ack, or one for an earlier write, confirms nothing" with scenar
     """
   expect_failure(input, stdout)
 }
+
+test "writes and scans with `need` get by without a replica that's down" with scenarios {
+  input = """
+    replicas a b c
+    crash b
+    put 1..5 x need 2
+    delete 2 need 2
+    scan by 3 need 2
+    restart b
+    page need 2 on b c
+    show
+    """
+  stdout = """
+        0ms  b crashes
+        0ms  write 1 to a b c: put 1..5 x at 1
+       10ms  lost: write to b (b is down)
+       20ms  write 1 => confirmed by a c
+       20ms  write 2 to a b c: delete 2 at 2
+       30ms  lost: write to b (b is down)
+       40ms  write 2 => confirmed by a c
+       50ms  lost: fetch to b (b is down)
+       60ms  scan 1 page 1 => 1=x 3=x 4=x (next key 5) from a c
+       70ms  lost: fetch to b (b is down)
+       80ms  scan 1 page 2 => 5=x (end) from a c
+       80ms  b restarts
+      100ms  scan 2 page 1 repairs b: put 1 x at 1, put 3..5 x at 1, delete 2 at 2
+      120ms  scan 2 page 1 => 1=x 3=x 4=x 5=x (end) from b c
+      120ms  a holds: put 1 x at 1, put 3..5 x at 1, delete 2 at 2
+      120ms  b holds: put 1 x at 1, put 3..5 x at 1, delete 2 at 2
+      120ms  c holds: put 1 x at 1, put 3..5 x at 1, delete 2 at 2
+    3 pages, 0 failures, 0 extra fetches, 1 repair, 0 resends, 4 lost messages
+
+    """
+  expect_success(input, stdout)
+}
+
+test "too small a `need` returns stale rows, and a larger one doesn't" with scenarios {
+  input = """
+    replicas a b c
+    put 1..4 old
+    drop 1 write a
+    put 1 new need 2
+    drop 1 write b
+    delete 3..4 need 2
+    scan need 1
+    scan need 1 on b a c
+    scan need 2
+    """
+  stdout = """
+        0ms  write to a b c: put 1..4 old at 1
+       10ms  write 1 to a b c: put 1 new at 2
+       10ms  lost: write to a
+       30ms  write 1 => confirmed by b c
+       30ms  write 2 to a b c: delete 3..4 at 3
+       30ms  lost: write to b
+       50ms  write 2 => confirmed by a c
+       70ms  scan 1 page 1 => 1=old 2=old (end) from a
+       90ms  scan 2 page 1 => 1=new 2=old 3=old 4=old (end) from b
+      110ms  scan 3 page 1 repairs a: put 1 new at 2
+      110ms  scan 3 page 1 repairs b: delete 3..4 at 3
+      130ms  scan 3 page 1 => 1=new 2=old (end) from a b
+    3 pages, 0 failures, 0 extra fetches, 2 repairs, 0 resends, 2 lost messages
+
+    """
+  expect_success(input, stdout)
+}
+
+test "a crash fails writes before pages, and a write's ack counts at the deadline" with scenarios {
+  input = """
+    replicas a b c
+    after 0ms scan need 2
+    after 5ms put 1 x need 2
+    after 8ms crash coordinator
+    wait 50ms
+    delete 1 need 1 on a
+    restart coordinator
+    timeout 20ms
+    put 2 y need 3
+    scan need 3
+    """
+  stdout = """
+        5ms  write 1 to a b c: put 1 x at 1
+        8ms  the coordinator crashes
+        8ms  write 1 => FAILED: the coordinator is down
+        8ms  scan 1 page 1 => FAILED: the coordinator is down (not read: all keys)
+       20ms  lost: answer from a (the coordinator is down)
+       20ms  lost: answer from b (the coordinator is down)
+       20ms  lost: answer from c (the coordinator is down)
+       25ms  lost: ack from a (the coordinator is down)
+       25ms  lost: ack from b (the coordinator is down)
+       25ms  lost: ack from c (the coordinator is down)
+       50ms  write 2 to a: delete 1 at 2
+       50ms  write 2 => FAILED: the coordinator is down
+       50ms  the coordinator restarts
+       50ms  write 3 to a b c: put 2 y at 3
+       70ms  write 3 => confirmed by a b c
+       90ms  scan 2 page 1 => 1=x 2=y (end) from a b c
+    1 page, 3 failures, 0 extra fetches, 0 repairs, 0 resends, 6 lost messages
+
+    """
+  expect_failure(input, stdout)
+}
+
+test "each page chooses afresh, and one with too few answers repairs nothing" with scenarios {
+  input = """
+    replicas a b c
+    put 1..2 x
+    drop 1 answer c
+    scan by 1 need 2 on c b a
+    put 3 x on a
+    timeout 150ms
+    crash b
+    crash c
+    scan need 2 on c a b
+    """
+  stdout = """
+        0ms  write to a b c: put 1..2 x at 1
+       20ms  lost: answer from c
+       30ms  scan 1 page 1 => 1=x (next key 2) from b a
+       50ms  scan 1 page 2 => 2=x (end) from c b
+       50ms  write to a: put 3 x at 2
+       60ms  b crashes
+       60ms  c crashes
+       70ms  lost: fetch to c (c is down)
+       70ms  lost: fetch to b (b is down)
+      160ms  scan 2 page 1 resends its fetch to c
+      160ms  scan 2 page 1 resends its fetch to b
+      170ms  lost: fetch to c (c is down)
+      170ms  lost: fetch to b (b is down)
+      210ms  scan 2 page 1 => FAILED: timed out waiting for c b (not read: all keys)
+    2 pages, 1 failure, 0 extra fetches, 0 repairs, 2 resends, 5 lost messages
+
+    """
+  expect_failure(input, stdout)
+}
+
+test "a script can't need more replicas than its step lists" with scenarios {
+  input = "replicas a b c\nput 1 x need 3\nscan need 3 on a b\n"
+  stderr = "pagescan: line 3: `need 3` is more than the 2 replicas listed\n"
+  with_tool(() => {
+    expect run_command("", input: input) == CommandResult { exit_code: 2, stderr }
+  })
+}

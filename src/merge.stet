@@ -135,6 +135,19 @@ pub fn Merge.add(edit self, source: Size, answer: Excerpt) -> Bool {
   true
 }
 
+// Returns the replicas that have answered at all.
+pub fn Merge.answerers(self) -> List<Size> {
+  var sources = List<Size>()
+  for source, view in @views {
+    if view.through is not none { sources.push(source) }
+  }
+
+  sources
+}
+
+// Goes on with just these replicas, in this order. The others can't have answered.
+pub fn Merge.narrow(edit self, sources: [Size]) { @views = sources.map(source => @views[source]) }
+
 // Returns the page, or none if it takes more answers to fill it or to be sure that the data has
 // ended.
 pub fn Merge.page(self) -> Page? {

@@ -14,7 +14,8 @@ pub type Need = Int where it >= 1
 pub data Write { changes: Changes, replicas: List<Size>, need: Need }
 
 // Reads the query's span from these replicas, a page at a time. The query's limit is a page's size.
-pub data Scan { query: Query, replicas: List<Size>, is_one_page: Bool = false }
+// With `need`, each page consults just that many of them: the first to answer.
+pub data Scan { query: Query, replicas: List<Size>, is_one_page: Bool = false, need: Need? = none }
 
 // The client numbers its scans and their pages, so an id isn't used again even if the coordinator
 // crashes. Otherwise a late reply could be taken for one to a newer read.

@@ -38,7 +38,7 @@ pub spec fn Promises.allow(self, event: Event, now: Duration, stores: [Store]) -
   match event {
     :scan_started(number, _) => @of_scan(number) is none
     :sent(id, replica, request, _) => @allow_request(id, replica, request, stores)
-    :page(id, page, is_last) => {
+    :page(id, page, is_last, _) => {
       @of_page(id) is some(promise)
         and now <= promise.deadline
         and promise.fits(page, is_last)
@@ -84,7 +84,7 @@ pub spec fn Promises.after(
         at_start,
       })
     }
-    :page(id, page, _) => {
+    :page(id, page, _, _) => {
       if @of_page(id) is some(Promise { scan, unread: was_unread, .. })
           and not scan.is_one_page
           and was_unread.after(page.span.last) is some(unread) {

@@ -21,7 +21,7 @@ pub fn Report.new(names: [Text], is_verbose: Bool) -> Report { Report { names, i
 // Counts an event, and returns its line unless it's one to leave out.
 pub fn Report.add(edit self, entry: Entry) -> Text? {
   match entry.event {
-    :page(_, _, _) => @pages += 1
+    :page(_, _, _, _) => @pages += 1
     :failed(_, _, _) | :write_failed(_, _) => @failures += 1
     :sent(_, _, _, :extra_fetch) => @extra_fetches += 1
     :sent(_, _, :repair(_), :first) => @repairs += 1
@@ -53,10 +53,10 @@ fn is_routine(event: Event) -> Bool {
   event is :stored(_, _) | :write_acked(_, _) | :accepted(_, _, _) | :sent(_, _, :fetch(_), :first)
 }
 
-// Returns none for an event that would only repeat a line of the script.
+// Returns none for an event that would only repeat a line of the script, or part of a later line.
 fn Report.describe(self, event: Event) -> Text? {
   match event {
-    :scan_started(_, _) | :timeout_set(_) => none
+    :scan_started(_, _) | :chose(_, _) | :timeout_set(_) => none
     :wrote(changes, replicas) => "write to {@list(replicas)}: {changes_text(changes)}"
     :write_started(number, write) => {
       "write {number} to {@list(write.replicas)}: {changes_text(write.changes)}"
@@ -82,7 +82,10 @@ fn Report.describe(self, event: Event) -> Text? {
     }
     :accepted(id, replica, :ack) => "{id_text(id)} hears that {@names[replica]} is repaired"
     :lost(kind, replica, down) => @loss_text(kind, replica, down)
-    :page(id, page, is_last) => "{id_text(id)} => {page_text(page, is_last)}"
+    :page(id, page, is_last, none) => "{id_text(id)} => {page_text(page, is_last)}"
+    :page(id, page, is_last, some(replicas)) => {
+      "{id_text(id)} => {page_text(page, is_last)} from {@list(replicas)}"
+    }
     :failed(id, unread, failure) => {
       "{id_text(id)} => FAILED: {@failure_text(failure)} (not read: {span_text(unread)})"
     }

@@ -46,6 +46,14 @@ test "a scan reads every key from every replica, twenty at a time, unless it say
   ]
 }
 
+test "a scan's `need` isn't taken for its keys" {
+  query = Query { span: all_keys, limit: 20 }
+  expect steps_of("scan need 2\npage need 1 on b") == [
+    :run(:scan(Scan { query, replicas: [0, 1], need: 2 })),
+    :run(:scan(Scan { query, replicas: [1], is_one_page: true, need: 1 })),
+  ]
+}
+
 test "only a word that begins with # starts a comment" {
   expect steps_of("put 1 x#1 #on b") == [:run(:write(put(1, 1, "x#1"), [0, 1]))]
 }
