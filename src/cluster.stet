@@ -352,7 +352,6 @@ fn Cluster.fail_write(edit self, number: Int, failure: Failure) {
   @record(:write_failed(number, failure))
 }
 
-// allow(slow-guard): starting a page goes through its replicas anyway.
 fn Cluster.start_page(edit self, id: ReadId, scan: Scan) {
   proved require @is_settled()
   proved require @promises.of_page(id) is some(promise)
@@ -363,9 +362,14 @@ fn Cluster.start_page(edit self, id: ReadId, scan: Scan) {
     if @network.carries(message) { read_of(message) != id }
   }
 
+  @start_read(id, scan, @now + @timeout, coordinator.patience(scan, @timeout))
+}
+
+// allow(slow-guard): starting a read goes through its replicas anyway.
+fn Cluster.start_read(edit self, id: ReadId, scan: Scan, deadline: Duration, patience: Duration?) {
   require scan.replicas.all(replica => replica < @stores.size)
 
-  page_read = PageRead.new(scan.query, scan.replicas.size, @now + @timeout, scan.need)
+  page_read = PageRead.new(scan.query, scan.replicas.size, deadline, scan.need, patience)
   @read_timers.set(id, page_read.deadline)
   @reads[id] = OpenRead { scan, consulted: scan.replicas, page_read }
   if @down.has(:coordinator) { @fail_read(id, :coordinator_down) } else { @poll(id) }
@@ -386,14 +390,14 @@ fn Cluster.take_reply(edit self, id: ReadId, replica: Size, reply: Reply) {
   chosen = open.page_read.choose().map(sources => sources.map(kept => open.consulted[kept]))
   if chosen is some(replicas) { open.consulted = replicas }
 
-  // At the deadline, leave it to the timer to fail the read, since more replies may be due now.
-  should_poll = open.page_read.is_over() or @now < open.page_read.deadline
+  // At the cutoff, leave it to the timer to end the read, since more replies may be due now.
+  should_poll = open.page_read.is_over() or @now < open.page_read.cutoff
   @record(:accepted(id, replica, reply))
   if chosen is some(replicas) { @record(:chose(id, replicas)) }
   if should_poll { @poll(id) }
 }
 
-// Sends what a read has to send. If it's over, reports that, and starts the scan's next page.
+// Sends what a read has to send. If it's over, reports that, and starts the scan's next read.
 fn Cluster.poll(edit self, id: ReadId) {
   proved require @is_settled()
 
@@ -403,14 +407,15 @@ fn Cluster.poll(edit self, id: ReadId) {
   consulted = open.consulted
   match open.page_read.status {
     :fetching | :repairing(_) => @send_requests(id, consulted, sends)
-    :timed_out => {
+    :timed_out | :stalled => {
+      has_stalled = open.page_read.status is :stalled
       awaited = open.page_read.awaited().map(source => consulted[source])
       @send_requests(id, consulted, sends)
       proof if @reads.get(id) is some(failed) and @promises.of_page(id) is some(promise) {
         timeout_passes_on(failed, id, sends, promise, @network, @stores)
       }
 
-      @fail_read(id, :timed_out(awaited))
+      if has_stalled { @start_over(id, awaited) } else { @fail_read(id, :timed_out(awaited)) }
     }
     :done(page) => {
       scan = open.scan
@@ -426,7 +431,7 @@ fn Cluster.poll(edit self, id: ReadId) {
       @record(event)
       if rest is some(span) and not scan.is_one_page {
         next = Scan { ..scan, query: Query { ..scan.query, span } }
-        @start_page(ReadId { ..id, page: id.page + 1 }, next)
+        @start_page(ReadId { scan: id.scan, page: id.page + 1 }, next)
       } else {
         @open_scans.swap_remove(id.scan)
       }
@@ -465,6 +470,17 @@ fn Cluster.send_requests(edit self, id: ReadId, consulted: [Size], sends: [Send]
     @record(:sent(id, replica, send.request, send.reason))
     @send(Message { replica, body: :request(id, send.request) })
   }
+}
+
+// Replaces a stalled read with a new one of the same page, which has the same deadline.
+fn Cluster.start_over(edit self, id: ReadId, silent: List<Size>) {
+  open = @reads.swap_remove(id) else panic("only an open read can start over")
+  @read_timers.cancel(id)
+  scan = Scan { ..open.scan, replicas: coordinator.silent_last(open.scan.replicas, silent) }
+  @record(:started_over(id, silent, scan.replicas))
+
+  next = ReadId { ..id, attempt: id.attempt + 1 }
+  @start_read(next, scan, open.page_read.deadline, open.page_read.patience)
 }
 
 fn Cluster.fail_read(edit self, id: ReadId, failure: Failure) {

@@ -1,15 +1,15 @@
 // The rules that the coordinator follows to read one page: fetch until the page is certain, repair
 // the stale replicas, and only then return it. If time runs out, repair what was read, and fail.
-// If it asks more replicas than it needs, it goes on with the first to answer.
-// Its caller carries the messages and keeps the time.
+// If it asks more replicas than it needs, it goes on with the first to answer, and stalls if one
+// of those goes silent. Its caller carries the messages, keeps the time and starts it over.
 import ./merge { Merge, Page }
-import ./messages { Need, Reply, Request }
+import ./messages { Need, Reply, Request, Scan }
 import ./records { Changes }
 import ./store { Query }
 
 pub const resend_interval = 100ms
 
-pub type Status = fetching | repairing(Page) | done(Page) | timed_out
+pub type Status = fetching | repairing(Page) | done(Page) | timed_out | stalled
 
 // An extra fetch is any that a replica gets after its first one for this page.
 pub type Reason = first | extra_fetch | resend
@@ -23,12 +23,17 @@ pub type Peer = idle | waiting(Request) | repaired
 pub type PageRead {
   pub readonly status: Status,
   pub readonly deadline: Duration,
+  // When it gives up on the requests that it's waiting for. One time does for all of them, since
+  // extra fetches and repairs are only made once all earlier requests have had their replies.
+  pub readonly cutoff: Duration,
   pub readonly need: Need?,
+  pub readonly patience: Duration?,
   pub readonly merge: Merge,
   pub readonly peers: List<Peer>,
   sent_at: List<Duration?>,  // When each peer's request was last sent, or none if it wasn't yet.
 }
   claim @peers.size == @merge.views.size and @sent_at.size == @peers.size
+  claim @cutoff <= @deadline
   claim if @status is :repairing(page) | :done(page) { @merge.justifies(page) }
 
   // No repair is awaited until the page is certain, and each is just the replica's correction.
@@ -70,11 +75,28 @@ pub spec fn PageRead.leaves_none_stale(self, sends: [Send]) -> Bool {
   }
 }
 
+// Returns how long a page waits for the reply to an extra fetch or a repair before it starts over,
+// or none if it has no other replica to turn to.
+pub fn patience(scan: Scan, timeout: Duration) -> Duration? {
+  if (try scan.need) < scan.replicas.size {
+    Duration.from_ms(timeout.ms().ceil_div(2))
+  } else {
+    none
+  }
+}
+
+// Returns a scan's list after one of its pages has started over.
+pub fn silent_last(replicas: [Size], silent: [Size]) -> List<Size> {
+  moved = Set.of(silent)
+  replicas.sorted_by(replica => moved.has(replica))
+}
+
 pub fn PageRead.new(
   query: Query,
   replica_count: Size,
   deadline: Duration,
   need: Need? = none,
+  patience: Duration? = none,
 ) -> PageRead {
   require replica_count >= 1
   claim result.status is :fetching and result.deadline == deadline
@@ -84,7 +106,9 @@ pub fn PageRead.new(
   PageRead {
     status: :fetching,
     deadline,
+    cutoff: deadline,
     need,
+    patience,
     merge: Merge.new(query, replica_count),
     peers: List.filled(replica_count, Peer.waiting(:fetch(query))),
     sent_at: List.filled(replica_count, none),
@@ -161,16 +185,29 @@ pub fn PageRead.choose(edit self) -> List<Size>? {
   chosen
 }
 
-// Returns the requests to send now, which are its last repairs if it has just timed out. Call it
-// after `new` and `choose`, and at `next_poll`.
+// Returns the requests to send now, which are its last repairs if it has just timed out or stalled.
+// Call it after `new` and `choose`, and at `next_poll`.
 pub fn PageRead.poll(edit self, now: Duration) -> List<Send> {
-  // Time passing never makes a page. It only ends the read with a failure, at the deadline.
+  // Time passing never makes a page. It only fails the read at the deadline, or stalls it before.
   claim @status
-    == if now >= @deadline and not (old self).is_over() { :timed_out } else { old @status }
-  claim identical(self, PageRead { ..old self, status: @status, sent_at: @sent_at })
+    == if now < old @cutoff or (old self).is_over() {
+      old @status
+    } else if now >= @deadline {
+      :timed_out
+    } else {
+      :stalled
+    }
+
+  claim identical(self, PageRead {
+    ..old self,
+    status: @status,
+    cutoff: @cutoff,
+    sent_at: @sent_at,
+  })
+
   claim every send in result {
     send.to < @peers.size
-      and if now < @deadline {
+      and if now < old @cutoff {
         @peers[send.to] == :waiting(send.request)
       } else {
         send.request is :repair(changes) and @merge.is_correction(send.to, changes)
@@ -183,17 +220,17 @@ pub fn PageRead.poll(edit self, now: Duration) -> List<Send> {
     }
   }
 
-  // A timeout repairs every stale replica, except those that were sent their repairs already.
-  claim if now >= @deadline and not (old self).is_over() { @leaves_none_stale(result) }
-  claim if now >= @deadline {
+  // A timeout or a stall repairs every stale replica, except those that were sent their repairs.
+  claim if now >= old @cutoff and not (old self).is_over() { @leaves_none_stale(result) }
+  claim if now >= old @cutoff {
     every send in result {
       @peers[send.to] is not :repaired and (old self).unconfirmed(send.to) is none
     }
   }
 
   if @is_over() { return [] }
-  if now >= @deadline {
-    @status = :timed_out
+  if now >= @cutoff {
+    @status = if now >= @deadline { :timed_out } else { :stalled }
     return @unsent_repairs()
   }
 
@@ -205,14 +242,18 @@ pub fn PageRead.poll(edit self, now: Duration) -> List<Send> {
     @sent_at[source] = now
   }
 
+  if @patience is some(wait) and not @is_choosing() and sends.any(send => send.reason != :resend) {
+    @cutoff = min(now + wait, @deadline)
+  }
+
   sends
 }
 
-// Returns the time of the next resend, or the deadline if that's sooner.
+// Returns the time of the next resend, or the cutoff if that's sooner.
 pub fn PageRead.next_poll(self) -> Duration {
   claim result <= @deadline
 
-  var next = @deadline
+  var next = @cutoff
   for source in @awaited() {
     if @sent_at[source] is some(time) { next = min(next, time + resend_interval) }
   }
@@ -220,7 +261,7 @@ pub fn PageRead.next_poll(self) -> Duration {
   next
 }
 
-pub fn PageRead.is_over(self) -> Bool { @status is :done(_) | :timed_out }
+pub fn PageRead.is_over(self) -> Bool { @status is :done(_) | :timed_out | :stalled }
 
 // Whether it's still asking more replicas than it needs.
 pub fn PageRead.is_choosing(self) -> Bool { @need is some(need) and need < @peers.size }
@@ -277,6 +318,7 @@ fn PageRead.fetch_more(edit self) {
     if @peers[source] is :idle and fetch is some(query) {
       @peers[source] = :waiting(:fetch(query))
       @sent_at[source] = none
+      @cutoff = @deadline
     }
   }
 }
@@ -292,5 +334,6 @@ fn PageRead.start_repairs(edit self, take page: Page) {
     @sent_at[source] = none
   }
 
+  @cutoff = @deadline
   @status = if @peers.all(peer => peer is :idle) { :done(page) } else { :repairing(page) }
 }

@@ -86,3 +86,13 @@ test "a read that needs two of three goes on with the first two to answer" {
   expect page_read.choose() == [0, 2] and page_read.choose() is none
   expect page_read.poll(100ms) == [Send { to: 1, request: :repair(put(1, 1)), reason: :first }]
 }
+
+test "only a scan with a replica to spare starts over, after half its timeout" {
+  scan = Scan { query, replicas: [0, 1, 2], need: 2 }
+  expect patience(scan, 300ms) == 150ms and patience(scan, 301ms) == 151ms
+  expect patience(Scan { ..scan, need: each(3, none) }, 300ms) is none
+}
+
+test "the silent replicas move to the end, in order" {
+  expect silent_last([3, 0, 4, 1, 2], [3, 1]) == [0, 4, 2, 3, 1]
+}

@@ -20,6 +20,7 @@ pub type Event =
   | sent(ReadId, replica: Size, Request, Reason)
   | accepted(ReadId, replica: Size, Reply)
   | chose(ReadId, replicas: List<Size>)  // It asked more than it needs, and these answered first.
+  | started_over(ReadId, silent: List<Size>, order: List<Size>)  // The scan's list is now `order`.
   | lost(Kind, replica: Size, down: Node?)  // If no node was down, the network lost it.
   | page(ReadId, Page, is_last: Bool, from: List<Size>?)  // Only a scan with `need` says from whom.
   | failed(ReadId, unread: Span, Failure)

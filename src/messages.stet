@@ -18,8 +18,9 @@ pub data Write { changes: Changes, replicas: List<Size>, need: Need }
 pub data Scan { query: Query, replicas: List<Size>, is_one_page: Bool = false, need: Need? = none }
 
 // The client numbers its scans and their pages, so an id isn't used again even if the coordinator
-// crashes. Otherwise a late reply could be taken for one to a newer read.
-pub data ReadId { scan: Int, page: Int }
+// crashes, and a page that starts over is a new attempt. Otherwise a late reply could be taken for
+// one to a newer read.
+pub data ReadId { scan: Int, page: Int, attempt: Int = 1 }
 
 ReadId is Ordered
 

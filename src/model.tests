@@ -147,7 +147,7 @@ pub fn Model.observe(edit self, entry: Entry) {
     :accepted(id, replica, reply) => @see_reply(id, replica, reply)
     :page(id, page, is_last, _) => @see_page(id, page, is_last)
     :failed(id, unread, failure) => @see_failure(id, unread, failure)
-    :chose(_, _) => panic("the random runs have no scans with `need` yet")
+    :chose(_, _) | :started_over(_, _, _) => panic("the random runs have no scans with `need` yet")
     :lost(_, _, down) => if down is some(node) { expect @down.has(node) }
     :crashed(node) => @down.add(node)
     :restarted(node) => @down.swap_remove(node)

@@ -81,6 +81,7 @@ fn Report.describe(self, event: Event) -> Text? {
       "{id_text(id)} hears from {@names[replica]} on {span_text(span)}: {changes_text(changes)}"
     }
     :accepted(id, replica, :ack) => "{id_text(id)} hears that {@names[replica]} is repaired"
+    :started_over(id, silent, _) => "{id_text(id)} starts over: no reply from {@list(silent)}"
     :lost(kind, replica, down) => @loss_text(kind, replica, down)
     :page(id, page, is_last, none) => "{id_text(id)} => {page_text(page, is_last)}"
     :page(id, page, is_last, some(replicas)) => {
