@@ -184,3 +184,54 @@ test "scans that time out together all do so before the next step" {
   ])
   expect failures(events) == [:timed_out([1]), :timed_out([1])]
 }
+
+fn write_needing(need: Int, replicas: List<Size>) -> Action {
+  :quorum_write(Write { changes: put(1, 1), replicas, need })
+}
+
+// Names the writes and scans that fail or resend, in the order that they do.
+fn setbacks(events: [Event]) -> List<Text> {
+  events.filter_map(event => match event {
+    :write_failed(number, _) | :write_resent(number, _) => "write {number}"
+    :failed(id, _, _) | :sent(id, _, _, :resend) => "scan {id.scan}"
+    else => none
+  })
+}
+
+test "when timers tie, writes come before pages, each by number" {
+  events = events_of([
+    :run(:crash(:replica(1))),
+    :run(:set_timeout(150ms)),
+    :after(0ms, scan_by(1)),
+    :after(0ms, write_needing(2, [0, 1])),
+    :after(0ms, scan_by(1)),
+    :after(0ms, write_needing(2, [0, 1])),
+  ])
+  in_order: List<Text> = ["write 1", "write 2", "scan 1", "scan 2"]
+  expect setbacks(events) == in_order + in_order
+}
+
+// Scan 1 begins its second page after scan 2 has begun its first, and then the coordinator crashes.
+fn crash_among_scans() -> List<Step> {
+  [
+    :run(:write(put_each([1, 2, 3], 1), [0, 1])),
+    :after(0ms, scan_by(1)),
+    :after(5ms, scan_by(1)),
+    :after(22ms, :crash(:coordinator)),
+  ]
+}
+
+test "a crash fails writes before pages, each by number" {
+  // The first write has ended by then.
+  writes = [0ms, 10ms, 11ms].map(delay => Step.after(delay, write_needing(1, [0])))
+  expect setbacks(events_of(crash_among_scans() + writes))
+    == ["write 2", "write 3", "scan 1", "scan 2"]
+
+  query = Query { span: all_keys, limit: 1 }
+  later_scan = Step.after(1s, :scan(Scan { query, replicas: [0], need: 1 }))
+  expect setbacks(events_of(crash_among_scans() + [later_scan])) == ["scan 1", "scan 2", "scan 3"]
+}
+
+test "with no `need` anywhere, a crash fails pages in the order that it always did" {
+  expect setbacks(events_of(crash_among_scans())) == ["scan 2", "scan 1"]
+}
