@@ -84,7 +84,7 @@ fn hurried_start(edit rng: Rng, count: ReplicaCount) -> List<Step> {
   steps + [:run(:set_timeout(10ms * rng.between(2, 7)))]
 }
 
-// Gives most of the writes a `need`.
+// Gives most of the writes and scans a `need`.
 fn with_needs(steps: [Step], seed: Int) -> List<Step> {
   var rng = random.new(~seed)
   steps.map(step => match step {
@@ -100,8 +100,49 @@ fn with_need(edit rng: Rng, action: Action) -> Action {
     :write(changes, replicas) => {
       :quorum_write(Write { changes, replicas, need: rng.between(1, replicas.size) })
     }
+    :scan(scan) => :scan(Scan { ..scan, need: rng.between(1, scan.replicas.size) })
     else => action
   }
+}
+
+// Writes and scans whose needs add up to one more than the number of replicas, among losses and
+// outages. The timeout is short, so that pages often start over.
+fn overlapping_quorums(seed: Int, count: ReplicaCount) -> List<Step> {
+  var rng = random.new(seed)
+  write_need = rng.between(1, count)
+  var steps = hurried_start(edit rng, count) + [
+    :run(:set_timeout(Duration.from_ms(100 * rng.between(1, 6) + rng.below(2)))),
+    :run(:inject(:delay(some_delay(edit rng)))),
+    :run(:inject(:duplicates(30))),
+    :run(:inject(:loss(rng.below(25)))),
+  ]
+
+  for _ in 0..12 {
+    replicas = rng.sample(all_replicas(count), count)
+    asked = if rng.chance(0.5) { some_write(edit rng, count) } else { some_scan(edit rng, count) }
+    action: Action = match asked {
+      :write(changes, _) => :quorum_write(Write { changes, replicas, need: write_need })
+      :scan(scan) => :scan(Scan { ..scan, replicas, need: count + 1 - write_need })
+      else => asked
+    }
+
+    // Keep the replicas disagreeing, and have some go silent when they're repaired.
+    if rng.chance(0.5) { steps.push(:run(some_write(edit rng, count))) }
+    if rng.chance(0.5) {
+      steps.push(:run(:inject(:drop(if rng.chance(0.5) { :repair } else { :ack }, replicas[0], 3))))
+    }
+
+    later = 25ms * rng.below(8)
+    if rng.chance(0.3) {
+      node: Node = if rng.chance(0.1) { :coordinator } else { :replica(rng.below(count)) }
+      steps.push(:after(later, :crash(node)))
+      steps.push(:after(later + 25ms * rng.below(16), :restart(node)))
+    }
+
+    steps.push(if rng.chance(0.3) { :after(later, action) } else { :run(action) })
+  }
+
+  steps
 }
 
 fn actions_of(steps: [Step]) -> List<Action> {
@@ -166,6 +207,14 @@ fn checked_events(steps: [Step], seed: Int, count: ReplicaCount) -> List<Event> 
   events
 }
 
+fn apart_from_needs(events: [Event]) -> List<Event> {
+  events.map(event => match event {
+    :scan_started(number, scan) => Event.scan_started(number, Scan { ..scan, need: none })
+    :page(id, page, is_last, _) => Event.page(id, page, is_last, none)
+    else => event
+  })
+}
+
 test "every page follows the rules, whatever fails" (seed: Int, count: ReplicaCount) {
   set_time_limit(120s)
   _ = checked_events(some_steps(seed, count, true) + [:run(:show)], seed, count)
@@ -174,6 +223,31 @@ test "every page follows the rules, whatever fails" (seed: Int, count: ReplicaCo
 test "steps with `need` follow the rules, whatever fails" (seed: Int, count: ReplicaCount) {
   set_time_limit(120s)
   _ = checked_events(with_needs(some_steps(seed, count, true), seed) + [:run(:show)], seed, count)
+}
+
+test "a page reflects each confirmed write whose quorum it overlaps" (
+  seed: Int,
+  count: ReplicaCount,
+) {
+  set_time_limit(120s)
+  _ = checked_events(overlapping_quorums(seed, count), seed, count)
+}
+
+test "a scan that needs all its replicas does just what a plain one does" (
+  seed: Int,
+  count: ReplicaCount,
+) {
+  set_time_limit(120s)
+
+  // A `need` changes the order in which a crash of the coordinator fails pages.
+  plain = some_steps(seed, count, true).filter(step => step is not :after(_, :crash(:coordinator)))
+  needy = plain.map(step => match step {
+    :run(:scan(scan)) => Step.run(:scan(Scan { ..scan, need: scan.replicas.size }))
+    else => step
+  })
+
+  expect apart_from_needs(checked_events(needy, seed, count))
+    == apart_from_needs(checked_events(plain, seed, count))
 }
 
 test "given time, every scan ends, and one full scan leaves the replicas the same" (
@@ -263,10 +337,15 @@ test "the random runs with `need` reach the hard cases" {
   for seed in 0..60 {
     count = 1 + seed % 6
     events.append(checked_events(with_needs(some_steps(seed, count, true), seed), seed, count))
+    events.append(checked_events(overlapping_quorums(seed, count), seed, count))
   }
 
   expect events.count(event => event is :write_confirmed(_, replicas) and replicas.size > 1) >= 20
   expect events.count(event => event is :write_resent(_, _)) >= 20
   expect events.any(event => event is :write_failed(_, :timed_out(_)))
   expect events.any(event => event is :write_failed(_, :coordinator_down))
+  expect events.count(event => event is :started_over(_, _, _)) >= 20
+  expect events.any(event => event is :started_over(_, silent, _) and silent.size > 1)
+  expect events.any(event => event is :page(id, _, _, _) and id.attempt > 1 and id.page > 1)
+  expect events.any(event => event is :failed(id, _, :timed_out(_)) and id.attempt > 1)
 }

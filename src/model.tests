@@ -33,18 +33,24 @@ fn cells(history: [Changes], span: Span) -> List<Cell> {
 }
 
 // A request that has had no reply yet.
-data Pending { request: Request, resend_at: Duration }
+data Pending { request: Request, resend_at: Duration, start_over_at: Duration? }
+
+// A write, and how many replicas confirmed it.
+data Confirmed { changes: Changes, count: Int }
 
 // A page that's being read.
 data Reading {
   scan: Scan,              // It has just the keys that earlier pages didn't cover.
+  consulted: List<Size>,   // All that are listed, until `need` of them have answered.
   started_at: List<Size>,  // How long each replica's history was.
+  confirmed_before: List<Confirmed>,
+  timeout: Duration,
   deadline: Duration,
   pending: Map<Size, Pending> = Map(),
   last_heard_at: Duration,  // When its latest reply came, or else when it started.
   answers: List<(Size, Excerpt)> = [],
   repairs: Map<Size, Changes> = Map(),
-  repaired_at_deadline: List<Size> = [],
+  last_repaired: List<Size> = [],  // The repairs that it sent as it timed out or started over.
 }
 
 // Returns the first key that a replica hasn't answered for.
@@ -59,13 +65,22 @@ fn Reading.next_key(self, replica: Size) -> i128 {
 
 // Returns the first key that some consulted replica hasn't answered for.
 fn Reading.frontier(self) -> i128 {
-  @scan.replicas.map(replica => @next_key(replica)).min() else panic("a scan has a replica")
+  @consulted.map(replica => @next_key(replica)).min() else panic("a scan has a replica")
 }
 
 fn Reading.heard(self) -> List<Changes> { @answers.map(((_, answer)) => answer.changes) }
 
 fn Reading.heard_from(self, replica: Size) -> List<Changes> {
   @answers.filter(((from, _)) => from == replica).map(((_, answer)) => answer.changes)
+}
+
+fn Reading.is_choosing(self) -> Bool { @scan.need is some(need) and @consulted.size > need }
+
+fn Reading.has_spare(self) -> Bool { @scan.need is some(need) and @scan.replicas.size > need }
+
+// Returns the replicas whose extra fetch or repair has just gone unanswered for too long.
+fn Reading.silent(self, now: Duration) -> List<Size> {
+  @consulted.filter(replica => @pending.get(replica) is some(sent) and sent.start_over_at == now)
 }
 
 fn Reading.expect_right_extra_fetch(self, replica: Size, query: Query) {
@@ -108,9 +123,11 @@ pub type Model {
   histories: List<List<Changes>>,
   write_count: Int = 0,
   writings: Map<Int, Writing> = Map(),
+  confirmed: List<Confirmed> = [],
   scan_count: Int = 0,
   readings: Map<ReadId, Reading> = Map(),
-  failing: ReadId? = none,  // A page that has sent a repair at its deadline, and has yet to fail.
+  // A page that has sent its last repairs, and has yet to fail or start over.
+  failing: ReadId? = none,
 }
 
 pub fn Model.new(replica_count: Size) -> Model {
@@ -145,9 +162,10 @@ pub fn Model.observe(edit self, entry: Entry) {
     }
     :sent(id, replica, request, reason) => @see_request(id, replica, request, reason)
     :accepted(id, replica, reply) => @see_reply(id, replica, reply)
-    :page(id, page, is_last, _) => @see_page(id, page, is_last)
+    :page(id, page, is_last, from) => @see_page(id, page, is_last, from)
     :failed(id, unread, failure) => @see_failure(id, unread, failure)
-    :chose(_, _) | :started_over(_, _, _) => panic("the random runs have no scans with `need` yet")
+    :chose(id, replicas) => expect @readings.get(id) is some(one) and one.consulted == replicas
+    :started_over(id, silent, order) => @see_start_over(id, silent, order)
     :lost(_, _, down) => if down is some(node) { expect @down.has(node) }
     :crashed(node) => @down.add(node)
     :restarted(node) => @down.swap_remove(node)
@@ -162,6 +180,7 @@ pub fn Model.observe(edit self, entry: Entry) {
 fn is_part_of_timeout(event: Event, failing: ReadId) -> Bool {
   match event {
     :sent(id, _, :repair(_), :first) | :failed(id, _, :timed_out(_)) => id == failing
+    :started_over(id, _, _) => id == failing
     :lost(:repair, _, none) => true
     else => false
   }
@@ -181,7 +200,8 @@ fn Model.pass_time(edit self, time: Duration) {
     expect time <= reading.deadline
     expect not reading.pending.is_empty()
     expect reading.pending.all((_, pending) => time <= pending.resend_at)
-    for replica in reading.scan.replicas {
+    expect reading.pending.all((_, pending) => time <= (pending.start_over_at else time))
+    for replica in reading.consulted {
       expect reading.pending.has(replica) or reading.answers.any(((from, _)) => from == replica)
     }
   }
@@ -220,6 +240,7 @@ fn Model.see_write_ack(edit self, number: Int, replica: Size) {
 fn Model.see_confirmation(edit self, number: Int, replicas: [Size]) {
   writing = @writings.swap_remove(number) else panic("no such write was open")
   expect replicas == writing.heard_from() and replicas.size == writing.write.need
+  @confirmed.push(Confirmed { changes: writing.write.changes, count: replicas.size })
 }
 
 fn Model.see_write_failure(edit self, number: Int, failure: Failure) {
@@ -233,17 +254,44 @@ fn Model.see_write_failure(edit self, number: Int, failure: Failure) {
 }
 
 fn Model.start_page(edit self, id: ReadId, scan: Scan) {
-  started_at: List<Size> = @histories.map(history => history.size)
-  @readings[id] = Reading { scan, started_at, deadline: @now + @timeout, last_heard_at: @now }
+  @start_read(id, scan, @timeout, @now + @timeout)
+}
+
+fn Model.start_read(edit self, id: ReadId, scan: Scan, timeout: Duration, deadline: Duration) {
+  @readings[id] = Reading {
+    scan,
+    consulted: scan.replicas,
+    started_at: @histories.map(history => history.size),
+    confirmed_before: @confirmed,
+    timeout,
+    deadline,
+    last_heard_at: @now,
+  }
+}
+
+fn Model.see_start_over(edit self, id: ReadId, silent: [Size], order: [Size]) {
+  reading = @readings.swap_remove(id) else panic("no such read was open")
+  expect not @down.has(:coordinator) and @now < reading.deadline
+  expect not silent.is_empty() and silent == reading.silent(@now)
+  @failing = none
+  @expect_nothing_wasted(reading)
+
+  replicas = reading.scan.replicas.filter(replica => not silent.has(replica)) + silent
+  expect order == replicas
+  next = ReadId { ..id, attempt: id.attempt + 1 }
+  @start_read(next, Scan { ..reading.scan, replicas }, reading.timeout, reading.deadline)
 }
 
 fn Model.see_request(edit self, id: ReadId, replica: Size, request: Request, reason: Reason) {
   edit reading = @readings.get(id) else panic("a request was sent for no read")
   expect not @down.has(:coordinator) and @now <= reading.deadline
-  expect reading.scan.replicas.has(replica)
+  expect reading.consulted.has(replica)
   match (request, reason) {
     (_, :resend) => {}
-    (:fetch(query), :first) => expect query == reading.scan.query
+    (:fetch(query), :first) => {
+      expect query == reading.scan.query and reading.answers.is_empty()
+      expect reading.scan.replicas[reading.pending.size] == replica
+    }
     (:fetch(query), :extra_fetch) => reading.expect_right_extra_fetch(replica, query)
     (:repair(changes), _) => {
       expect reason is :first and reading.repairs.put(replica, changes) is none
@@ -252,16 +300,26 @@ fn Model.see_request(edit self, id: ReadId, replica: Size, request: Request, rea
     }
   }
 
-  // Only repairs go out at the deadline, and nothing waits for them.
-  if @now == reading.deadline {
+  // Only repairs go out at the deadline or as it starts over, and nothing waits for them.
+  if @now == reading.deadline or not reading.silent(@now).is_empty() {
     expect request is :repair(_) and reason is :first
-    reading.repaired_at_deadline.push(replica)
+    reading.last_repaired.push(replica)
     @failing = id
     return
   }
 
-  earlier = reading.pending.put(replica, Pending { request, resend_at: @now + 100ms })
-  expect earlier == if reason is :resend { Pending { request, resend_at: @now } } else { none }
+  if reason is :resend {
+    edit pending = reading.pending.get(replica) else panic("nothing was there to resend")
+    expect pending.request == request and pending.resend_at == @now
+    pending.resend_at = @now + 100ms
+    return
+  }
+
+  may_start_over = reading.has_spare() and (reason is :extra_fetch or request is :repair(_))
+  half = Duration.from_ms((reading.timeout.ms() + 1) / 2)
+  start_over_at: Duration? = if may_start_over { @now + half } else { none }
+  pending = Pending { request, resend_at: @now + 100ms, start_over_at }
+  expect reading.pending.put(replica, pending) is none
 }
 
 fn Model.see_reply(edit self, id: ReadId, replica: Size, reply: Reply) {
@@ -285,19 +343,29 @@ fn Model.see_reply(edit self, id: ReadId, replica: Size, reply: Reply) {
 
   expect was_ever_true
   reading.answers.push((replica, answer))
+  if reading.is_choosing() and reading.answers.size == reading.scan.need {
+    reading.consulted = reading.scan.replicas.filter(listed => not reading.pending.has(listed))
+    reading.pending.clear()
+  }
 }
 
-fn Model.see_page(edit self, id: ReadId, page: Page, is_last: Bool) {
+fn Model.see_page(edit self, id: ReadId, page: Page, is_last: Bool, from: List<Size>?) {
   reading = @readings.swap_remove(id) else panic("a page came for no read")
   expect reading.pending.is_empty()
   @expect_right_page(reading, page)
   @expect_nothing_stale(reading, page)
+  @expect_confirmed_writes_show(reading, page)
+  if reading.scan.need is some(need) {
+    expect from == reading.consulted and reading.consulted.size == need
+  } else {
+    expect from is none
+  }
 
   Query { span: wanted, limit } = reading.scan.query
   expect is_last == (page.span.last == wanted.last)
   if not is_last and not reading.scan.is_one_page {
     rest = Query { span: Span { first: page.span.last + 1, last: wanted.last }, limit }
-    @start_page(ReadId { ..id, page: id.page + 1 }, Scan { ..reading.scan, query: rest })
+    @start_page(ReadId { scan: id.scan, page: id.page + 1 }, Scan { ..reading.scan, query: rest })
   }
 }
 
@@ -315,16 +383,16 @@ fn Model.see_failure(edit self, id: ReadId, unread: Span, failure: Failure) {
     // It had more to ask, but no time was left to send that.
     expect reading.last_heard_at == @now and not awaited.is_empty()
   } else {
-    expect awaited == reading.scan.replicas.filter(replica => reading.pending.has(replica))
+    expect awaited == reading.consulted.filter(replica => reading.pending.has(replica))
   }
 }
 
-// Rule 7: once the repairs of a page that timed out arrive, nothing that it read is news to any of
-// its replicas, among the keys that they all answered for. One that lacked nothing was sent
-// nothing.
+// Rule 7: once the repairs of a page that timed out or started over arrive, nothing that it read is
+// news to any of its replicas, among the keys that they all answered for. One that lacked nothing
+// was sent nothing.
 fn Model.expect_nothing_wasted(self, reading: Reading) {
-  replicas = reading.scan.replicas
-  late = reading.repaired_at_deadline
+  replicas = reading.consulted
+  late = reading.last_repaired
   expect late == replicas.filter(replica => late.has(replica))
 
   first = reading.scan.query.span.first
@@ -370,7 +438,7 @@ fn Model.expect_right_page(self, reading: Reading, page: Page) {
   // Rule 3.
   expect page.rows.size == limit or (page.rows.size < limit and page.span == wanted)
 
-  for replica in reading.scan.replicas {
+  for replica in reading.consulted {
     // Rule 1.
     expect reading.next_key(replica) > page.span.last
 
@@ -384,7 +452,7 @@ fn Model.expect_right_page(self, reading: Reading, page: Page) {
 // it started, and it's just that if they've been given nothing new since.
 fn Model.expect_nothing_stale(self, reading: Reading, page: Page) {
   var at_start = List<Changes>(), at_end = List<Changes>()
-  for replica in reading.scan.replicas {
+  for replica in reading.consulted {
     at_start.extend(@histories[replica][..reading.started_at[replica]])
     at_end.extend(@histories[replica])
   }
@@ -399,6 +467,22 @@ fn Model.expect_nothing_stale(self, reading: Reading, page: Page) {
       expect at_end.any(changes => changes.rows.has(row))
     } else if held.row is some(row) {
       expect row.time < cell(at_end, key).deleted_at
+    }
+  }
+}
+
+// Rule 8, without looking at any answer or at what any replica holds.
+fn Model.expect_confirmed_writes_show(self, reading: Reading, page: Page) {
+  need = reading.scan.need else return
+  for write in reading.confirmed_before {
+    if need + write.count <= @histories.size { continue }
+    for row in page.rows {
+      expect cell([write.changes, Changes { rows: [row] }], row.key).row == row
+    }
+
+    for row in write.changes.rows {
+      if row.key < page.span.first or row.key > page.span.last { continue }
+      expect page.rows.has(row) or cell(@written, row.key).row != row
     }
   }
 }
