@@ -178,12 +178,12 @@ fn Cluster.next_time(self) -> Duration? {
     if @reads.get(id) is some(open) { result is some(time) and time <= open.page_read.deadline }
   }
 
-  var times = List<Duration>()
-  if @write_timers.first() is some(timer) { times.push(timer.time) }
-  if @read_timers.first() is some(timer) { times.push(timer.time) }
-  if @network.next_arrival() is some(time) { times.push(time) }
-  if @scheduled.first() is some(entry) { times.push(entry.key.0) }
-  times.min()
+  timer = sooner(@write_timers.first()?.time, @read_timers.first()?.time)
+  sooner(timer, sooner(@network.next_arrival(), @scheduled.first()?.key.0))
+}
+
+fn sooner(a: Duration?, b: Duration?) -> Duration? {
+  if a is some(first) and b is some(second) { min(first, second) } else { a else b }
 }
 
 // Does what's due next. Timers come last, so a reply that arrives at the deadline counts.
@@ -415,13 +415,14 @@ fn Cluster.poll(edit self, id: ReadId) {
   edit open = @reads.get(id) else panic("only an open read is polled")
   sends = open.page_read.poll(@now)
   @read_timers.set(id, open.page_read.next_poll())
-  consulted = open.consulted
   match open.page_read.status {
-    :fetching | :repairing(_) => @send_requests(id, consulted, sends)
+    :fetching | :repairing(_) => if not sends.is_empty() {
+      @send_requests(id, open.consulted, sends)
+    }
     :timed_out | :stalled => {
       has_stalled = open.page_read.status is :stalled
-      awaited = open.page_read.awaited().map(source => consulted[source])
-      @send_requests(id, consulted, sends)
+      awaited = open.page_read.awaited().map(source => open.consulted[source])
+      @send_requests(id, open.consulted, sends)
       proof if @reads.get(id) is some(failed) and @promises.of_page(id) is some(promise) {
         timeout_passes_on(failed, id, sends, promise, @network, @stores)
       }
@@ -436,7 +437,7 @@ fn Cluster.poll(edit self, id: ReadId) {
         page_is_repaired(open, page, promise, @stores)
       }
 
-      event = Event.page(id, page, rest is none, scan.need.map(_ => copy consulted))
+      event = Event.page(id, page, rest is none, scan.need.map(_ => copy open.consulted))
       _ = @reads.swap_remove(id)
       @read_timers.cancel(id)
       @record(event)

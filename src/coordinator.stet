@@ -254,8 +254,10 @@ pub fn PageRead.next_poll(self) -> Duration {
   claim result <= @deadline
 
   var next = @cutoff
-  for source in @awaited() {
-    if @sent_at[source] is some(time) { next = min(next, time + resend_interval) }
+  for source, peer in @peers {
+    if peer is :waiting(_) and @sent_at[source] is some(time) {
+      next = min(next, time + resend_interval)
+    }
   }
 
   next
