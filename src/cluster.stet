@@ -4,9 +4,9 @@ part proofs/cluster
 import sorted { SortedMap }
 import ./coordinator { PageRead, Send }
 import ./events { Entry, Event, Failure, Node }
-import ./messages { Message, ReadId, Reply, Scan, Write }
+import ./messages { Message, ReadId, Reply, Scan, Write, can_meet }
 import ./network { Fault, Network }
-import ./promises { Promise, Promises }
+import ./promises { Promise, Promises, is_drawn_from }
 import ./records { Changes, all_keys }
 import ./replica
 import ./store { Query, Store }
@@ -80,7 +80,7 @@ pub type Cluster {
   // What a read has heard is true of the replicas, and so is any answer that's on its way.
   claim every id: ReadId {
     if @reads.get(id) is some(open) and @promises.of_page(id) is some(promise) {
-      is_faithful(open.page_read.merge, promise, @stores)
+      is_faithful(open.page_read.merge, open.consulted, promise.at_start, @stores)
     }
   }
   claim every message: Message {
@@ -158,7 +158,14 @@ fn Cluster.flush<E>(edit self, observe: fn(Entry) fails E) {
 // Every event is reported here, so no page or failure can break a promise.
 fn Cluster.record(edit self, take event: Event) {
   proved require @promises.allow(event, @now, @stores)
-  proved require if event is :page(id, _, _, _) | :failed(id, _, _) { not @reads.has(id) }
+  proved require if event is :page(id, _, _, _) | :failed(id, _, _) | :started_over(id, _, _) {
+    not @reads.has(id)
+  }
+
+  proved require if event is :chose(id, replicas) {
+    @reads.get(id) is some(open) and open.consulted == replicas
+  }
+
   proved require if event is :scan_started(number, _) {
     number <= @scan_count and every message: Message {
       if @network.carries(message) and read_of(message) is some(id) { id.scan < number }
@@ -367,6 +374,7 @@ fn Cluster.start_page(edit self, id: ReadId, scan: Scan) {
   proved require @is_settled()
   proved require @promises.of_page(id) is some(promise)
     and is_promised(scan, promise)
+    and promise.consulted == scan.replicas
     and promise.deadline == @now + @timeout
     and identical(promise.at_start, @stores)
   proved require every message: Message {
@@ -378,7 +386,20 @@ fn Cluster.start_page(edit self, id: ReadId, scan: Scan) {
 
 // allow(slow-guard): starting a read goes through its replicas anyway.
 fn Cluster.start_read(edit self, id: ReadId, scan: Scan, deadline: Duration, patience: Duration?) {
+  proved require @is_settled()
+  proved require @promises.of_page(id) is some(promise)
+    and is_promised(scan, promise)
+    and promise.consulted == scan.replicas
+    and promise.deadline == deadline
+    and all_follow(@stores, promise.at_start)
+  proved require @now <= deadline
+  proved require if patience is not none { scan.need is some(need) and need < scan.replicas.size }
+  proved require every message: Message {
+    if @network.carries(message) { read_of(message) != id }
+  }
+
   require scan.replicas.all(replica => replica < @stores.size)
+  require if scan.need is some(need) { can_meet(scan.replicas, need) }
 
   page_read = PageRead.new(scan.query, scan.replicas.size, deadline, scan.need, patience)
   @read_timers.set(id, page_read.deadline)
@@ -398,8 +419,15 @@ fn Cluster.take_reply(edit self, id: ReadId, replica: Size, reply: Reply) {
     merge_takes_answer(before, open.page_read.merge, source, answer, promise, @stores)
   }
 
-  chosen = open.page_read.choose().map(sources => sources.map(kept => open.consulted[kept]))
-  if chosen is some(replicas) { open.consulted = replicas }
+  spec wide = open.page_read.merge
+  var chosen: List<Size>? = none
+  if open.page_read.choose() is some(kept) {
+    open.consulted = kept.map(position => open.consulted[position])
+    chosen = open.consulted
+    proof if @promises.of_page(id) is some(promise) {
+      choice_is_sound(wide, open.page_read.merge, kept, open.consulted, promise, @stores)
+    }
+  }
 
   // At the cutoff, leave it to the timer to end the read, since more replies may be due now.
   should_poll = open.page_read.is_over() or @now < open.page_read.cutoff
@@ -454,10 +482,13 @@ fn Cluster.poll(edit self, id: ReadId) {
 fn Cluster.send_requests(edit self, id: ReadId, consulted: [Size], sends: [Send]) {
   proved require @reads.get(id) is some(open)
     and consulted == open.consulted
+    and @promises.of_page(id) is some(promise)
+    and consulted == promise.consulted
     and every send in sends {
       send.to < consulted.size
         and if send.request is :repair(changes) {
           open.page_read.status is not :fetching
+            and not open.page_read.is_choosing()
             and open.page_read.merge.is_correction(send.to, changes)
         }
     }
@@ -486,6 +517,13 @@ fn Cluster.send_requests(edit self, id: ReadId, consulted: [Size], sends: [Send]
 
 // Replaces a stalled read with a new one of the same page, which has the same deadline.
 fn Cluster.start_over(edit self, id: ReadId, silent: List<Size>) {
+  // What it had read isn't wasted.
+  proved require @reads.get(id) is some(open)
+    and open.page_read.status is :stalled
+    and open.is_passed_on(id, @network, @stores)
+  proved require @is_settled_but_for(id)
+  claim @is_settled()
+
   open = @reads.swap_remove(id) else panic("only an open read can start over")
   @read_timers.cancel(id)
   scan = Scan { ..open.scan, replicas: coordinator.silent_last(open.scan.replicas, silent) }
@@ -503,6 +541,7 @@ fn Cluster.fail_read(edit self, id: ReadId, failure: Failure) {
       and open.is_passed_on(id, @network, @stores)
   }
 
+  claim if (old self).is_settled_but_for(id) { @is_settled() }
   claim identical(@network, old @network) and identical(@stores, old @stores)
   claim every other: ReadId {
     identical(@reads.get(other), if other == id { none } else { (old @reads).get(other) })

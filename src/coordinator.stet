@@ -34,6 +34,10 @@ pub type PageRead {
 }
   claim @peers.size == @merge.views.size and @sent_at.size == @peers.size
   claim @cutoff <= @deadline
+
+  // It only stalls if it was given a patience, and has chosen its replicas.
+  claim if @cutoff < @deadline { @patience is not none and not @is_choosing() }
+  claim if @status is :stalled { @cutoff < @deadline }
   claim if @status is :repairing(page) | :done(page) { @merge.justifies(page) }
 
   // No repair is awaited until the page is certain, and each is just the replica's correction.
@@ -58,6 +62,9 @@ pub type PageRead {
 
   // The deadline is for the whole page, with its extra fetches and repairs, so nothing moves it.
   claim every method { @deadline == old @deadline }
+  claim every method { @need == old @need and @patience == old @patience }
+
+pub spec fn PageRead.has_given_up(self) -> Bool { @status is :timed_out | :stalled }
 
 // Returns the repair that `poll` has given out for a replica, if that's yet to be confirmed.
 pub spec fn PageRead.unconfirmed(self, source: Size) -> Changes? {
@@ -78,6 +85,8 @@ pub spec fn PageRead.leaves_none_stale(self, sends: [Send]) -> Bool {
 // Returns how long a page waits for the reply to an extra fetch or a repair before it starts over,
 // or none if it has no other replica to turn to.
 pub fn patience(scan: Scan, timeout: Duration) -> Duration? {
+  claim (result is not none) == (scan.need is some(need) and need < scan.replicas.size)
+
   if (try scan.need) < scan.replicas.size {
     Duration.from_ms(timeout.ms().ceil_div(2))
   } else {
@@ -87,6 +96,8 @@ pub fn patience(scan: Scan, timeout: Duration) -> Duration? {
 
 // Returns a scan's list after one of its pages has started over.
 pub fn silent_last(replicas: [Size], silent: [Size]) -> List<Size> {
+  claim is_permutation(result, replicas)
+
   moved = Set.of(silent)
   replicas.sorted_by(replica => moved.has(replica))
 }
@@ -100,6 +111,7 @@ pub fn PageRead.new(
 ) -> PageRead {
   require replica_count >= 1
   claim result.status is :fetching and result.deadline == deadline
+  claim result.need == need and result.patience == patience
   claim identical(result.merge, Merge.new(query, replica_count))
   claim every source: Size { result.unconfirmed(source) is none }
 
@@ -120,7 +132,8 @@ pub fn PageRead.receive(edit self, source: Size, reply: Reply) -> Bool {
   require source < @peers.size
   claim if not result or (old self).is_over() { identical(self, old self) }
   claim @merge.query == (old @merge).query and @peers.size == (old @peers).size
-  claim if @status is :timed_out { old @status is :timed_out }
+  claim if @has_given_up() { @status == old @status }
+  claim @merge.answer_count() <= (old @merge).answer_count() + 1
 
   // An answer counts for the replica that sent it, and for no other.
   claim if result and reply is :answer(excerpt) {
@@ -174,6 +187,29 @@ pub fn PageRead.receive(edit self, source: Size, reply: Reply) -> Bool {
 // Once `need` replicas have answered, drops the others. Returns the positions that were kept, which
 // count from 0 after that, or none if nothing has changed. Call it after `receive`.
 pub fn PageRead.choose(edit self) -> List<Size>? {
+  claim (result is not none)
+    == ((old self).is_choosing()
+      and old @status is :fetching
+      and (old self).need is some(need)
+      and (old @merge).answer_count() == need)
+  claim if result is none { identical(self, old self) }
+
+  // It keeps just those that have answered, each once, with all that they've said.
+  claim if result is some(kept) {
+    kept.size == @need
+      and kept.all_distinct(source => source)
+      and @merge.is_narrowing_of(old @merge, kept)
+      and every source, view in (old @merge).views {
+        kept.has(source) == (view.through is not none)
+      }
+  }
+
+  claim if result is not none {
+    not @has_given_up()
+      and (every peer in @peers { peer is not :repaired })
+      and every source: Size { @unconfirmed(source) is none }
+  }
+
   if not @is_choosing() or @status is not :fetching { return none }
   chosen = @merge.answerers()
   if chosen.size != @need { return none }
@@ -219,6 +255,9 @@ pub fn PageRead.poll(edit self, now: Duration) -> List<Send> {
       any send in result { send.to == source and send.request == :repair(repair) }
     }
   }
+
+  // Nothing is repaired until every replica that's consulted has answered.
+  claim every send in result { send.request is :fetch(_) or @merge.has_heard_from_all() }
 
   // A timeout or a stall repairs every stale replica, except those that were sent their repairs.
   claim if now >= old @cutoff and not (old self).is_over() { @leaves_none_stale(result) }

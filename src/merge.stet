@@ -18,6 +18,11 @@ pub type Merge { pub readonly query: Query, pub readonly views: List<View>, merg
   claim every view in @views {
     if view.through is some(key) { @query.span.has(key) }
   }
+  claim every view in @views {
+    if view.through is none {
+      every row: Row { not view.known.holds(row) and not view.known.outdates(row) }
+    }
+  }
   claim every row: Row {
     @merged.outdates(row) == any view in @views { view.known.outdates(row) }
   }
@@ -30,6 +35,15 @@ pub type Merge { pub readonly query: Query, pub readonly views: List<View>, merg
 // `key`.
 pub spec fn Merge.is_answered(self, key: Key) -> Bool {
   every view in @views { view.through is some(through) and key <= through }
+}
+
+// How many replicas have answered at all.
+pub spec fn Merge.answer_count(self) -> Int { @views.count(view => view.through is not none) }
+
+pub spec fn Merge.has_heard_from_all(self) -> Bool {
+  claim if result { @answer_count() == @views.size }
+
+  every view in @views { view.through is not none }
 }
 
 pub spec fn Merge.was_read(self, key: Key) -> Bool { @query.span.has(key) and @is_answered(key) }
@@ -92,9 +106,17 @@ pub spec fn Merge.is_extension_of(self, before: Merge, source: Size, answer: Exc
     }
 }
 
+// Whether this is `before` with just these of its replicas.
+pub spec fn Merge.is_narrowing_of(self, before: Merge, sources: [Size]) -> Bool {
+  @query == before.query and @views.size == sources.size and every at, source in sources {
+    source < before.views.size and identical(@views[at], before.views[source])
+  }
+}
+
 pub fn Merge.new(query: Query, replica_count: Size) -> Merge {
   require replica_count >= 1
   claim result.query == query and result.views.size == replica_count
+  claim result.answer_count() == 0
   claim every view in result.views {
     view.through is none
       and every row: Row { not view.known.holds(row) and not view.known.outdates(row) }
@@ -116,6 +138,7 @@ pub fn Merge.add(edit self, source: Size, answer: Excerpt) -> Bool {
     })
 
   claim if not result { identical(self, old self) }
+  claim @answer_count() <= (old self).answer_count() + 1
   claim every other in 0..@views.size {
     other == source or identical(@views[other], (old @views)[other])
   }
@@ -137,8 +160,16 @@ pub fn Merge.add(edit self, source: Size, answer: Excerpt) -> Bool {
 
 // Returns the replicas that have answered at all.
 pub fn Merge.answerers(self) -> List<Size> {
+  claim result.size == @answer_count() and result.all_distinct(source => source)
+  claim every source in result { source < @views.size }
+  claim every source, view in @views { result.has(source) == (view.through is not none) }
+
   var sources = List<Size>()
   for source, view in @views {
+    invariant sources.size == @views[..source].count(done => done.through is not none)
+    invariant sources.all_distinct(done => done) and every done in sources { done < source }
+    invariant every done in 0..source { sources.has(done) == (@views[done].through is not none) }
+
     if view.through is not none { sources.push(source) }
   }
 
@@ -146,7 +177,13 @@ pub fn Merge.answerers(self) -> List<Size> {
 }
 
 // Goes on with just these replicas, in this order. The others can't have answered.
-pub fn Merge.narrow(edit self, sources: [Size]) { @views = sources.map(source => @views[source]) }
+pub fn Merge.narrow(edit self, sources: [Size]) {
+  proved require sources.size >= 1 and every source in sources { source < @views.size }
+  proved require every source, view in @views { view.through is none or sources.has(source) }
+  claim @is_narrowing_of(old self, sources)
+
+  @views = sources.map(source => @views[source])
+}
 
 // Returns the page, or none if it takes more answers to fill it or to be sure that the data has
 // ended.
@@ -178,6 +215,7 @@ pub fn Merge.next_fetches(self) -> List<Query?> {
 pub fn Merge.correction(self, source: Size) -> Changes {
   require source < @views.size
   claim @is_correction(source, result)
+  claim result.is_empty() or @has_heard_from_all()
 
   span = @answered() else return Changes {}
   everything = @merged.excerpt(Query { span, limit: Int.max_value() })

@@ -10,6 +10,24 @@ pub type Reply = answer(Excerpt) | ack
 // How many replicas are enough.
 pub type Need = Int where it >= 1
 
+// Whether there are at least `need` replicas here, and none is listed twice.
+pub fn can_meet(replicas: [Size], need: Need) -> Bool {
+  claim if result {
+    need <= replicas.size and replicas.all_distinct(replica => replica)
+  }
+
+  var seen = Set<Size>()
+  for at, replica in replicas {
+    invariant every i in 0..at { seen.has(replicas[i]) }
+    invariant replicas[..at].all_distinct(one => one)
+
+    if seen.has(replica) { return false }
+    seen.add(replica)
+  }
+
+  need <= replicas.size
+}
+
 // A write that goes through the coordinator, and ends once `need` of these replicas confirm it.
 pub data Write { changes: Changes, replicas: List<Size>, need: Need }
 

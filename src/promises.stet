@@ -13,6 +13,8 @@ import ./store { Store }
 pub data Promise {
   scan: Scan,
   pages_shown: Int,
+  times_started_over: Int = 0,
+  consulted: List<Size>,  // All the scan's replicas, unless this page has chosen among them.
   unread: Span,
   deadline: Duration,
   at_start: List<Store>,  // What each replica held when this page started.
@@ -25,9 +27,12 @@ pub spec fn Promises.new() -> Promises { Promises { by_scan: SpecMap<Int, Promis
 
 pub spec fn Promises.of_scan(self, number: Int) -> Promise? { @by_scan.get(number) }
 
-// Returns the promise for this page, or none unless it's the next page of its scan.
+// Returns the promise for this page, or none unless it's the latest attempt at its scan's next
+// page.
 pub spec fn Promises.of_page(self, id: ReadId) -> Promise? {
-  if @by_scan.get(id.scan) is some(promise) and id.page == promise.pages_shown + 1 {
+  if @by_scan.get(id.scan) is some(promise)
+      and id.page == promise.pages_shown + 1
+      and id.attempt == promise.times_started_over + 1 {
     promise
   } else {
     none
@@ -38,9 +43,23 @@ pub spec fn Promises.allow(self, event: Event, now: Duration, stores: [Store]) -
   match event {
     :scan_started(number, _) => @of_scan(number) is none
     :sent(id, replica, request, _) => @allow_request(id, replica, request, stores)
-    :page(id, page, is_last, _) => {
+    :chose(id, replicas) => {
+      @of_page(id) is some(promise)
+        and promise.is_choosing()
+        and promise.scan.need is some(need)
+        and is_quorum(replicas, need, promise.scan.replicas)
+    }
+    :started_over(id, _, order) => {
+      @of_page(id) is some(promise)
+        and now < promise.deadline
+        and promise.scan.need is some(need)
+        and need < promise.scan.replicas.size
+        and is_permutation(order, promise.scan.replicas)
+    }
+    :page(id, page, is_last, from) => {
       @of_page(id) is some(promise)
         and now <= promise.deadline
+        and promise.is_read_from(from)
         and promise.fits(page, is_last)
         and promise.is_true_to_replicas(page, stores)
         and promise.is_repaired(page, stores)
@@ -54,7 +73,17 @@ pub spec fn Promises.allow(self, event: Event, now: Duration, stores: [Store]) -
   }
 }
 
-// A request only goes to a replica that its scan named.
+// Rule 9: whether these are `need` different replicas among those listed.
+pub spec fn is_quorum(replicas: [Size], need: Int, listed: [Size]) -> Bool {
+  replicas.size == need and is_drawn_from(replicas, listed)
+}
+
+pub spec fn is_drawn_from(replicas: [Size], listed: [Size]) -> Bool {
+  opaque
+  replicas.all_distinct(replica => replica) and every replica in replicas { listed.has(replica) }
+}
+
+// Once a page has chosen its replicas, it sends nothing to the others. Until then, it only fetches.
 pub spec fn Promises.allow_request(
   self,
   id: ReadId,
@@ -63,8 +92,10 @@ pub spec fn Promises.allow_request(
   stores: [Store],
 ) -> Bool {
   @of_page(id) is some(promise)
-    and promise.scan.replicas.has(replica)
-    and if request is :repair(changes) { promise.is_harmless(changes, stores) }
+    and promise.consulted.has(replica)
+    and if request is :repair(changes) {
+      not promise.is_choosing() and promise.is_harmless(changes, stores)
+    }
 }
 
 // Returns the promises that follow an event. If it starts a page, that's due by `deadline`.
@@ -79,9 +110,21 @@ pub spec fn Promises.after(
       @by_scan.with_entry(number, Promise {
         scan,
         pages_shown: 0,
+        consulted: scan.replicas,
         unread: scan.query.span,
         deadline,
         at_start,
+      })
+    }
+    :chose(id, consulted) if @of_page(id) is some(promise) => {
+      @by_scan.with_entry(id.scan, Promise { ..promise, consulted })
+    }
+    :started_over(id, _, order) if @of_page(id) is some(promise) => {
+      @by_scan.with_entry(id.scan, Promise {
+        ..promise,
+        scan: Scan { ..promise.scan, replicas: order },
+        times_started_over: id.attempt,
+        consulted: order,
       })
     }
     :page(id, page, _, _) => {
@@ -91,6 +134,7 @@ pub spec fn Promises.after(
         @by_scan.with_entry(id.scan, Promise {
           scan,
           pages_shown: id.page,
+          consulted: scan.replicas,
           unread,
           deadline,
           at_start,
@@ -104,6 +148,19 @@ pub spec fn Promises.after(
   }
 
   Promises { by_scan }
+}
+
+pub spec fn Promise.is_choosing(self) -> Bool {
+  @scan.need is some(need) and need < @consulted.size
+}
+
+// A page consults all that its scan named, or else as many as it needs, and then says which.
+pub spec fn Promise.is_read_from(self, named: List<Size>?) -> Bool {
+  if @scan.need is some(need) {
+    named == @consulted and is_quorum(@consulted, need, @scan.replicas)
+  } else {
+    named is none and @consulted == @scan.replicas
+  }
 }
 
 // A page starts at the first unread key, and is full unless it reaches the end of the scan's range.
@@ -140,7 +197,7 @@ pub spec fn Promise.is_true_to_replicas(self, page: Page, stores: [Store]) -> Bo
 // held in its span, including their deletions.
 pub spec fn Promise.is_repaired(self, page: Page, stores: [Store]) -> Bool {
   opaque
-  every replica in @scan.replicas {
+  every replica in @consulted {
     replica < stores.size and every row: Row {
       if page.span.has(row.key) {
         (if page.rows.has(row) or @any_holds(@at_start, row) { stores[replica].is_up_to(row) })
@@ -160,11 +217,11 @@ pub spec fn Promise.is_harmless(self, repair: Changes, stores: [Store]) -> Bool 
 }
 
 pub spec fn Promise.any_holds(self, stores: [Store], row: Row) -> Bool {
-  any replica in @scan.replicas { replica < stores.size and stores[replica].holds(row) }
+  any replica in @consulted { replica < stores.size and stores[replica].holds(row) }
 }
 
 pub spec fn Promise.any_outdates(self, stores: [Store], row: Row) -> Bool {
-  any replica in @scan.replicas { replica < stores.size and stores[replica].outdates(row) }
+  any replica in @consulted { replica < stores.size and stores[replica].outdates(row) }
 }
 
 // If the consulted replicas, taken together, learn nothing new during a page, it has exactly the

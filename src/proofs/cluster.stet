@@ -8,6 +8,7 @@ import ../store { Excerpt }
 // Whether a read of `scan` is a read of just what's owed next.
 spec fn is_promised(scan: Scan, promise: Promise) -> Bool {
   scan.replicas == promise.scan.replicas
+    and scan.need == promise.scan.need
     and scan.is_one_page == promise.scan.is_one_page
     and scan.query.limit == promise.scan.query.limit
     and scan.query.span == promise.unread
@@ -17,10 +18,25 @@ spec fn is_promised(scan: Scan, promise: Promise) -> Bool {
 spec fn OpenRead.serves(self, promise: Promise, now: Duration) -> Bool {
   is_promised(@scan, promise)
     and @page_read.merge.query == @scan.query
-    and @page_read.merge.views.size == @scan.replicas.size
+    and @page_read.merge.views.size == @consulted.size
+    and @consults_enough()
     and @page_read.deadline == promise.deadline
     and now <= promise.deadline
-    and if @page_read.status is :timed_out { now == promise.deadline }
+    and (if @page_read.status is :timed_out { now == promise.deadline })
+    and if @page_read.status is :stalled { now < promise.deadline }
+}
+
+// Whether it consults all its scan's replicas, or has chosen as many as it needs, or has yet to.
+spec fn OpenRead.consults_enough(self) -> Bool {
+  @page_read.need == @scan.need
+    and if @scan.need is some(need) {
+      is_drawn_from(@consulted, @scan.replicas)
+        and need <= @consulted.size
+        and (if need < @consulted.size { @page_read.merge.answer_count() < need })
+        and if @page_read.patience is not none { need < @scan.replicas.size }
+    } else {
+      @consulted == @scan.replicas and @page_read.patience is none
+    }
 }
 
 spec fn follows(later: Store, earlier: Store) -> Bool {
@@ -53,17 +69,17 @@ spec fn view_lies_between(view: View, first: Key, at_start: Store, store: Store)
     and if view.through is some(last) { view.known.follows_in(at_start, first, last) }
 }
 
-// Whether a merge has a true view of each replica that the scan named.
-spec fn is_faithful(merge: Merge, promise: Promise, stores: [Store]) -> Bool {
+// Whether a merge has a true view of each replica that it consults.
+spec fn is_faithful(merge: Merge, consulted: [Size], at_start: [Store], stores: [Store]) -> Bool {
   opaque
-  all_follow(stores, promise.at_start)
-    and merge.views.size == promise.scan.replicas.size
-    and every source, replica in promise.scan.replicas {
+  all_follow(stores, at_start)
+    and merge.views.size == consulted.size
+    and every source, replica in consulted {
       replica < stores.size
         and view_lies_between(
           merge.views[source],
           merge.query.span.first,
-          promise.at_start[replica],
+          at_start[replica],
           stores[replica],
         )
     }
@@ -76,11 +92,14 @@ spec fn read_of(message: Message) -> ReadId? {
   }
 }
 
-// No message is for a page that's still to come, so a late one can't be taken for a newer read's.
+// No message is for a read that's still to come, so a late one can't be taken for a newer read's.
 spec fn is_started(message: Message, promises: Promises, scan_count: Int) -> Bool {
   if read_of(message) is some(id) {
     id.scan <= scan_count
-      and if promises.of_scan(id.scan) is some(promise) { id.page <= promise.pages_shown + 1 }
+      and if promises.of_scan(id.scan) is some(promise) {
+        id.page <= promise.pages_shown
+          or (id.page == promise.pages_shown + 1 and id.attempt <= promise.times_started_over + 1)
+      }
   } else {
     true
   }
@@ -130,7 +149,7 @@ spec fn will_catch_up(store: Store, repair: Changes, merge: Merge) -> Bool {
 // Rule 7: each consulted replica has caught up with what the page has read, or else has been sent
 // a repair that will see to that.
 spec fn OpenRead.is_passed_on(self, id: ReadId, network: Network, stores: [Store]) -> Bool {
-  every replica in @scan.replicas {
+  every replica in @consulted {
     replica < stores.size
       and (has_caught_up(stores[replica], @page_read.merge) or any repair: Changes {
         network.was_sent(Message { replica, body: :request(id, :repair(repair)) })
@@ -139,18 +158,30 @@ spec fn OpenRead.is_passed_on(self, id: ReadId, network: Network, stores: [Store
   }
 }
 
-// Whether no open read has timed out, and each repair that one is waiting on was really sent. This
-// can't be one of Cluster's own claims, since it's false in the middle of `poll`.
+// Whether no open read has given up, each has reported the replicas that it chose, and each repair
+// that one is waiting on was really sent. This can't be one of Cluster's own claims, since it's
+// false in the middle of `poll` and `take_reply`.
 pub spec fn Cluster.is_settled(self) -> Bool {
   every id: ReadId {
-    if @reads.get(id) is some(open) {
-      open.page_read.status is not :timed_out and open.has_sent_repairs(id, @network)
-    }
+    if @reads.get(id) is some(open) { open.is_settled(id, @promises, @network) }
   }
 }
 
+spec fn Cluster.is_settled_but_for(self, unsettled: ReadId) -> Bool {
+  every id: ReadId {
+    if id != unsettled and @reads.get(id) is some(open) { open.is_settled(id, @promises, @network) }
+  }
+}
+
+spec fn OpenRead.is_settled(self, id: ReadId, promises: Promises, network: Network) -> Bool {
+  not @page_read.has_given_up()
+    and promises.of_page(id) is some(promise)
+    and promise.consulted == @consulted
+    and @has_sent_repairs(id, network)
+}
+
 spec fn OpenRead.has_sent_repairs(self, id: ReadId, network: Network) -> Bool {
-  every source, replica in @scan.replicas {
+  every source, replica in @consulted {
     if @page_read.unconfirmed(source) is some(repair) {
       network.was_sent(Message { replica, body: :request(id, :repair(repair)) })
     }
@@ -158,7 +189,7 @@ spec fn OpenRead.has_sent_repairs(self, id: ReadId, network: Network) -> Bool {
 }
 
 spec fn OpenRead.has_true_acks(self, stores: [Store]) -> Bool {
-  every source, replica in @scan.replicas {
+  every source, replica in @consulted {
     if @page_read.peers.get(source) is some(:repaired) {
       replica < stores.size and has_caught_up(stores[replica], @page_read.merge)
     }
@@ -188,12 +219,18 @@ spec fn Cluster.may_carry(self, message: Message) -> Bool {
 }
 
 // What was true of a replica's answers stays true as it takes more writes and repairs.
-proof fn merge_stays_faithful(merge: Merge, promise: Promise, earlier: [Store], later: [Store]) {
-  about is_faithful(merge, promise, earlier), all_follow(later, earlier)
+proof fn merge_stays_faithful(
+  merge: Merge,
+  consulted: [Size],
+  at_start: [Store],
+  earlier: [Store],
+  later: [Store],
+) {
+  about is_faithful(merge, consulted, at_start, earlier), all_follow(later, earlier)
 
-  require is_faithful(merge, promise, earlier), all_follow(later, earlier)
+  require is_faithful(merge, consulted, at_start, earlier), all_follow(later, earlier)
 
-  claim is_faithful(merge, promise, later)
+  claim is_faithful(merge, consulted, at_start, later)
 }
 
 proof fn answer_is_honest(answer: Excerpt, at_start: Store, store: Store) {
@@ -223,14 +260,15 @@ proof fn merge_takes_answer(
   promise: Promise,
   stores: [Store],
 ) {
-  require is_faithful(merge, promise, stores), next.is_extension_of(merge, source, answer)
-  require promise.scan.replicas.get(source) is some(at)
+  require is_faithful(merge, promise.consulted, promise.at_start, stores),
+    next.is_extension_of(merge, source, answer)
+  require promise.consulted.get(source) is some(at)
     and at < promise.at_start.size
     and at < stores.size
     and lies_between(answer, promise.at_start[at], stores[at])
-  claim is_faithful(next, promise, stores)
+  claim is_faithful(next, promise.consulted, promise.at_start, stores)
 
-  replica = promise.scan.replicas[source]
+  replica = promise.consulted[source]
   view_takes_answer(
     merge.views[source],
     next.views[source],
@@ -241,9 +279,26 @@ proof fn merge_takes_answer(
   )
 }
 
+proof fn choice_is_sound(
+  merge: Merge,
+  next: Merge,
+  kept: [Size],
+  chosen: [Size],
+  promise: Promise,
+  stores: [Store],
+) {
+  require is_faithful(merge, promise.consulted, promise.at_start, stores)
+  require is_drawn_from(promise.consulted, promise.scan.replicas)
+  require next.is_narrowing_of(merge, kept), kept.all_distinct(source => source)
+  require chosen.size == kept.size
+  require every at, source in kept { promise.consulted.get(source) == chosen[at] }
+  claim is_faithful(next, chosen, promise.at_start, stores)
+  claim is_drawn_from(chosen, promise.scan.replicas)
+}
+
 // This joins what's claimed in terms of the answers to what the replicas hold.
 proof fn merge_is_true(merge: Merge, promise: Promise, stores: [Store]) {
-  require is_faithful(merge, promise, stores)
+  require is_faithful(merge, promise.consulted, promise.at_start, stores)
   claim every row: Row {
     if merge.is_outdated(row) { promise.any_outdates(stores, row) }
   }
@@ -268,7 +323,7 @@ proof fn merge_is_true(merge: Merge, promise: Promise, stores: [Store]) {
 }
 
 proof fn page_is_true(merge: Merge, page: Page, promise: Promise, stores: [Store]) {
-  require is_faithful(merge, promise, stores), merge.justifies(page)
+  require is_faithful(merge, promise.consulted, promise.at_start, stores), merge.justifies(page)
   claim promise.is_true_to_replicas(page, stores)
 
   merge_is_true(merge, promise, stores)
@@ -308,21 +363,23 @@ proof fn correction_is_right(
   promise: Promise,
   stores: [Store],
 ) {
-  require is_faithful(merge, promise, stores), merge.is_correction(source, repair)
+  require is_faithful(merge, promise.consulted, promise.at_start, stores),
+    merge.is_correction(source, repair)
   claim promise.is_harmless(repair, stores)
-  claim promise.scan.replicas.get(source) is some(at)
+  claim promise.consulted.get(source) is some(at)
     and at < stores.size
     and will_catch_up(stores[at], repair, merge)
 }
 
 proof fn page_is_repaired(open: OpenRead, page: Page, promise: Promise, stores: [Store]) {
-  require is_faithful(open.page_read.merge, promise, stores), open.has_true_acks(stores)
-  require open.scan.replicas == promise.scan.replicas, open.page_read.status == :done(page)
+  require is_faithful(open.page_read.merge, promise.consulted, promise.at_start, stores),
+    open.has_true_acks(stores)
+  require open.consulted == promise.consulted, open.page_read.status == :done(page)
   claim promise.is_repaired(page, stores)
 
   merge = open.page_read.merge
   merge_is_true(merge, promise, stores)
-  prove every source, replica in promise.scan.replicas {
+  prove every source, replica in promise.consulted {
     replica < stores.size and has_caught_up(stores[replica], merge)
   } by {
     if open.page_read.peers[source] is :idle {
@@ -341,11 +398,12 @@ proof fn timeout_passes_on(
 ) {
   spec merge = open.page_read.merge
 
-  require is_faithful(merge, promise, stores), open.scan.replicas == promise.scan.replicas
+  require is_faithful(merge, promise.consulted, promise.at_start, stores),
+    open.consulted == promise.consulted
   require open.has_true_acks(stores), open.has_sent_repairs(id, network)
   require open.page_read.leaves_none_stale(sends)
   require every send in sends {
-    open.scan.replicas.get(send.to) is some(replica)
+    open.consulted.get(send.to) is some(replica)
       and network.was_sent(Message { replica, body: :request(id, send.request) })
       and send.request is :repair(repair)
       and merge.is_correction(send.to, repair)
@@ -353,7 +411,7 @@ proof fn timeout_passes_on(
 
   claim open.is_passed_on(id, network, stores)
 
-  prove every source, replica in open.scan.replicas {
+  prove every source, replica in open.consulted {
     replica < stores.size
       and (has_caught_up(stores[replica], merge) or any repair: Changes {
         network.was_sent(Message { replica, body: :request(id, :repair(repair)) })
