@@ -6,7 +6,7 @@ import ./coordinator { PageRead, Send }
 import ./events { Entry, Event, Failure, Node }
 import ./messages { Message, ReadId, Reply, Scan, Write, can_meet }
 import ./network { Fault, Network }
-import ./promises { Promise, Promises, is_drawn_from }
+import ./promises { Promise, Promises, has_taken, is_drawn_from }
 import ./records { Changes, all_keys }
 import ./replica
 import ./store { Query, Store }
@@ -98,6 +98,30 @@ pub type Cluster {
     if @network.carries(message) { is_sound_repair(message, @reads, @stores) }
   }
 
+  // Each open write is the one that was asked for, will be polled by its deadline, and only counts
+  // the replicas that have taken it.
+  claim every number: Int { @promises.of_write(number) is none or number <= @write_count }
+  claim every number: Int {
+    if @writes.get(number) is some(open) {
+      @promises.of_write(number) is some(promise)
+        and open.write == promise.write
+        and @now <= open.deadline == promise.deadline
+    }
+  }
+  claim every number: Int {
+    if @writes.get(number) is some(open) {
+      @write_timers.time_of(number) is some(time) and time <= open.deadline
+    }
+  }
+  claim every number: Int {
+    if @writes.get(number) is some(open) {
+      every replica in open.acked { has_taken(@stores, replica, open.write.changes) }
+    }
+  }
+  claim every message: Message {
+    if @network.carries(message) { is_sound_write(message, @promises, @write_count, @stores) }
+  }
+
   // A repair that a read counts as sent really was, so a timeout needn't send that one.
   claim every method {
     if (old self).is_settled() { @is_settled() }
@@ -155,7 +179,7 @@ fn Cluster.flush<E>(edit self, observe: fn(Entry) fails E) {
   for entry in replace(edit @log, []) { observe(entry) }
 }
 
-// Every event is reported here, so no page or failure can break a promise.
+// Every event is reported here, so no page, confirmation or failure can break a promise.
 fn Cluster.record(edit self, take event: Event) {
   proved require @promises.allow(event, @now, @stores)
   proved require if event is :page(id, _, _, _) | :failed(id, _, _) | :started_over(id, _, _) {
@@ -164,6 +188,16 @@ fn Cluster.record(edit self, take event: Event) {
 
   proved require if event is :chose(id, replicas) {
     @reads.get(id) is some(open) and open.consulted == replicas
+  }
+
+  proved require if event is :write_confirmed(number, _) | :write_failed(number, _) {
+    not @writes.has(number)
+  }
+
+  proved require if event is :write_started(number, _) {
+    number <= @write_count and every message: Message {
+      if @network.carries(message) and write_of(message) is some(earlier) { earlier < number }
+    }
   }
 
   proved require if event is :scan_started(number, _) {
@@ -185,6 +219,10 @@ fn Cluster.next_time(self) -> Duration? {
     if @reads.get(id) is some(open) { result is some(time) and time <= open.page_read.deadline }
   }
 
+  claim every number: Int {
+    if @writes.get(number) is some(open) { result is some(time) and time <= open.deadline }
+  }
+
   timer = sooner(@write_timers.first()?.time, @read_timers.first()?.time)
   sooner(timer, sooner(@network.next_arrival(), @scheduled.first()?.key.0))
 }
@@ -199,6 +237,10 @@ fn Cluster.advance(edit self, time: Duration) {
   proved require @is_settled()
   proved require every id: ReadId {
     if @reads.get(id) is some(open) { time <= open.page_read.deadline }
+  }
+
+  proved require every number: Int {
+    if @writes.get(number) is some(open) { time <= open.deadline }
   }
 
   @now = time
@@ -222,7 +264,14 @@ fn Cluster.start(edit self, action: Action) {
     }
   }
 
-  // A crash sends nothing, even if it fails some pages.
+  // So is the write.
+  claim if action is :quorum_write(write) {
+    any Cluster.record(_, event) returned _ {
+      event is :write_started(_, started) and started == write
+    }
+  }
+
+  // A crash sends nothing, even if it fails some writes and pages.
   claim if action is :crash(_) { identical(@network, old @network) }
 
   match action {
@@ -230,7 +279,11 @@ fn Cluster.start(edit self, action: Action) {
       @record(:wrote(changes, replicas))
       for replica in replicas { @send(Message { replica, body: :write(copy changes) }) }
     }
-    :quorum_write(write) => @start_write(write)
+    :quorum_write(write) => {
+      @write_count += 1
+      @record(:write_started(@write_count, write))
+      @start_write(@write_count, write)
+    }
     :scan(scan) => {
       @scan_count += 1
       @open_scans.add(@scan_count)
@@ -304,6 +357,7 @@ fn Cluster.deliver(edit self, message: Message) {
       prove all_follow(@stores, old @stores)
       @record(:stored(at, changes))
       if body is :quorum_write(number, _) {
+        prove has_taken(@stores, at, changes)
         @send(Message { replica: at, body: :write_ack(number) })
       }
     }
@@ -328,10 +382,12 @@ fn Cluster.deliver(edit self, message: Message) {
   }
 }
 
-fn Cluster.start_write(edit self, write: Write) {
-  @write_count += 1
-  number = @write_count
-  @record(:write_started(number, write))
+fn Cluster.start_write(edit self, number: Int, write: Write) {
+  proved require @promises.of_write(number) is some(promise)
+    and promise.write == write
+    and promise.deadline == @now + @timeout
+
+  @write_timers.set(number, @now + @timeout)
   @writes[number] = OpenWrite.new(write, @now + @timeout)
   if @down.has(:coordinator) {
     @fail_write(number, :coordinator_down)
@@ -346,13 +402,18 @@ fn Cluster.poll_write(edit self, number: Int, is_resend: Bool = true) {
   if @now >= open.deadline { return @fail_write(number, :timed_out(open.awaited())) }
 
   @write_timers.set(number, open.next_poll(@now))
+  spec before = self
   for replica in open.awaited() {
+    invariant identical(self, Cluster { ..before, network: @network, log: @log })
+
     if is_resend { @record(:write_resent(number, replica)) }
     @send(Message { replica, body: :quorum_write(number, copy open.write.changes) })
   }
 }
 
 fn Cluster.take_write_ack(edit self, number: Int, replica: Size) {
+  proved require @may_carry(Message { replica, body: :write_ack(number) })
+
   edit open = @writes.get(number) else return  // That write is over.
   if not open.receive_ack(replica) { return }
   confirmed_by = open.confirmed_by()
@@ -365,7 +426,13 @@ fn Cluster.take_write_ack(edit self, number: Int, replica: Size) {
 }
 
 fn Cluster.fail_write(edit self, number: Int, failure: Failure) {
-  _ = @writes.swap_remove(number)
+  proved require if failure is :timed_out(_) {
+    @writes.get(number) is some(open) and @now == open.deadline
+  }
+
+  claim identical(@network, old @network)
+
+  _ = @writes.swap_remove(number) else panic("only an open write can fail")
   @write_timers.cancel(number)
   @record(:write_failed(number, failure))
 }

@@ -1,11 +1,11 @@
-// What a cluster promises the clients of its scans. This is only for proofs: the cluster has to
-// prove that each event it reports is allowed here.
+// What a cluster promises the clients of its scans and writes. This is only for proofs: the cluster
+// has to prove that each event it reports is allowed here.
 //
 // A promise starts from the scan that was asked for, and moves on with the pages that are shown.
 // It never looks at the coordinator's state, so it can't share a mistake with that.
 import ./events { Event }
 import ./merge { Page }
-import ./messages { ReadId, Request, Scan }
+import ./messages { ReadId, Request, Scan, Write }
 import ./records { Changes, Row, Span, in_key_order }
 import ./store { Store }
 
@@ -20,10 +20,17 @@ pub data Promise {
   at_start: List<Store>,  // What each replica held when this page started.
 }
 
-// The promises, by their scans' numbers.
-pub spec type Promises { by_scan: SpecMap<Int, Promise> }
+// What a write with `need` that hasn't ended is owed.
+pub data WritePromise { write: Write, deadline: Duration }
 
-pub spec fn Promises.new() -> Promises { Promises { by_scan: SpecMap<Int, Promise>() } }
+// The promises, by the numbers of their scans and writes.
+pub spec type Promises { by_scan: SpecMap<Int, Promise>, by_write: SpecMap<Int, WritePromise> }
+
+pub spec fn Promises.new() -> Promises {
+  Promises { by_scan: SpecMap<Int, Promise>(), by_write: SpecMap<Int, WritePromise>() }
+}
+
+pub spec fn Promises.of_write(self, number: Int) -> WritePromise? { @by_write.get(number) }
 
 pub spec fn Promises.of_scan(self, number: Int) -> Promise? { @by_scan.get(number) }
 
@@ -41,6 +48,18 @@ pub spec fn Promises.of_page(self, id: ReadId) -> Promise? {
 
 pub spec fn Promises.allow(self, event: Event, now: Duration, stores: [Store]) -> Bool {
   match event {
+    :write_started(number, _) => @of_write(number) is none
+    :write_confirmed(number, replicas) => {
+      @of_write(number) is some(WritePromise { write, deadline })
+        and now <= deadline
+        and replicas.size >= write.need
+        and is_drawn_from(replicas, write.replicas)
+        and every replica in replicas { has_taken(stores, replica, write.changes) }
+    }
+    :write_failed(number, failure) => {
+      @of_write(number) is some(promise)
+        and (failure is :coordinator_down or now == promise.deadline)
+    }
     :scan_started(number, _) => @of_scan(number) is none
     :sent(id, replica, request, _) => @allow_request(id, replica, request, stores)
     :chose(id, replicas) => {
@@ -83,6 +102,15 @@ pub spec fn is_drawn_from(replicas: [Size], listed: [Size]) -> Bool {
   replicas.all_distinct(replica => replica) and every replica in replicas { listed.has(replica) }
 }
 
+// Whether a replica has all that a write carried, or has moved past it.
+pub spec fn has_taken(stores: [Store], replica: Size, write: Changes) -> Bool {
+  opaque
+  replica < stores.size and every row: Row {
+    (if write.rows.has(row) { stores[replica].is_up_to(row) })
+      and if write.outdates(row) { stores[replica].outdates(row) }
+  }
+}
+
 // Once a page has chosen its replicas, it sends nothing to the others. Until then, it only fetches.
 pub spec fn Promises.allow_request(
   self,
@@ -98,7 +126,8 @@ pub spec fn Promises.allow_request(
     }
 }
 
-// Returns the promises that follow an event. If it starts a page, that's due by `deadline`.
+// Returns the promises that follow an event. If it starts a page or a write, that's due by
+// `deadline`.
 pub spec fn Promises.after(
   self,
   event: Event,
@@ -147,7 +176,13 @@ pub spec fn Promises.after(
     else => @by_scan
   }
 
-  Promises { by_scan }
+  by_write = match event {
+    :write_started(number, write) => @by_write.with_entry(number, WritePromise { write, deadline })
+    :write_confirmed(number, _) | :write_failed(number, _) => @by_write.without(number)
+    else => @by_write
+  }
+
+  Promises { by_scan, by_write }
 }
 
 pub spec fn Promise.is_choosing(self) -> Bool {

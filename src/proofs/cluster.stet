@@ -212,10 +212,41 @@ spec fn is_sound_repair(message: Message, reads: Map<ReadId, OpenRead>, stores: 
   }
 }
 
+spec fn write_of(message: Message) -> Int? {
+  if message.body is :quorum_write(number, _) | :write_ack(number) { number } else { none }
+}
+
+// A write carries what was asked for, to a replica that it lists, and an ack is only in flight once
+// that replica has taken that very write.
+spec fn is_sound_write(
+  message: Message,
+  promises: Promises,
+  write_count: Int,
+  stores: [Store],
+) -> Bool {
+  number = write_of(message) else return true
+  promise = promises.of_write(number) else return number <= write_count
+  promise.write.replicas.has(message.replica)
+    and if message.body is :quorum_write(_, changes) {
+      changes == promise.write.changes
+    } else {
+      has_taken(stores, message.replica, promise.write.changes)
+    }
+}
+
 spec fn Cluster.may_carry(self, message: Message) -> Bool {
   is_started(message, @promises, @scan_count)
     and is_honest(message, @reads, @promises, @stores)
     and is_sound_repair(message, @reads, @stores)
+    and is_sound_write(message, @promises, @write_count, @stores)
+}
+
+proof fn write_stays_taken(write: Changes, earlier: [Store], later: [Store], at: Size) {
+  about has_taken(earlier, at, write), all_follow(later, earlier)
+
+  require has_taken(earlier, at, write), all_follow(later, earlier)
+
+  claim has_taken(later, at, write)
 }
 
 // What was true of a replica's answers stays true as it takes more writes and repairs.
