@@ -6,7 +6,7 @@ import ./coordinator { PageRead, Send }
 import ./events { Entry, Event, Failure, Node }
 import ./messages { Message, ReadId, Reply, Scan, Write, can_meet }
 import ./network { Fault, Network }
-import ./promises { Promise, Promises, has_taken, is_drawn_from }
+import ./promises { Confirmed, Promise, Promises, has_taken, is_drawn_from }
 import ./records { Changes, all_keys }
 import ./replica
 import ./store { Query, Store }
@@ -120,6 +120,14 @@ pub type Cluster {
   }
   claim every message: Message {
     if @network.carries(message) { is_sound_write(message, @promises, @write_count, @stores) }
+  }
+
+  // Those that confirmed a write still have it, and had it when each later page started.
+  claim are_kept(@promises.confirmed, @stores)
+  claim every number: Int {
+    if @promises.of_scan(number) is some(promise) {
+      are_kept(promise.confirmed_before, promise.at_start)
+    }
   }
 
   // A repair that a read counts as sent really was, so a timeout needn't send that one.
@@ -530,6 +538,7 @@ fn Cluster.poll(edit self, id: ReadId) {
       proof if @promises.of_page(id) is some(promise) {
         page_is_true(open.page_read.merge, page, promise, @stores)
         page_is_repaired(open, page, promise, @stores)
+        page_reflects_writes(open.page_read.merge, page, promise, @stores)
       }
 
       event = Event.page(id, page, rest is none, scan.need.map(_ => copy open.consulted))

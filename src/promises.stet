@@ -9,25 +9,37 @@ import ./messages { ReadId, Request, Scan, Write }
 import ./records { Changes, Row, Span, in_key_order }
 import ./store { Store }
 
+// A write, and the replicas that were reported to have confirmed it.
+pub data Confirmed { changes: Changes, replicas: List<Size> }
+
 // What a scan that hasn't ended is owed next.
-pub data Promise {
+pub spec data Promise {
   scan: Scan,
   pages_shown: Int,
   times_started_over: Int = 0,
   consulted: List<Size>,  // All the scan's replicas, unless this page has chosen among them.
   unread: Span,
   deadline: Duration,
-  at_start: List<Store>,  // What each replica held when this page started.
+  at_start: List<Store>,              // What each replica held when this page started.
+  confirmed_before: List<Confirmed>,  // The writes that had been confirmed by then.
 }
 
 // What a write with `need` that hasn't ended is owed.
 pub data WritePromise { write: Write, deadline: Duration }
 
 // The promises, by the numbers of their scans and writes.
-pub spec type Promises { by_scan: SpecMap<Int, Promise>, by_write: SpecMap<Int, WritePromise> }
+pub spec type Promises {
+  by_scan: SpecMap<Int, Promise>,
+  by_write: SpecMap<Int, WritePromise>,
+  pub readonly confirmed: List<Confirmed>,
+}
 
 pub spec fn Promises.new() -> Promises {
-  Promises { by_scan: SpecMap<Int, Promise>(), by_write: SpecMap<Int, WritePromise>() }
+  Promises {
+    by_scan: SpecMap<Int, Promise>(),
+    by_write: SpecMap<Int, WritePromise>(),
+    confirmed: [],
+  }
 }
 
 pub spec fn Promises.of_write(self, number: Int) -> WritePromise? { @by_write.get(number) }
@@ -82,6 +94,7 @@ pub spec fn Promises.allow(self, event: Event, now: Duration, stores: [Store]) -
         and promise.fits(page, is_last)
         and promise.is_true_to_replicas(page, stores)
         and promise.is_repaired(page, stores)
+        and promise.reflects_writes(page, stores)
     }
     :failed(id, unread, failure) => {
       @of_page(id) is some(promise)
@@ -143,6 +156,7 @@ pub spec fn Promises.after(
         unread: scan.query.span,
         deadline,
         at_start,
+        confirmed_before: @confirmed,
       })
     }
     :chose(id, consulted) if @of_page(id) is some(promise) => {
@@ -167,6 +181,7 @@ pub spec fn Promises.after(
           unread,
           deadline,
           at_start,
+          confirmed_before: @confirmed,
         })
       } else {
         @by_scan.without(id.scan)
@@ -182,7 +197,14 @@ pub spec fn Promises.after(
     else => @by_write
   }
 
-  Promises { by_scan, by_write }
+  confirmed = if event is :write_confirmed(number, replicas)
+      and @of_write(number) is some(promise) {
+    @confirmed + [Confirmed { changes: promise.write.changes, replicas }]
+  } else {
+    @confirmed
+  }
+
+  Promises { by_scan, by_write, confirmed }
 }
 
 pub spec fn Promise.is_choosing(self) -> Bool {
@@ -238,6 +260,32 @@ pub spec fn Promise.is_repaired(self, page: Page, stores: [Store]) -> Bool {
         (if page.rows.has(row) or @any_holds(@at_start, row) { stores[replica].is_up_to(row) })
           and if @any_outdates(@at_start, row) { stores[replica].outdates(row) }
       }
+    }
+  }
+}
+
+// Rule 8: a page that needs R reflects each write that W had confirmed, if R + W exceeds the number
+// of replicas.
+pub spec fn Promise.reflects_writes(self, page: Page, stores: [Store]) -> Bool {
+  opaque
+  every write in @confirmed_before {
+    if @scan.need is some(need) and need + write.replicas.size > stores.size {
+      @reflects(write.changes, page, stores)
+    }
+  }
+}
+
+// It shows no row that the write replaced or deleted, and only leaves out one that it put if a
+// replica knows that to be replaced or deleted.
+pub spec fn Promise.reflects(self, write: Changes, page: Page, stores: [Store]) -> Bool {
+  opaque
+  every row: Row {
+    if page.rows.has(row) {
+      not write.outdates(row)
+    } else if page.span.has(row.key) and write.rows.has(row) {
+      @any_outdates(stores, row)
+    } else {
+      true
     }
   }
 }

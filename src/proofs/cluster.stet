@@ -249,6 +249,72 @@ proof fn write_stays_taken(write: Changes, earlier: [Store], later: [Store], at:
   claim has_taken(later, at, write)
 }
 
+// Whether each of these writes is held by as many different replicas as confirmed it.
+spec fn are_kept(writes: [Confirmed], stores: [Store]) -> Bool {
+  every write in writes { is_kept(write, stores) }
+}
+
+spec fn is_kept(write: Confirmed, stores: [Store]) -> Bool {
+  opaque
+  write.replicas.all_distinct(replica => replica)
+    and every replica in write.replicas { has_taken(stores, replica, write.changes) }
+}
+
+proof fn write_stays_kept(write: Confirmed, earlier: [Store], later: [Store]) {
+  about is_kept(write, earlier), all_follow(later, earlier)
+
+  require is_kept(write, earlier), all_follow(later, earlier)
+
+  claim is_kept(write, later)
+}
+
+proof fn quorums_overlap(a: [Size], b: [Size], count: Size) {
+  require a.all_distinct(replica => replica), every replica in a { replica < count }
+  require b.all_distinct(replica => replica), every replica in b { replica < count }
+  require a.size + b.size > count
+  claim any replica in a { b.has(replica) }
+
+  if every replica in a { not b.has(replica) } {
+    prove (a + b).all_distinct(replica => replica)
+    pigeonhole_in_range(a + b, replica => replica, 0, count)
+  }
+}
+
+// Some replica both confirmed the write and was consulted, and the page is true to that one.
+proof fn page_reflects(write: Confirmed, page: Page, promise: Promise, stores: [Store]) {
+  require is_kept(write, promise.at_start), all_follow(stores, promise.at_start)
+  require promise.is_true_to_replicas(page, stores),
+    is_drawn_from(promise.consulted, promise.scan.replicas)
+  require every replica in promise.consulted { replica < stores.size }
+  require promise.consulted.size + write.replicas.size > stores.size
+  claim promise.reflects(write.changes, page, stores)
+
+  quorums_overlap(promise.consulted, write.replicas, stores.size)
+  if promise.consulted.first_where(replica => write.replicas.has(replica)) is some(both) {
+    prove has_taken(promise.at_start, both, write.changes)
+    prove follows(stores[both], promise.at_start[both])
+  }
+}
+
+proof fn page_reflects_writes(merge: Merge, page: Page, promise: Promise, stores: [Store]) {
+  require is_faithful(merge, promise.consulted, promise.at_start, stores)
+  require promise.is_true_to_replicas(page, stores),
+    are_kept(promise.confirmed_before, promise.at_start)
+  require if promise.scan.need is some(need) {
+    need <= promise.consulted.size and is_drawn_from(promise.consulted, promise.scan.replicas)
+  }
+
+  claim promise.reflects_writes(page, stores)
+
+  prove every write in promise.confirmed_before {
+    if promise.scan.need is some(need) and need + write.replicas.size > stores.size {
+      promise.reflects(write.changes, page, stores)
+    }
+  } by {
+    page_reflects(write, page, promise, stores)
+  }
+}
+
 // What was true of a replica's answers stays true as it takes more writes and repairs.
 proof fn merge_stays_faithful(
   merge: Merge,
