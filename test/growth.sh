@@ -67,4 +67,33 @@ check 'overlapping writes' '10,000 pages, 0 failures'
 } > in
 check 'many replicas' '1 page, 0 failures, 11,996 extra fetches, 2,999 repairs'
 
+{
+  echo 'replicas a b c'
+  echo 'crash b'
+  echo 'drop 100000 ack c'
+  seq -f 'after 5ms put %.0f x need 2' 1 100000
+  echo 'wait 1s'
+  echo 'scan need 2'
+} > in
+check 'overlapping writes that resend' \
+  '5,000 pages, 0 failures, 0 extra fetches, 0 repairs, 200,000 resends'
+
+{
+  echo 'replicas a b c'
+  echo 'put 1..9 x on a c'
+  echo 'drop 1000000 repair b'
+  yes 'after 5ms page need 2' | head -n 20000
+} > in
+check 'scans that start over' '20,000 pages, 0 failures, 0 extra fetches, 20,000 repairs'
+
+# The page chooses r1 to r2000, starts over when r2 crashes, and then needs r2001 too.
+{
+  echo "replicas $(seq -s ' ' -f 'r%.0f' 1 3000)"
+  echo 'put 1..9 x need 3000'
+  echo 'delete 1..8 need 1 on r1'
+  echo 'after 15ms crash r2'
+  echo 'scan by 1 need 2000'
+} > in
+check 'a quorum of many replicas' '1 page, 0 failures'
+
 exit $failed

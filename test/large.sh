@@ -30,6 +30,21 @@ END
 rows_of_scan 1 | cmp - expected
 rows_of_scan 2 | cmp - expected  # The repairs gave c everything.
 
+# The same rows with quorums. Each write misses a different replica, and one is down for the scan.
+"$PROGRAM" > out <<END
+replicas a b c
+loss 10%
+duplicates 10%
+delay 1ms 150ms
+timeout 60s
+put 1..1000000 old need 2 on a b
+delete 1001..500000 need 2 on a c
+put 700001..800000 new need 2 on b c
+after 100s crash a
+scan need 2
+END
+rows_of_scan 1 | cmp - expected
+
 # Many small deletions, on a replica that has no rows to end its answers at.
 {
   echo 'replicas a b'
