@@ -32,27 +32,57 @@ A page that runs out of time fails, but first sends the stale replicas what it h
 scanning again gets further.
 
 With no file, the script is read from standard input. The same script and seed give the same run.
-It exits with 1 if a page failed, 2 if the script or the options are wrong, and 3 if output was lost.
+It exits with 1 if a page or a write failed, 2 if the script or the options are wrong, and 3 if
+output was lost.
+
+## Quorums
+`need N` says how many replicas are enough. A write with it goes through the coordinator, which
+resends it until N replicas have confirmed it. Each page of a scan with it consults the first N
+replicas to answer, and starts over if one of those goes silent and the scan lists more than N.
+
+If W replicas confirmed a write, a later page needs R, and R + W is more than the number of
+replicas, then the page reflects the write. `tmp/main examples/quorum.txt` runs this script:
+
+    # One replica misses a write that the other two confirm.
+    replicas a b c
+    put 1 old
+    drop 1 write a
+    put 1 new need 2
+    scan need 1
+    scan need 2
+
+The first scan needs too few, and returns a stale row. The second can't miss both b and c:
+
+        0ms  write to a b c: put 1 old at 1
+       10ms  write 1 to a b c: put 1 new at 2
+       10ms  lost: write to a
+       30ms  write 1 => confirmed by b c
+       50ms  scan 1 page 1 => 1=old (end) from a
+       70ms  scan 2 page 1 repairs a: put 1 new at 2
+       90ms  scan 2 page 1 => 1=new (end) from a b
+    2 pages, 0 failures, 0 extra fetches, 1 repair, 0 resends, 1 lost message
+
+A write that fails isn't undone, so some replicas may have it. NOTES.md has the exact rules.
 
 ## Scripts
 A line has one step. A word that begins with `#` starts a comment, so `x#1` is an ordinary word.
 Keys are 64-bit integers, and a value is one word.
 KEYS is `5`, `3..7` (which includes both ends), `3..`, `..7` or `..`. TIME is like `50ms` or `2s`.
-Without `on`, a step uses every replica.
+Without `on`, a step uses every replica. `need` takes from 1 to as many as the step uses.
 
 | Step | What it does |
 |-|-|
 | `replicas a b c` | Names the replicas. This comes first. |
-| `put KEYS VALUE [at N] [on a b]` | Writes a row at each key, with timestamp N. The default is newer than any line above. |
-| `delete KEYS [at N] [on a b]` | Deletes the rows in that range that are older than N. |
-| `scan [KEYS] [by N] [on a b]` | Reads pages of N rows (20 by default), until the end or a failure. |
-| `page [KEYS] [by N] [on a b]` | Reads just the first page. |
+| `put KEYS VALUE [at N] [need N] [on a b]` | Writes a row at each key, with timestamp N. The default is newer than any line above. |
+| `delete KEYS [at N] [need N] [on a b]` | Deletes the rows in that range that are older than N. |
+| `scan [KEYS] [by N] [need N] [on a b]` | Reads pages of N rows (20 by default), until the end or a failure. |
+| `page [KEYS] [by N] [need N] [on a b]` | Reads just the first page. |
 | `show` | Prints what each replica holds, even if it's down. |
 | `crash NODE`, `restart NODE` | Stops or starts a replica, or `coordinator`. |
 | `drop N KIND a` | Loses the next N messages of a kind to or from a: `write`, `fetch`, `answer`, `repair` or `ack`. |
 | `loss 20%`, `duplicates 10%` | Loses or repeats messages at random from now on. |
 | `delay TIME [TIME]` | Sets how long a message takes, or the shortest and longest (10ms at first). |
-| `timeout TIME` | Sets how long a page may take, with its repairs (1s at first). |
+| `timeout TIME` | Sets how long a page may take, with its repairs, or a write with `need` (1s at first). |
 | `wait TIME` | Lets time pass. |
 | `after TIME STEP` | Takes a step that much later, in the middle of the lines below. It can't be `wait` or `after`. |
 
@@ -67,11 +97,11 @@ Without `on`, a step uses every replica.
   about half a minute.
 
 ## What's proved
-These hold of every page and failure that the cluster reports, for any number of replicas and any
-writes, overlapping scans, crashes, and lost, late or repeated messages. src/promises.stet has most
-of them in one place, and `Cluster.record` has to prove it of each event.
-- A page is read from all the replicas that its scan named, and a row is returned only after each of
-  them has answered past its key.
+These hold of every page, confirmation and failure that the cluster reports, for any number of
+replicas and any writes, overlapping scans, crashes, and lost, late or repeated messages.
+src/promises.stet has most of them in one place, and `Cluster.record` has to prove it of each event.
+- A page is read from all the replicas that its scan named, or with `need N` from just N different
+  ones of them, which it names. A row is returned only after each of them has answered past its key.
 - A page has the newest rows that those replicas hold, in key order. It never has a row that one of
   them knew to be replaced or deleted when the page started. It leaves out a row that one of them
   held then only if one of them knows it to be replaced or deleted by the time it's shown. Each row
@@ -83,9 +113,18 @@ of them in one place, and `Cluster.record` has to prove it of each event.
   No page is shown after it, and a timeout is reported just at it. Time passing never makes a page.
 - Once a page is shown, each replica that it consulted has caught up with its rows, and with all the
   rows and deletions that the others had in its range when it started.
-- When a page times out, each replica that it consulted has caught up with all that it had read,
-  among the keys that they had all answered for, or has been sent a repair that will see to that.
+- When a page times out or starts over, each replica that it consulted has caught up with all that
+  it had read, among the keys that they had all answered for, or has been sent a repair that will
+  see to that.
 - A crash sends nothing, and a page sends nothing once it has been shown or has failed.
+- A page with `need` repairs nothing until it has chosen its replicas, and then sends the others
+  nothing unless it starts over. It only does that before its deadline, and if its scan lists more
+  than it needs. The list keeps the same replicas.
+- A write is only confirmed by at least `need` different replicas that it listed, each of which has
+  taken it. That's never after its deadline, and a timeout is reported just at that.
+- If W replicas confirmed a write, a page that starts later needs R, and R + W exceeds the number of
+  replicas, then the page has no row that the write replaced or deleted. It leaves out a row that the
+  write put in its range only if a consulted replica knows that to be replaced or deleted.
 
 These hold of a replica and of a repair, for any rows and deletions.
 - A range deletion removes exactly the older rows within its bounds, whichever arrives first.
@@ -102,7 +141,8 @@ cluster that never answered would meet them. They share the code's `Row.replaces
 
 ## What's checked as it runs
 Time never goes back, a timeout isn't negative, and a scan names at least one replica and only ones
-that exist. The proofs rely on these checks, which stop the program if they fail.
+that exist. A step with `need` lists at least that many, and none twice. The proofs rely on these
+checks, which stop the program if they fail.
 
 ## What's only tested
 - That a scan goes on to its end when its messages get through, that a reply just at the deadline
@@ -113,18 +153,22 @@ that exist. The proofs rely on these checks, which stop the program if they fail
   the coordinator is down when a failure says so.
 - When requests are sent again, who gets an extra fetch and for how much, and how many deletions fit
   in an answer.
+- That a page with `need` chooses the first replicas to answer, just when it starts over, whom it
+  blames for that, and the order of its list afterward.
+- That a write with `need` ends just at the Nth ack, and the order of writes and pages that tie.
 - That writes reach the replicas that they name, that the repairs which arrive are the ones that
   were reported, and so that a replica only ever has what some client wrote.
 - The network's delays and losses, when each step starts, the script's syntax and the printed lines.
 
-Random runs on one to six replicas, with overlapping scans, writes, faults and changing timeouts,
-are checked event by event against a plain model of the rules. The model works out each page's
-replicas, range, size and deadline from what was asked for. Scripts run a million rows through the
-built program, and check that it stays quick with 40,000 scans at once or 3,000 replicas.
+Random runs on one to six replicas, with overlapping scans, writes, quorums, faults and changing
+timeouts, are checked event by event against a plain model of the rules. The model works out each
+page's replicas, range, size and deadline from what was asked for and who answered. Scripts run a
+million rows through the built program, and check that it stays quick with 40,000 scans or 100,000
+confirmed writes at once, or 3,000 replicas.
 
 ## The code
 The nodes' rules use no clock or network of their own. They're in src/: `records`, `tombstones` and
-`store` hold data, `replica` answers, `merge` decides pages, extra fetches and corrections, and
-`coordinator` runs one page's read. `network`, `timers` and `cluster` simulate, and `script`,
-`report` and `main` are the command. `promises` and `proofs/cluster` are only for the prover, and
-never run.
+`store` hold data, `replica` answers, `merge` decides pages, extra fetches and corrections,
+`coordinator` runs one page's read, and `writer` one write with `need`. `network`, `timers` and
+`cluster` simulate, and `script`, `report` and `main` are the command. `promises` and
+`proofs/cluster` are only for the prover, and never run.

@@ -3,6 +3,8 @@ import server/scenarios { CommandResult, run_command, write_file }
 
 const short_page: Str = embed "../examples/short-page.txt"
 const faults: Str = embed "../examples/faults.txt"
+const quorum: Str = embed "../examples/quorum.txt"
+const readme: Str = embed "../README.md"
 const storm: Str = embed "../examples/storm.txt"
 
 fn with_tool(scene: fn()) {
@@ -813,4 +815,36 @@ test "an ack from before a page started over doesn't confirm a later repair" wit
 
     """
   expect_failure(input, stdout)
+}
+
+fn indented(text: Str) -> Text { text.lines().map(line => "    {line}\n").join("") }
+
+test "README.md's example of quorums runs as shown" with scenarios {
+  with_tool(() => {
+    result = run_command("", input: quorum)
+    expect result.exit_code == 0
+    expect result.stdout.contains("scan 1 page 1 => 1=old (end)")
+    expect result.stdout.contains("scan 2 page 1 => 1=new (end)")
+    expect readme.contains(indented(quorum)) and readme.contains(indented(result.stdout))
+  })
+}
+
+test "--verbose prints a write's acks, and just the answers that a page takes" with scenarios {
+  stdout = """
+        0ms  write 1 to a b: put 1 x at 1
+       10ms  a stores: put 1 x at 1
+       10ms  b stores: put 1 x at 1
+       20ms  write 1 hears from a
+       20ms  write 1 => confirmed by a
+       20ms  scan 1 page 1 fetch from b: up to 20 rows of all keys
+       20ms  scan 1 page 1 fetch from a: up to 20 rows of all keys
+       40ms  scan 1 page 1 hears from b on all keys: put 1 x at 1
+       40ms  scan 1 page 1 => 1=x (end) from b
+    1 page, 0 failures, 0 extra fetches, 0 repairs, 0 resends, 0 lost messages
+
+    """
+  input = "replicas a b\nput 1 x need 1\nscan need 1 on b a"
+  with_tool(() => {
+    expect run_command("-v", input: input) == CommandResult { stdout }
+  })
 }
