@@ -410,10 +410,7 @@ fn Cluster.poll_write(edit self, number: Int, is_resend: Bool = true) {
   if @now >= open.deadline { return @fail_write(number, :timed_out(open.awaited())) }
 
   @write_timers.set(number, open.next_poll(@now))
-  spec before = self
   for replica in open.awaited() {
-    invariant identical(self, Cluster { ..before, network: @network, log: @log })
-
     if is_resend { @record(:write_resent(number, replica)) }
     @send(Message { replica, body: :quorum_write(number, copy open.write.changes) })
   }
@@ -587,6 +584,11 @@ fn Cluster.send_requests(edit self, id: ReadId, consulted: [Size], sends: [Send]
     }
 
     @record(:sent(id, replica, send.request, send.reason))
+
+    // These two steps keep the proof that it may be sent quick.
+    spec message = Message { replica, body: :request(id, send.request) }
+    prove is_started(message, @promises, @scan_count)
+    prove is_sound_repair(message, @reads, @stores)
     @send(Message { replica, body: :request(id, send.request) })
   }
 }

@@ -166,9 +166,7 @@ pub fn Merge.answerers(self) -> List<Size> {
 
   var sources = List<Size>()
   for source, view in @views {
-    invariant sources.size == @views[..source].count(done => done.through is not none)
     invariant sources.all_distinct(done => done) and every done in sources { done < source }
-    invariant every done in 0..source { sources.has(done) == (@views[done].through is not none) }
 
     if view.through is not none { sources.push(source) }
   }

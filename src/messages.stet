@@ -19,7 +19,6 @@ pub fn can_meet(replicas: [Size], need: Need) -> Bool {
   var seen = Set<Size>()
   for at, replica in replicas {
     invariant every i in 0..at { seen.has(replicas[i]) }
-    invariant replicas[..at].all_distinct(one => one)
 
     if seen.has(replica) { return false }
     seen.add(replica)

@@ -275,7 +275,6 @@ proof fn quorums_overlap(a: [Size], b: [Size], count: Size) {
   claim any replica in a { b.has(replica) }
 
   if every replica in a { not b.has(replica) } {
-    prove (a + b).all_distinct(replica => replica)
     pigeonhole_in_range(a + b, replica => replica, 0, count)
   }
 }
@@ -291,8 +290,9 @@ proof fn page_reflects(write: Confirmed, page: Page, promise: Promise, stores: [
 
   quorums_overlap(promise.consulted, write.replicas, stores.size)
   if promise.consulted.first_where(replica => write.replicas.has(replica)) is some(both) {
+    // It had the write when the page started, and has lost nothing since.
     prove has_taken(promise.at_start, both, write.changes)
-    prove follows(stores[both], promise.at_start[both])
+      and follows(stores[both], promise.at_start[both])
   }
 }
 
