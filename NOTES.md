@@ -55,8 +55,9 @@
 - A page that times out sends its repairs at the deadline, in the order that the scan lists its
   replicas, just before the FAILED line. Each is sent once, and nothing waits for it. They're
   printed and counted like any repair, and can be lost, delayed or repeated like any other.
-- A timeout sends nothing to a replica that was already sent its repair for that page, or that lacks
-  nothing. If some consulted replica hasn't answered at all, it repairs nothing.
+- A timeout sends nothing to a replica that was already sent its repair since the page started or
+  started over, or that lacks nothing. If some consulted replica hasn't answered at all, it repairs
+  nothing.
 - Repairs cover the keys that every consulted replica has answered for, which may go past the page.
 - A scan isn't a snapshot. A write that lands during it may be seen in whole, in part or not at all.
 - A full page may be followed by an empty last one, if the replicas hadn't yet answered to the end.
@@ -74,6 +75,7 @@
   crash of the coordinator fails the writes and pages in progress at once, and sends no repairs.
 - A `drop` replaces what's left of an earlier one for the same kind and replica.
 - Deletions are remembered forever. Thousands of wide ones over newer rows may be slow.
-- The clock stops after about 36,500 simulated years, and every page from then on times out.
+- The clock stops after about 36,500 simulated years. From then on every page times out, and so does
+  every write with `need`.
 - A script is checked in full before any of it runs. A TIME has to fit in 32 bits of milliseconds,
   which is about 49 days. A `put` of more rows than fit in memory stops the program with code 102.
