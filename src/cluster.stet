@@ -576,19 +576,21 @@ fn Cluster.send_requests(edit self, id: ReadId, consulted: [Size], sends: [Send]
   }
 
   for send in sends {
+    // Sending changes neither the read nor the replicas.
+    invariant identical(self, Cluster { ..old self, network: @network, log: @log })
+
     replica = consulted[send.to]
     proof if send.request is :repair(changes)
         and @reads.get(id) is some(open)
         and @promises.of_page(id) is some(promise) {
       correction_is_right(open.page_read.merge, send.to, changes, promise, @stores)
+
+      // Without this step, the proof that the repair may be sent takes a long search.
+      prove replica < @stores.size
+        and will_catch_up(@stores[replica], changes, open.page_read.merge)
     }
 
     @record(:sent(id, replica, send.request, send.reason))
-
-    // These two steps keep the proof that it may be sent quick.
-    spec message = Message { replica, body: :request(id, send.request) }
-    prove is_started(message, @promises, @scan_count)
-    prove is_sound_repair(message, @reads, @stores)
     @send(Message { replica, body: :request(id, send.request) })
   }
 }
