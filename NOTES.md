@@ -1,17 +1,20 @@
 # Notes
 
 ## Open questions
-- **May a crash of the coordinator fail pages by number in a script without `need` too?** The ticket
-  on quorums says that it fails them by number, and also that such a script prints what it did
-  before, which isn't always by number. With `put 1..9 x`, `after 0ms scan by 1`,
-  `after 5ms scan by 1` and `after 22ms crash coordinator`, scan 2 fails before scan 1. So for now a
-  script with no `need` keeps the old order, and one with a `need` on any line goes by number.
+- **Is it all right that an answer to `where` still carries the rows that it skips?** The ticket says
+  to have the replicas do the skipping. They do skip other values as they count, so one answer can
+  cross a million rows. But if they left those rows out, then after `put 1 stuck` and
+  `put 1 open on b`, `scan where stuck` would show a's stale row, against rules 2, 5 and 8. A replica
+  can't tell which of its rows another has a stale version of, so it sends them all. That saves round
+  trips and not bytes, and rows with other values get repaired too.
 
 ## Rules that must always hold
 1. I'm shown a row only after every consulted replica has answered past its key.
 2. A page has the newest version of each row that the consulted replicas hold, in key order. None
-   is skipped, none is repeated, and none that one of them knows to be deleted comes back.
-3. A short page means that the data has ended. A timeout is reported as a failure, never as a page.
+   is skipped, none is repeated, and none that one of them knows to be deleted comes back. With
+   `where`, it has just those whose newest version has that value.
+3. A short page means that the data has ended, and with `where` that it reached the end of the scan's
+   range. A timeout is reported as a failure, never as a page.
 4. A range deletion removes exactly the older rows within its bounds, in whatever order they arrive.
 5. Once I've seen a page, every replica that it consulted is at least as up to date as that page.
 6. A repair never invents a row, undoes a newer write or deletes more than someone asked for, even
@@ -21,11 +24,12 @@
 8. If W replicas confirmed a write, a page that starts later needs R, and R + W exceeds the number
    of replicas, then that page reflects the write, whatever is lost, delayed, repeated or crashed.
    It shows no row that the write replaced or deleted, and misses none that it put within the page's
-   range, unless that has been replaced or deleted.
+   range, unless that has been replaced or deleted, or lacks the value that `where` asks for.
 9. No replica counts twice toward `need`, and an ack confirms only the write or repair that it
    answers.
 10. A script without `need` prints what it did before there was `need`, for any seed, and is no
-    slower.
+    slower. The same goes for `where`. The one exception is the order in which a crash of the
+    coordinator fails pages.
 
 ## Other rules
 - A row survives a deletion with the same timestamp.
@@ -42,11 +46,16 @@
   before, and sends first fetches again. Its deadline stays, so it can only start over once.
 - Replicas are sent to, and named, in the list's current order, and not in the order they replied.
 - A page waits for its repairs, and fails if they aren't confirmed in time.
-- An answer has no more rows than the fetch asked for, and no more deletions than that either. So
-  a page that crosses many deletions takes extra fetches even if the replicas agree.
+- An answer has no more matching rows than the fetch asked for, and no more deletions than that
+  either. It reaches to just before the first of either that doesn't fit. So a page that crosses many
+  deletions takes extra fetches even if the replicas agree. Without `where`, every row matches.
+- The word after `where` is its value, even `need` or `on`, and is compared byte by byte. A comment
+  isn't a word, so `where #x` is wrong, as `put 1 #x` is.
+- A full page's next key is the next matching row among the keys that every consulted replica has
+  answered for, or else the first key after those.
 - Of two versions of a row with the same timestamp, the greater value wins, compared byte by byte.
 - An extra fetch goes only to the replicas that have answered least far. It asks for a page's worth,
-  or for as much as that replica has already sent for this page if that's more.
+  or for as many matching rows and deletions as that replica has sent for this page if that's more.
 - A request with no reply is sent again every 100ms, until the page's timeout.
 - Each page has the timeout that was set when it started. A reply that arrives just as that runs
   out still counts, but only repairs are sent then. So a timeout may name a replica whose extra
@@ -59,6 +68,7 @@
   started over, or that lacks nothing. If some consulted replica hasn't answered at all, it repairs
   nothing.
 - Repairs cover the keys that every consulted replica has answered for, which may go past the page.
+  They cover rows of any value, whatever `where` asks for.
 - A scan isn't a snapshot. A write that lands during it may be seen in whole, in part or not at all.
 - A full page may be followed by an empty last one, if the replicas hadn't yet answered to the end.
 - A failed page ends its scan, and names the keys that are left. Repairs that it had sent still apply.
@@ -70,7 +80,7 @@
 - Such a write times out as a page does, so `timeout 0ms` fails it and sends nothing. A write that
   fails isn't undone, and may be stored later.
 - When timers tie, writes come before pages, each by number. So they do when the coordinator
-  crashes, but see the open question.
+  crashes, in every script.
 - A replica keeps its data through a crash, and loses the messages that arrive while it's down. A
   crash of the coordinator fails the writes and pages in progress at once, and sends no repairs.
 - A `drop` replaces what's left of an earlier one for the same kind and replica.
