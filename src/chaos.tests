@@ -238,9 +238,7 @@ test "a scan that needs all its replicas does just what a plain one does" (
   count: ReplicaCount,
 ) {
   set_time_limit(120s)
-
-  // A `need` changes the order in which a crash of the coordinator fails pages.
-  plain = some_steps(seed, count, true).filter(step => step is not :after(_, :crash(:coordinator)))
+  plain = some_steps(seed, count, true)
   needy = plain.map(step => match step {
     :run(:scan(scan)) => Step.run(:scan(Scan { ..scan, need: scan.replicas.size }))
     else => step

@@ -28,11 +28,6 @@ pub type Step =
   | after(Duration, Action)  // This happens later, in the middle of other steps.
   | wait(Duration)
 
-fn Step.has_need(self) -> Bool {
-  self is :run(action) | :after(_, action)
-    and (action is :quorum_write(_) or (action is :scan(scan) and scan.need is not none))
-}
-
 // `scan` has just the keys that earlier pages didn't cover.
 data OpenRead {
   scan: Scan,
@@ -48,7 +43,6 @@ pub type Cluster {
   now: Duration = 0ms,
   timeout: Timeout = 1s,
   down: Set<Node> = Set(),
-  uses_need: Bool = false,  // Whether any of its steps has a `need`.
   // This is all the coordinator's state, and a crash loses it.
   reads: Map<ReadId, OpenRead> = Map(),
   read_timers: Timers<ReadId> = Timers.new(),
@@ -146,7 +140,6 @@ pub fn Cluster.new(replica_count: Size, seed: Int) -> Cluster {
 pub fn Cluster.run<E>(edit self, steps: [Step], observe: fn(Entry) fails E) {
   proved require @is_settled()
 
-  if steps.any(step => step.has_need()) { @uses_need = true }
   for step in steps {
     invariant @is_settled()
 
@@ -303,11 +296,7 @@ fn Cluster.start(edit self, action: Action) {
       @record(:crashed(node))
       if node is :coordinator {
         for number in @writes.keys().sorted() { @fail_write(number, :coordinator_down) }
-
-        // A script without `need` has to print what it always did, which is in the Map's order.
-        var ids = @reads.keys()
-        if @uses_need { ids.sort() }
-        for id in ids { @fail_read(id, :coordinator_down) }
+        for id in @reads.keys().sorted() { @fail_read(id, :coordinator_down) }
       }
     }
     :restart(node) => {

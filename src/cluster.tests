@@ -232,6 +232,6 @@ test "a crash fails writes before pages, each by number" {
   expect setbacks(events_of(crash_among_scans() + [later_scan])) == ["scan 1", "scan 2", "scan 3"]
 }
 
-test "with no `need` anywhere, a crash fails pages in the order that it always did" {
-  expect setbacks(events_of(crash_among_scans())) == ["scan 2", "scan 1"]
+test "with no `need` anywhere, a crash fails pages by number too" {
+  expect setbacks(events_of(crash_among_scans())) == ["scan 1", "scan 2"]
 }

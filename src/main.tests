@@ -848,3 +848,25 @@ test "--verbose prints a write's acks, and just the answers that a page takes" w
     expect run_command("-v", input: input) == CommandResult { stdout }
   })
 }
+
+test "a crash fails pages in the order of their scans' numbers" with scenarios {
+  input = """
+    replicas a
+    put 1..9 x
+    after 0ms scan by 1
+    after 5ms scan by 1
+    after 22ms crash coordinator
+    """
+  stdout = """
+        0ms  write to a: put 1..9 x at 1
+       30ms  scan 1 page 1 => 1=x (next key 2)
+       32ms  the coordinator crashes
+       32ms  scan 1 page 2 => FAILED: the coordinator is down (not read: 2..)
+       32ms  scan 2 page 1 => FAILED: the coordinator is down (not read: all keys)
+       35ms  lost: answer from a (the coordinator is down)
+       50ms  lost: answer from a (the coordinator is down)
+    1 page, 2 failures, 0 extra fetches, 0 repairs, 0 resends, 2 lost messages
+
+    """
+  expect_failure(input, stdout)
+}
