@@ -361,10 +361,10 @@ fn Model.see_page(edit self, id: ReadId, page: Page, is_last: Bool, from: List<S
     expect from is none
   }
 
-  Query { span: wanted, limit } = reading.scan.query
+  Query { span: wanted, limit, value } = reading.scan.query
   expect is_last == (page.span.last == wanted.last)
   if not is_last and not reading.scan.is_one_page {
-    rest = Query { span: Span { first: page.span.last + 1, last: wanted.last }, limit }
+    rest = Query { span: Span { first: page.span.last + 1, last: wanted.last }, limit, value }
     @start_page(ReadId { scan: id.scan, page: id.page + 1 }, Scan { ..reading.scan, query: rest })
   }
 }
@@ -428,7 +428,7 @@ fn Model.expect_was_written(self, changes: Changes) {
 }
 
 fn Model.expect_right_page(self, reading: Reading, page: Page) {
-  Query { span: wanted, limit } = reading.scan.query
+  Query { span: wanted, limit, value: _ } = reading.scan.query
   heard = reading.heard()
 
   // Rules 2 and 4.

@@ -12,8 +12,10 @@ pub type Store { rows: SortedMap<Key, Row>, tombstones: Tombstones }
 
 pub type Limit = Int where it >= 1
 
-// Asks for the first `limit` rows of a span.
-pub data Query { span: Span, limit: Limit }
+// Asks for the first `limit` rows of a span. With `value`, only the rows that have it count.
+pub data Query { span: Span, limit: Limit, value: Text? = none }
+
+pub fn Query.matches(self, row: Row) -> Bool { @value is none or @value == row.value }
 
 // All that a store has within a span. A key in the span that has no row here has none in the store.
 pub data Excerpt { span: Span, changes: Changes }
@@ -102,14 +104,22 @@ pub fn Store.answer(self, query: Query) -> Excerpt {
   @excerpt(Query { ..query, span: @tombstones.cut_to_fit(query.span, query.limit) })
 }
 
-// Returns the start of the query's span, up to just before the first row that doesn't fit.
+// Returns the start of the query's span, up to just before the first matching row that doesn't fit.
+// It has the other rows there too, since one may replace a matching row that another store holds.
 pub fn Store.excerpt(self, query: Query) -> Excerpt {
   claim result.span.first == query.span.first and result.span.last <= query.span.last
-  claim result.changes.rows.size <= query.limit and in_key_order(result.changes.rows)
-  claim if result.changes.rows.size < query.limit { result.span == query.span }
+  claim result.changes.rows.count(row => query.matches(row)) <= query.limit
+  claim in_key_order(result.changes.rows)
   claim @is_described_by(result)
 
-  var rows = List<Row>(), span = query.span, rest: Span? = query.span
+  // It only stops early if it's full, and the very next key has a matching row.
+  claim if result.span != query.span {
+    result.changes.rows.count(row => query.matches(row)) == query.limit
+      and @rows.get(result.span.last + 1) is some(next)
+      and query.matches(next)
+  }
+
+  var rows = List<Row>(), match_count = 0, span = query.span, rest: Span? = query.span
   while rest is some(unread) and @first_row(unread) is some(next) {
     invariant if rest is some(left) { span.has(left.first) and left.last == span.last }
     invariant every row: Row {
@@ -117,9 +127,13 @@ pub fn Store.excerpt(self, query: Query) -> Excerpt {
       rows.has(row) == (is_done and @holds(row))
     }
 
-    if rows.size == query.limit {
-      span = Span { first: span.first, last: next.key - 1 }
-      break
+    if query.matches(next) {
+      if match_count == query.limit {
+        span = Span { first: span.first, last: next.key - 1 }
+        break
+      }
+
+      match_count += 1
     }
 
     rest = unread.after(next.key)
