@@ -3,14 +3,14 @@
 import ./records { Changes, Key, Row, Span, in_key_order }
 import ./store { Excerpt, Query, Store }
 
-// The rows of a span. The next page starts just after the span.
+// The matching rows of a span. The next page starts just after the span.
 pub data Page { span: Span, rows: List<Row> }
 
 // What one replica has sent. Its answers cover each key from the query's first to `through`.
 pub data View {
   known: Store,
   through: Key?,
-  received: Int = 0,  // How many rows and deletions its answers had.
+  received: Int = 0,  // How many matching rows and deletions its answers had.
 }
 
 pub type Merge { pub readonly query: Query, pub readonly views: List<View>, merged: Store }
@@ -64,7 +64,7 @@ pub spec fn Merge.justifies(self, page: Page) -> Bool {
     and @is_answered(page.span.last)
     and in_key_order(page.rows)
     and (every row: Row {
-      page.rows.has(row) == (page.span.has(row.key) and @is_current(row))
+      page.rows.has(row) == (page.span.has(row.key) and @is_current(row) and @query.matches(row))
     })
     and page.rows.size <= @query.limit
     and (page.rows.size == @query.limit or page.span == @query.span)
@@ -152,7 +152,8 @@ pub fn Merge.add(edit self, source: Size, answer: Excerpt) -> Bool {
   if answer.span.first != rest.first or answer.span.last > rest.last { return false }
 
   @views[source].through = answer.span.last
-  @views[source].received += answer.changes.rows.size + answer.changes.deletions.size
+  match_count = answer.changes.rows.count(row => @query.matches(row))
+  @views[source].received += match_count + answer.changes.deletions.size
   @views[source].known.apply(answer.changes)
   @merged.apply(answer.changes)
   true
@@ -191,9 +192,12 @@ pub fn Merge.page(self) -> Page? {
 
   // Rows beyond this span wait, since a replica may yet delete them or have others before them.
   answered = try @answered()
-  Excerpt { span, changes } = @merged.excerpt(Query { span: answered, limit: @query.limit })
-  if changes.rows.size < @query.limit and answered != @query.span { return none }
-  Page { span, rows: changes.rows }
+  var newest = @merged.excerpt(Query { ..@query, span: answered })
+
+  // Other values are only dropped after the merge, where they've replaced any stale matches.
+  newest.changes.rows.retain(row => @query.matches(row))
+  if newest.changes.rows.size < @query.limit and answered != @query.span { return none }
+  Page { span: newest.span, rows: newest.changes.rows }
 }
 
 // Returns what to ask each replica while there's no page, or none for one that's ahead of another.
@@ -204,7 +208,7 @@ pub fn Merge.next_fetches(self) -> List<Query?> {
     if view.through != least_far { return none }
 
     // Asking for as much as it has sent so far crosses a long run of deleted rows in few trips.
-    Query { span: try @unanswered(source), limit: max(@query.limit, view.received) }
+    Query { ..@query, span: try @unanswered(source), limit: max(@query.limit, view.received) }
   })
 }
 

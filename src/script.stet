@@ -109,7 +109,7 @@ fn Parser.deletion(edit self) -> Changes {
 }
 
 fn Parser.scan(edit self, is_one_page: Bool) -> Scan {
-  has_span = @words.first() is some(word) and word is not "by" | "need" | "on"
+  has_span = @words.first() is some(word) and word is not "by" | "where" | "need" | "on"
   span = if has_span { @span() } else { all_keys }
   limit = if @skip("by") {
     @next("a page size of 1 or more", word => Limit.of(try word.to_int()))
@@ -117,8 +117,9 @@ fn Parser.scan(edit self, is_one_page: Bool) -> Scan {
     default_page_size
   }
 
+  value: Text? = if @skip("where") { @next("a value", word => copy word) } else { none }
   (need, replicas) = @quorum()
-  Scan { query: Query { span, limit }, replicas, is_one_page, need }
+  Scan { query: Query { span, limit, value }, replicas, is_one_page, need }
 }
 
 fn Parser.drop(edit self) -> Fault {

@@ -54,6 +54,20 @@ test "a scan's `need` isn't taken for its keys" {
   ]
 }
 
+test "`where` takes the next word, whatever it is, and isn't taken for a scan's keys" {
+  value = each("stuck", "where", "need", "on", "by", "5")
+  query = Query { span: all_keys, limit: 20, value }
+  expect steps_of("scan where {value}\npage 1..9 by 3 where {value} need 1 on b") == [
+    :run(:scan(Scan { query, replicas: [0, 1] })),
+    :run(:scan(Scan {
+      query: Query { span: span(1, 9), limit: 3, value },
+      replicas: [1],
+      is_one_page: true,
+      need: 1,
+    })),
+  ]
+}
+
 test "only a word that begins with # starts a comment" {
   expect steps_of("put 1 x#1 #on b") == [:run(:write(put(1, 1, "x#1"), [0, 1]))]
 }
@@ -85,6 +99,9 @@ test problem_with {
   "delete 1 need 1 at 5"                     => "expected the end of the line, but found `at`"
   "delete 1 on a need 1"                     => "expected the name of a replica, but found `need`"
   "scan by 0"                                => "expected a page size of 1 or more, but found `0`"
+  "scan where #x"                            => "expected a value, but found nothing"
+  "scan where x by 2"                        => "expected the end of the line, but found `by`"
+  "scan need 1 where x"                      => "expected the end of the line, but found `where`"
   "scan on"                                  => "expected the name of a replica, but found nothing"
   "scan on a a"                              => "a is named twice"
   "crash c"                                  => "expected the name of a replica, but found `c`"
