@@ -105,6 +105,23 @@ fn with_need(edit rng: Rng, action: Action) -> Action {
   }
 }
 
+// Gives most of the scans a `where`.
+fn with_values(steps: [Step], seed: Int) -> List<Step> {
+  var rng = random.new(seed ^ 1)
+  steps.map(step => match step {
+    :run(action) => Step.run(with_value(edit rng, action))
+    :after(delay, action) => Step.after(delay, with_value(edit rng, action))
+    :wait(duration) => Step.wait(duration)
+  })
+}
+
+// No row ever has the value z.
+fn with_value(edit rng: Rng, action: Action) -> Action {
+  :scan(scan) = action else return action
+  values: List<Text?> = ["x", "x", "y", "y", "z", none]
+  :scan(Scan { ..scan, query: Query { ..scan.query, value: values[rng.below(values.size)] } })
+}
+
 // Writes and scans whose needs add up to one more than the number of replicas, among losses and
 // outages. The timeout is short, so that pages often start over.
 fn overlapping_quorums(seed: Int, count: ReplicaCount) -> List<Step> {
@@ -207,6 +224,12 @@ fn checked_events(steps: [Step], seed: Int, count: ReplicaCount) -> List<Event> 
   events
 }
 
+fn rows_shown(events: [Event]) -> List<Row> {
+  events
+    .filter_map(event => if event is :page(_, page, _, _) { page } else { none })
+    .flat_map(page => page.rows)
+}
+
 fn apart_from_needs(events: [Event]) -> List<Event> {
   events.map(event => match event {
     :scan_started(number, scan) => Event.scan_started(number, Scan { ..scan, need: none })
@@ -231,6 +254,38 @@ test "a page reflects each confirmed write whose quorum it overlaps" (
 ) {
   set_time_limit(120s)
   _ = checked_events(overlapping_quorums(seed, count), seed, count)
+}
+
+test "scans with `where` follow the rules, whatever fails" (seed: Int, count: ReplicaCount) {
+  set_time_limit(120s)
+  steps = with_values(some_steps(seed, count, true), seed)
+  _ = checked_events(steps + [:run(:show)], seed, count)
+  _ = checked_events(with_needs(steps, seed) + [:run(:show)], seed, count)
+}
+
+test "a page with `where` reflects each confirmed write whose quorum it overlaps" (
+  seed: Int,
+  count: ReplicaCount,
+) {
+  set_time_limit(120s)
+  _ = checked_events(with_values(overlapping_quorums(seed, count), seed), seed, count)
+}
+
+test "a scan with `where` finds just what searching a plain scan's pages would" (
+  seed: Int,
+  count: ReplicaCount,
+) {
+  set_time_limit(120s)
+  var rng = random.new(seed)
+  start = hurried_start(edit rng, count) + [:run(:set_timeout(1s))]
+  query = Query { span: all_keys, limit: rng.between(1, 4) }
+  plain = Scan { query, replicas: some_replicas(edit rng, count) }
+  everything = rows_shown(checked_events(start + [:run(:scan(plain))], seed, count))
+  for value in ["x", "y"] {
+    scan = Scan { ..plain, query: Query { ..query, value } }
+    expect rows_shown(checked_events(start + [:run(:scan(scan))], seed, count))
+      == everything.filter(row => row.value == value)
+  }
 }
 
 test "a scan that needs all its replicas does just what a plain one does" (
@@ -346,4 +401,33 @@ test "the random runs with `need` reach the hard cases" {
   expect events.any(event => event is :started_over(_, silent, _) and silent.size > 1)
   expect events.any(event => event is :page(id, _, _, _) and id.attempt > 1 and id.page > 1)
   expect events.any(event => event is :failed(id, _, :timed_out(_)) and id.attempt > 1)
+}
+
+test "the random runs with `where` reach the hard cases" {
+  set_time_limit(120s)
+  var extra_fetches = 0, stale_matches = 0, restarts = 0
+  for seed in 0..60 {
+    count = 1 + seed % 6
+    events = checked_events(with_values(overlapping_quorums(seed, count), seed), seed, count)
+    for event in events {
+      :scan_started(number, Scan { query: Query { value: some(value), .. }, .. }) =
+        event else continue
+      extra_fetches += events.count(
+        other => other is :sent(id, _, _, :extra_fetch) and id.scan == number
+      )
+      restarts += events.count(other => other is :started_over(id, _, _) and id.scan == number)
+
+      // One replica sent a matching row, and another sent the row that replaces it.
+      heard = events.flat_map(other => match other {
+        :accepted(id, _, :answer(answer)) if id.scan == number => copy answer.changes.rows
+        else => List<Row>()
+      })
+
+      stale_matches += heard.count(row => {
+        row.value == value and heard.any(newer => newer.replaces(row) and newer.value != value)
+      })
+    }
+  }
+
+  expect extra_fetches >= 20 and stale_matches >= 20 and restarts >= 20
 }

@@ -32,6 +32,21 @@ fn cells(history: [Changes], span: Span) -> List<Cell> {
   found
 }
 
+fn is_wanted(row: Row, scan: Scan) -> Bool {
+  match scan.query.value {
+    some(value) => row.value.bytes == value.bytes
+    none => true
+  }
+}
+
+fn wanted_row(found: Cell, scan: Scan) -> Row? {
+  if found.row is some(row) and is_wanted(row, scan) { row } else { none }
+}
+
+fn wanted_count(changes: Changes, scan: Scan) -> Int {
+  changes.rows.count(row => is_wanted(row, scan))
+}
+
 // A request that has had no reply yet.
 data Pending { request: Request, resend_at: Duration, start_over_at: Duration? }
 
@@ -85,9 +100,10 @@ fn Reading.silent(self, now: Duration) -> List<Size> {
 
 fn Reading.expect_right_extra_fetch(self, replica: Size, query: Query) {
   expect query.span.first == @next_key(replica) and query.span.first == @frontier()
-  expect query.span.last == @scan.query.span.last
+  expect query.span.last == @scan.query.span.last and query.value == @scan.query.value
 
-  received = @heard_from(replica).sum(changes => changes.rows.size + changes.deletions.size)
+  received =
+    @heard_from(replica).sum(changes => wanted_count(changes, @scan) + changes.deletions.size)
   expect query.limit == max(@scan.query.limit, received)
 }
 
@@ -332,13 +348,24 @@ fn Model.see_reply(edit self, id: ReadId, replica: Size, reply: Reply) {
   :answer(answer) = reply else return
   :fetch(query) = pending.request else panic("an answer came for a repair")
   expect answer.span.first == query.span.first and answer.span.last <= query.span.last
-  expect answer.changes.rows.size <= query.limit and answer.changes.deletions.size <= query.limit
+  row_count = wanted_count(answer.changes, reading.scan)
+  expect row_count <= query.limit and answer.changes.deletions.size <= query.limit
 
   history = @histories[replica]
   sent = cells([answer.changes], answer.span)
   var was_ever_true = false
   for size in reading.started_at[replica]..=history.size {
-    if cells(history[..size], answer.span) == sent { was_ever_true = true }
+    if cells(history[..size], answer.span) != sent { continue }
+
+    // It only stops short of what was asked for at a matching row or a deletion that doesn't fit.
+    if answer.span.last < query.span.last {
+      next = cell(history[..size], answer.span.last + 1)
+      meets_row = row_count == query.limit and wanted_row(next, reading.scan) is not none
+      meets_deletion = answer.changes.deletions.size == query.limit and next.deleted_at > 0
+      if not meets_row and not meets_deletion { continue }
+    }
+
+    was_ever_true = true
   }
 
   expect was_ever_true
@@ -433,10 +460,15 @@ fn Model.expect_right_page(self, reading: Reading, page: Page) {
 
   // Rules 2 and 4.
   expect page.span.first == wanted.first and page.span.last <= wanted.last
-  expect page.rows == cells(heard, page.span).filter_map(found => found.row)
+  expect page.rows == cells(heard, page.span).filter_map(found => wanted_row(found, reading.scan))
 
   // Rule 3.
   expect page.rows.size == limit or (page.rows.size < limit and page.span == wanted)
+
+  // The next key is a matching row's, or else the first that some replica hasn't answered for.
+  if page.span.last + i128(1) < reading.frontier() {
+    expect wanted_row(cell(heard, page.span.last + 1), reading.scan) is not none
+  }
 
   for replica in reading.consulted {
     // Rule 1.
@@ -461,12 +493,18 @@ fn Model.expect_nothing_stale(self, reading: Reading, page: Page) {
     if key < page.span.first or key > page.span.last { continue }
     held = cell(at_start, key)
     shown = page.rows.first_where(row => row.key == key)
-    if cell(at_end, key) == held { expect shown == held.row }
+    if cell(at_end, key) == held { expect shown == wanted_row(held, reading.scan) }
     if shown is some(row) {
       expect cell(at_start + [Changes { rows: [row] }], key).row == row
       expect at_end.any(changes => changes.rows.has(row))
-    } else if held.row is some(row) {
-      expect row.time < cell(at_end, key).deleted_at
+    } else if wanted_row(held, reading.scan) is some(row) {
+      // It has been deleted since, or replaced by a row with another value.
+      others = at_end.map(changes => Changes {
+        ..changes,
+        rows: changes.rows.filter(other => not is_wanted(other, reading.scan)),
+      })
+
+      expect cell(others + [Changes { rows: [row] }], key).row != row
     }
   }
 }
@@ -482,6 +520,7 @@ fn Model.expect_confirmed_writes_show(self, reading: Reading, page: Page) {
 
     for row in write.changes.rows {
       if row.key < page.span.first or row.key > page.span.last { continue }
+      if not is_wanted(row, reading.scan) { continue }
       expect page.rows.has(row) or cell(@written, row.key).row != row
     }
   }
