@@ -177,7 +177,8 @@ pub fn Cluster.run<E>(edit self, steps: [Step], observe: fn(Entry) fails E) {
 }
 
 fn Cluster.flush<E>(edit self, observe: fn(Entry) fails E) {
-  for entry in replace(edit @log, []) { observe(entry) }
+  for entry in @log { observe(entry) }
+  @log.clear()
 }
 
 // Every event is reported here, so no page, confirmation or failure can break a promise.

@@ -119,14 +119,10 @@ pub fn Store.excerpt(self, query: Query) -> Excerpt {
       and query.matches(next)
   }
 
-  var rows = List<Row>(), match_count = 0, span = query.span, rest: Span? = query.span
-  while rest is some(unread) and @first_row(unread) is some(next) {
-    invariant if rest is some(left) { span.has(left.first) and left.last == span.last }
-    invariant every row: Row {
-      is_done = span.has(row.key) and not (rest is some(left) and left.has(row.key))
-      rows.has(row) == (is_done and @holds(row))
-    }
-
+  var rows = List<Row>(), match_count = 0, span = query.span
+  for entry in @rows.iter().at_least(query.span.first) {
+    next = entry.value
+    if next.key > query.span.last { break }
     if query.matches(next) {
       if match_count == query.limit {
         span = Span { first: span.first, last: next.key - 1 }
@@ -136,7 +132,6 @@ pub fn Store.excerpt(self, query: Query) -> Excerpt {
       match_count += 1
     }
 
-    rest = unread.after(next.key)
     rows.push(next)
   }
 

@@ -33,9 +33,8 @@ pub fn Timers.set(edit self, id: Id, time: Duration) {
     @time_of(other) == if other == id { time } else { (old self).time_of(other) }
   }
 
-  @cancel(id)
+  if @times.put(id, time) is some(previous) { _ = @queue.remove((previous, id)) }
   _ = @queue.put((time, id), ())
-  @times[id] = time
 }
 
 pub fn Timers.cancel(edit self, id: Id) {
