@@ -190,6 +190,13 @@ pub fn Merge.page(self) -> Page? {
   claim if result is some(page) { @justifies(page) }
   claim if @is_answered(@query.span.last) { result is not none }
 
+  // The next key is a matching row's, or else the first that some replica hasn't answered for.
+  claim if result is some(page) and page.span != @query.span and @was_read(page.span.last + 1) {
+    any row: Row {
+      row.key == page.span.last + 1 and @is_current(row) and @query.matches(row)
+    }
+  }
+
   // Rows beyond this span wait, since a replica may yet delete them or have others before them.
   answered = try @answered()
   var newest = @merged.excerpt(Query { ..@query, span: answered })

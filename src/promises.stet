@@ -220,14 +220,20 @@ pub spec fn Promise.is_read_from(self, named: List<Size>?) -> Bool {
   }
 }
 
-// A page starts at the first unread key, and is full unless it reaches the end of the scan's range.
+// Whether a row has the value that the scan asked for, if it asked for one.
+pub spec fn Promise.wants(self, row: Row) -> Bool {
+  if @scan.query.value is some(value) { row.value == value } else { true }
+}
+
+// A page starts at the first unread key, has only rows that are wanted, and is full unless it
+// reaches the end of the scan's range.
 pub spec fn Promise.fits(self, page: Page, is_last: Bool) -> Bool {
   page.span.first == @unread.first
     and page.span.last <= @scan.query.span.last
     and is_last == (page.span.last == @scan.query.span.last)
     and in_key_order(page.rows)
     and (every row: Row {
-      if page.rows.has(row) { page.span.has(row.key) }
+      if page.rows.has(row) { page.span.has(row.key) and @wants(row) }
     })
     and page.rows.size <= @scan.query.limit
     and (page.rows.size == @scan.query.limit or is_last)
@@ -241,8 +247,8 @@ pub spec fn Promise.is_true_to_replicas(self, page: Page, stores: [Store]) -> Bo
     if page.rows.has(row) {
       // It isn't ahead of the replicas, and none of them knew it to be replaced or deleted.
       (@any_holds(stores, row) or @any_outdates(stores, row)) and not @any_outdates(@at_start, row)
-    } else if page.span.has(row.key) and @any_holds(@at_start, row) {
-      // A row is only left out if it has been replaced or deleted.
+    } else if page.span.has(row.key) and @wants(row) and @any_holds(@at_start, row) {
+      // A wanted row is only left out if it has been replaced or deleted.
       @any_outdates(stores, row)
     } else {
       true
@@ -275,14 +281,14 @@ pub spec fn Promise.reflects_writes(self, page: Page, stores: [Store]) -> Bool {
   }
 }
 
-// It shows no row that the write replaced or deleted, and only leaves out one that it put if a
-// replica knows that to be replaced or deleted.
+// It shows no row that the write replaced or deleted, and only leaves out a wanted one that it put
+// if a replica knows that to be replaced or deleted.
 pub spec fn Promise.reflects(self, write: Changes, page: Page, stores: [Store]) -> Bool {
   opaque
   every row: Row {
     if page.rows.has(row) {
       not write.outdates(row)
-    } else if page.span.has(row.key) and write.rows.has(row) {
+    } else if page.span.has(row.key) and @wants(row) and write.rows.has(row) {
       @any_outdates(stores, row)
     } else {
       true
@@ -308,7 +314,7 @@ pub spec fn Promise.any_outdates(self, stores: [Store], row: Row) -> Bool {
 }
 
 // If the consulted replicas, taken together, learn nothing new during a page, it has exactly the
-// newest rows that they held. One of them may still be given what another already had.
+// wanted ones among their newest rows. One of them may still be given what another already had.
 pub proof fn quiet_page_is_exact(promise: Promise, page: Page, is_last: Bool, stores: [Store]) {
   require promise.fits(page, is_last) and promise.is_true_to_replicas(page, stores)
   require every row: Row {
@@ -322,6 +328,7 @@ pub proof fn quiet_page_is_exact(promise: Promise, page: Page, is_last: Bool, st
   claim every row: Row {
     page.rows.has(row)
       == (page.span.has(row.key)
+        and promise.wants(row)
         and promise.any_holds(promise.at_start, row)
         and not promise.any_outdates(promise.at_start, row))
   }

@@ -121,6 +121,22 @@ pub fn Store.excerpt(self, query: Query) -> Excerpt {
 
   var rows = List<Row>(), match_count = 0, span = query.span
   for entry in @rows.iter().at_least(query.span.first) {
+    invariant every left in _rest.entries() {
+      left.key >= span.first and @rows.get(left.key) == left.value
+    }
+
+    invariant every row in rows {
+      span.has(row.key) and @holds(row) and every left in _rest.entries() { row.key < left.key }
+    }
+
+    invariant every key: Key {
+      if span.has(key) and @rows.get(key) is some(row) {
+        rows.has(row) or any left in _rest.entries() { left.key == key }
+      }
+    }
+
+    invariant in_key_order(rows)
+
     next = entry.value
     if next.key > query.span.last { break }
     if query.matches(next) {

@@ -11,6 +11,7 @@ spec fn is_promised(scan: Scan, promise: Promise) -> Bool {
     and scan.need == promise.scan.need
     and scan.is_one_page == promise.scan.is_one_page
     and scan.query.limit == promise.scan.query.limit
+    and scan.query.value == promise.scan.query.value
     and scan.query.span == promise.unread
     and scan.query.span.last == promise.scan.query.span.last
 }
@@ -421,6 +422,7 @@ proof fn merge_is_true(merge: Merge, promise: Promise, stores: [Store]) {
 
 proof fn page_is_true(merge: Merge, page: Page, promise: Promise, stores: [Store]) {
   require is_faithful(merge, promise.consulted, promise.at_start, stores), merge.justifies(page)
+  require merge.query.value == promise.scan.query.value
   claim promise.is_true_to_replicas(page, stores)
 
   merge_is_true(merge, promise, stores)
