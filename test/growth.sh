@@ -96,4 +96,13 @@ check 'scans that start over' '20,000 pages, 0 failures, 0 extra fetches, 20,000
 } > in
 check 'a quorum of many replicas' '1 page, 0 failures'
 
+# Each page only crosses the rows up to its next match.
+{
+  echo 'replicas a b c'
+  echo 'put 1..500000 open'
+  seq -f 'put %.0f stuck' 25 25 500000
+  echo 'scan by 1 where stuck'
+} > in
+check 'matches among many other rows' '20,000 pages, 0 failures, 0 extra fetches, 0 repairs'
+
 exit $failed

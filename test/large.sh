@@ -45,6 +45,21 @@ scan need 2
 END
 rows_of_scan 1 | cmp - expected
 
+# One row among a million takes one round trip. Then a misses the change of half a million matches
+# to another value, and none of them is shown.
+"$PROGRAM" > out <<END
+replicas a b c
+put 1..1000000 open
+put 777777 stuck
+scan where stuck
+put 1..500000 stuck
+put 2..500000 open on b c
+scan where stuck need 2
+END
+grep -q '^   40ms  scan 1 page 1 => 777777=stuck (end)$' out
+grep -q 'scan 2 page 1 => 1=stuck 777777=stuck (end) from a b$' out
+grep -q '^2 pages, 0 failures, 15 extra fetches, 1 repair' out
+
 # Many small deletions, on a replica that has no rows to end its answers at.
 {
   echo 'replicas a b'
