@@ -68,3 +68,31 @@ test "a correction stops where the first replica's answer does" {
   expect merge.correction(0) == delete(0, 4, 2)
   expect merge.correction(1) == put(2, 9)
 }
+
+fn merge_of_two_wanting_x(limit: Int) -> Merge {
+  Merge.new(Query { span: span(0, 99), limit, value: "x" }, 2)
+}
+
+test "a match that another replica has replaced isn't shown, even if their timestamps tie" {
+  newer = put(1, each(1, 2), "y")
+  var merge = merge_of_two_wanting_x(2)
+  merge.hear(0, store_of([put_each([1, 2], 1)]))
+  merge.hear(1, store_of([newer, put(2, 1)]))
+  expect merge.page() == Page { span: span(0, 99), rows: put(2, 1).rows }
+  expect merge.correction(0) == newer
+}
+
+test "a full page stops where an answer does, even if it knows of a match beyond that" {
+  var merge = merge_of_two_wanting_x(1)
+  merge.hear(0, store_of([put(1, 1), delete(3, 3, 2), delete(5, 5, 2), put(7, 1)]))
+  merge.hear(1, store_of([put(9, 1)]))
+  expect merge.page() == Page { span: span(0, 4), rows: put(1, 1).rows }
+}
+
+test "deletions count toward the size of an extra fetch, and rows with other values don't" {
+  others = [put(1, 1, "y"), put(2, 1, "y"), put(3, 1, "y")]
+  var merge = merge_of_two_wanting_x(2)
+  merge.hear(0, store_of(others + [put(4, 1), delete(5, 5, 2), delete(7, 7, 2), delete(9, 9, 2)]))
+  merge.hear(1, Store.new())
+  expect merge.next_fetches()[0] == Query { span: span(9, 99), limit: 3, value: "x" }
+}
