@@ -64,6 +64,34 @@ The first scan needs too few, and returns a stale row. The second can't miss bot
 
 A write that fails isn't undone, so some replicas may have it. NOTES.md has the exact rules.
 
+## Finding rows by value
+`where VALUE` lists only the rows that have that value, and `by` counts only those. When the replicas
+agree, finding one row among a million takes one round trip. `tmp/main examples/where.txt` runs this
+script:
+
+    # Row 500 stops being stuck, and one replica misses that.
+    replicas a b c
+    put 1..1000 open
+    put 500 stuck
+    put 777 stuck
+    scan where stuck
+    put 500 open on b c
+    scan where stuck
+
+a still has 500 as `stuck`, but only a row's newest version can match:
+
+        0ms  write to a b c: put 1..1000 open at 1
+       10ms  write to a b c: put 500 stuck at 2
+       20ms  write to a b c: put 777 stuck at 3
+       50ms  scan 1 page 1 => 500=stuck 777=stuck (end)
+       50ms  write to b c: put 500 open at 4
+       80ms  scan 2 page 1 repairs a: put 500 open at 4
+      100ms  scan 2 page 1 => 777=stuck (end)
+    2 pages, 0 failures, 0 extra fetches, 1 repair, 0 resends, 0 lost messages
+
+For that, an answer carries the rows with other values too, though they don't count toward its
+limit. A replica that lacks one is repaired, as for any scan.
+
 ## Scripts
 A line has one step. A word that begins with `#` starts a comment, so `x#1` is an ordinary word.
 Keys are 64-bit integers, and a value is one word.
@@ -75,8 +103,8 @@ Without `on`, a step uses every replica. `need` takes from 1 to as many as the s
 | `replicas a b c` | Names the replicas. This comes first. |
 | `put KEYS VALUE [at N] [need N] [on a b]` | Writes a row at each key, with timestamp N. The default is newer than any line above. |
 | `delete KEYS [at N] [need N] [on a b]` | Deletes the rows in that range that are older than N. |
-| `scan [KEYS] [by N] [need N] [on a b]` | Reads pages of N rows (20 by default), until the end or a failure. |
-| `page [KEYS] [by N] [need N] [on a b]` | Reads just the first page. |
+| `scan [KEYS] [by N] [where VALUE] [need N] [on a b]` | Reads pages of N matching rows (20 by default), until the end or a failure. |
+| `page [KEYS] [by N] [where VALUE] [need N] [on a b]` | Reads just the first page. |
 | `show` | Prints what each replica holds, even if it's down. |
 | `crash NODE`, `restart NODE` | Stops or starts a replica, or `coordinator`. |
 | `drop N KIND a` | Loses the next N messages of a kind to or from a: `write`, `fetch`, `answer`, `repair` or `ack`. |
@@ -95,24 +123,29 @@ Without `on`, a step uses every replica. `need` takes from 1 to as many as the s
 - **Thousands of wide deletions over newer rows are slow.** A deletion visits each row and earlier
   deletion in its range, even those that it spares. 20,000 of them over 20,000 newer rows take up to
   about half a minute.
+- **`where` saves round trips, and not work.** A page takes time and memory for each row that its
+  answers cross: about 1.5 s and 350 MB for a million on three replicas. A replica that has missed all
+  the matches answers to the end of the range again for each page, so 20 such pages take 13 s. Ask
+  for larger pages with `by`, or repair it first with a plain scan.
 
 ## What's proved
 These hold of every page, confirmation and failure that the cluster reports, for any number of
 replicas and any writes, overlapping scans, crashes, and lost, late or repeated messages.
 src/promises.stet has most of them in one place, and `Cluster.record` has to prove it of each event.
+A row matches if it has the value that `where` asks for, and without `where` every row does.
 - A page is read from all the replicas that its scan named, or with `need N` from just N different
   ones of them, which it names. A row is returned only after each of them has answered past its key.
-- A page has the newest rows that those replicas hold, in key order. It never has a row that one of
-  them knew to be replaced or deleted when the page started. It leaves out a row that one of them
-  held then only if one of them knows it to be replaced or deleted by the time it's shown. Each row
-  that it has is one that a replica holds or has moved past. So if they learn nothing new between
-  them meanwhile, the page is exactly their newest rows.
+- A page has only matching rows, in key order. It never has a row that one of those replicas knew to
+  be replaced or deleted when the page started, whatever value replaced it. It leaves out a matching
+  row that one of them held then only if one of them knows it to be replaced or deleted by the time
+  it's shown. Each row that it has is one that a replica holds or has moved past. So if they learn
+  nothing new between them meanwhile, the page is exactly those of their newest rows that match.
 - Each page starts just after the one before. It has as many rows as the scan asked for, or fewer
   only if it reaches the end of the scan's range. A failure ends its scan and names the keys left.
 - Every page, first or later, is due one timeout after it starts, and nothing moves that deadline.
   No page is shown after it, and a timeout is reported just at it. Time passing never makes a page.
 - Once a page is shown, each replica that it consulted has caught up with its rows, and with all the
-  rows and deletions that the others had in its range when it started.
+  rows and deletions that the others had in its range when it started, matching or not.
 - When a page times out or starts over, each replica that it consulted has caught up with all that
   it had read, among the keys that they had all answered for, or has been sent a repair that will
   see to that.
@@ -123,8 +156,8 @@ src/promises.stet has most of them in one place, and `Cluster.record` has to pro
 - A write is only confirmed by at least `need` different replicas that it listed, each of which has
   taken it. That's never after its deadline, and a timeout is reported just at that.
 - If W replicas confirmed a write, a page that starts later needs R, and R + W exceeds the number of
-  replicas, then the page has no row that the write replaced or deleted. It leaves out a row that the
-  write put in its range only if a consulted replica knows that to be replaced or deleted.
+  replicas, then the page has no row that the write replaced or deleted. It leaves out a matching row
+  that the write put in its range only if a consulted replica knows that to be replaced or deleted.
 
 These hold of a replica and of a repair, for any rows and deletions.
 - A range deletion removes exactly the older rows within its bounds, whichever arrives first.
@@ -152,7 +185,8 @@ checks, which stop the program if they fail.
 - That the timeout is the one that the script last set, which replicas a timeout blames, and that
   the coordinator is down when a failure says so.
 - When requests are sent again, who gets an extra fetch and for how much, and how many deletions fit
-  in an answer.
+  in an answer. That an answer and a page reach as far as they can: the functions that cut them have
+  claims on where they stop, but the cluster's promises don't.
 - That a page with `need` chooses the first replicas to answer, just when it starts over, whom it
   blames for that, and the order of its list afterward.
 - That a write with `need` ends just at the Nth ack, and the order of writes and pages that tie.
@@ -160,11 +194,11 @@ checks, which stop the program if they fail.
   were reported, and so that a replica only ever has what some client wrote.
 - The network's delays and losses, when each step starts, the script's syntax and the printed lines.
 
-Random runs on one to six replicas, with overlapping scans, writes, quorums, faults and changing
-timeouts, are checked event by event against a plain model of the rules. The model works out each
-page's replicas, range, size and deadline from what was asked for and who answered. Scripts run a
-million rows through the built program, and check that it stays quick with 40,000 scans or 100,000
-confirmed writes at once, or 3,000 replicas.
+Random runs on one to six replicas, with overlapping scans, `where`, writes, quorums, faults and
+changing timeouts, are checked event by event against a plain model of the rules. The model works out
+each page's replicas, range, size and deadline from what was asked for and who answered. Scripts run
+a million rows through the built program, with and without `where`, and check that it stays quick
+with 40,000 scans or 100,000 confirmed writes at once, or 3,000 replicas.
 
 ## The code
 The nodes' rules use no clock or network of their own. They're in src/: `records`, `tombstones` and

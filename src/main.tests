@@ -6,6 +6,7 @@ const faults: Str = embed "../examples/faults.txt"
 const quorum: Str = embed "../examples/quorum.txt"
 const readme: Str = embed "../README.md"
 const storm: Str = embed "../examples/storm.txt"
+const where_example: Str = embed "../examples/where.txt"
 
 fn with_tool(scene: fn()) {
   scenarios.run(main, autostart: false, files: [("short-page.txt", short_page)], scene)
@@ -826,6 +827,16 @@ test "README.md's example of quorums runs as shown" with scenarios {
     expect result.stdout.contains("scan 1 page 1 => 1=old (end)")
     expect result.stdout.contains("scan 2 page 1 => 1=new (end)")
     expect readme.contains(indented(quorum)) and readme.contains(indented(result.stdout))
+  })
+}
+
+test "README.md's example of `where` runs as shown" with scenarios {
+  with_tool(() => {
+    result = run_command("", input: where_example)
+    expect result.exit_code == 0
+    expect result.stdout.contains("scan 1 page 1 => 500=stuck 777=stuck (end)")
+    expect result.stdout.contains("scan 2 page 1 => 777=stuck (end)")
+    expect readme.contains(indented(where_example)) and readme.contains(indented(result.stdout))
   })
 }
 
