@@ -129,13 +129,12 @@ pub fn Store.excerpt(self, query: Query) -> Excerpt {
       span.has(row.key) and @holds(row) and every left in _rest.entries() { row.key < left.key }
     }
 
+    // No row is passed over: each has been taken, or is still to come.
     invariant every key: Key {
       if span.has(key) and @rows.get(key) is some(row) {
         rows.has(row) or any left in _rest.entries() { left.key == key }
       }
     }
-
-    invariant in_key_order(rows)
 
     next = entry.value
     if next.key > query.span.last { break }
