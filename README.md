@@ -41,7 +41,8 @@ resends it until N replicas have confirmed it. Each page of a scan with it consu
 replicas to answer, and starts over if one of those goes silent and the scan lists more than N.
 
 If W replicas confirmed a write, a later page needs R, and R + W is more than the number of
-replicas, then the page reflects the write. `tmp/main examples/quorum.txt` runs this script:
+replicas in the whole script, then the page reflects the write. `tmp/main examples/quorum.txt` runs
+this script:
 
     # One replica misses a write that the other two confirm.
     replicas a b c
@@ -66,8 +67,8 @@ A write that fails isn't undone, so some replicas may have it. NOTES.md has the 
 
 ## Finding rows by value
 `where VALUE` lists only the rows that have that value, and `by` counts only those. When the replicas
-agree, finding one row among a million takes one round trip. `tmp/main examples/where.txt` runs this
-script:
+agree, finding one row among a million takes one round trip, unless the range has more separate
+deletions than `by`. `tmp/main examples/where.txt` runs this script:
 
     # Row 500 stops being stuck, and one replica misses that.
     replicas a b c
@@ -129,48 +130,67 @@ Without `on`, a step uses every replica. `need` takes from 1 to as many as the s
   for larger pages with `by`, or repair it first with a plain scan.
 
 ## What's proved
-These hold of every page, confirmation and failure that the cluster reports, for any number of
-replicas and any writes, overlapping scans, crashes, and lost, late or repeated messages.
-src/promises.stet has most of them in one place, and `Cluster.record` has to prove it of each event.
-A row matches if it has the value that `where` asks for, and without `where` every row does.
-- A page is read from all the replicas that its scan named, or with `need N` from just N different
-  ones of them, which it names. A row is returned only after each of them has answered past its key.
-- A page has only matching rows, in key order. It never has a row that one of those replicas knew to
-  be replaced or deleted when the page started, whatever value replaced it. It leaves out a matching
-  row that one of them held then only if one of them knows it to be replaced or deleted by the time
-  it's shown. Each row that it has is one that a replica holds or has moved past. So if they learn
-  nothing new between them meanwhile, the page is exactly those of their newest rows that match.
-- Each page starts just after the one before. It has as many rows as the scan asked for, or fewer
-  only if it reaches the end of the scan's range. A failure ends its scan and names the keys left.
-- Every page, first or later, is due one timeout after it starts, and nothing moves that deadline.
-  No page is shown after it, and a timeout is reported just at it. Time passing never makes a page.
-- Once a page is shown, each replica that it consulted has caught up with its rows, and with all the
-  rows and deletions that the others had in its range when it started, matching or not.
-- When a page times out or starts over, each replica that it consulted has caught up with all that
-  it had read, among the keys that they had all answered for, or has been sent a repair that will
-  see to that.
-- A crash sends nothing, and a page sends nothing once it has been shown or has failed.
-- A page with `need` repairs nothing until it has chosen its replicas, and then sends the others
-  nothing unless it starts over. It only does that before its deadline, and if its scan lists more
-  than it needs. The list keeps the same replicas.
-- A write is only confirmed by at least `need` different replicas that it listed, each of which has
-  taken it. That's never after its deadline, and a timeout is reported just at that.
-- If W replicas confirmed a write, a page that starts later needs R, and R + W exceeds the number of
-  replicas, then the page has no row that the write replaced or deleted. It leaves out a matching row
-  that the write put in its range only if a consulted replica knows that to be replaced or deleted.
+These hold for any number of replicas and any writes, overlapping scans, crashes, and lost, late or
+repeated messages, given that a replica keeps its data through a crash. Most are in
+src/promises.stet.
 
-These hold of a replica and of a repair, for any rows and deletions.
+A page *consults* the replicas that it's read from, and *covers* the keys from where it starts to
+just before its next key, or to the end of the scan's range. A row *matches* if it has the value
+that `where` asks for, and without `where` every row does. A row is *out of date* if there's a newer
+version or deletion of it. Newer goes by timestamp, and not by which write arrived or was confirmed
+last. A replica has *caught up* with a row or a deletion if it has that, or something newer.
+
+**Pages**
+- A page consults all the replicas that its scan listed. With `need N` it consults exactly N
+  different ones of them, and names those.
+- A row is shown only after every consulted replica has answered for all the page's keys up to and
+  including that row's.
+- A page has only matching rows, in key order. It's full unless it reaches the end of the scan's
+  range, and the next page starts just after it.
+- A page has no row that a consulted replica knew to be out of date when the page started. It has
+  every matching row that one of them held then among the keys that it covers, unless one of them
+  knows that row to be out of date by the time the page is shown.
+- If no new data reaches the consulted replicas during a page, it has exactly their newest rows that
+  match, among the keys that it covers. A write that lands during a page may or may not be seen.
+
+**Timeouts and failures**
+- Each page, and each write with `need`, is due one timeout after it starts, and nothing moves that
+  deadline. No page is shown or write confirmed after it. A timeout is reported exactly at the
+  deadline, and never as a page.
+- A failed page ends its scan, and names the keys that are left.
+- A page sends nothing once it has been shown or has failed, and a crash sends nothing.
+
+**Quorums**
+- A write is only confirmed once at least `need` different replicas that it listed have caught up
+  with it.
+- Say that W replicas confirmed a write, and a page that starts later needs R. If R + W is more than
+  the number of replicas in the whole script, and not just those after `on`, then the page has no
+  row that the write replaced or deleted. It has each matching row that the write put among the keys
+  that it covers, unless a consulted replica knows that row to be out of date.
+- A page with `need` repairs nothing until it has chosen its replicas. Then it sends nothing to the
+  others, unless it starts over.
+- A page only starts over before its deadline, and only if its scan lists more replicas than it
+  needs. Starting over adds no replica to that list, and removes none.
+
+**Deletions and repairs**
 - A range deletion removes exactly the older rows within its bounds, whichever arrives first.
-- A replica's answer has all that it holds as far as it reaches.
+- A replica's answer has all its rows and deletions for the keys that it answers for.
 - When a write or a repair arrives at a replica that's up, it takes just what that carries.
-- A repair has all that its replica lacked among the keys that everyone answered for. It has no row
-  that the answers didn't, removes nothing that they didn't, and can't undo a newer write.
-- A repair is only sent to a consulted replica, and has nothing that would be news to all of them.
-  That goes for a failed page's too, and a repair is as complete and as harmless if it arrives late.
+- A repair goes only to a consulted replica, and has all that the replica lacked when it answered,
+  among the keys that every consulted replica answered for. It adds or removes only what some answer
+  did, and can't undo a newer write. That holds even if its page has failed, and however late it
+  arrives.
+- Once a page is shown, each consulted replica has caught up with its rows. It has also caught up
+  with every row and deletion that the others had when the page started, matching or not, among the
+  keys that the page covers.
+- When a page times out or starts over, each consulted replica has caught up with what the page had
+  read, among the keys that they had all answered for, or has been sent a repair for that. Such a
+  repair may still be lost.
 
-The proofs stop at the cluster's events, and say what may be reported, not that anything is. A
-cluster that never answered would meet them. They share the code's `Row.replaces` and
-`Deletion.removes`, whose rules have claims of their own, except for which value wins a tie.
+**What the proofs leave out.** They say what the simulation may report, and not that it reports
+anything: one that never answered would meet them. They don't cover reading the script, printing the
+lines, or time and memory. Which value wins between two rows with the same timestamp is only tested,
+though it's proved that every replica picks the same one.
 
 ## What's checked as it runs
 Time never goes back, a timeout isn't negative, and a scan names at least one replica and only ones
@@ -182,17 +202,19 @@ checks, which stop the program if they fail.
   counts, and that replicas which agree get no repairs.
 - That a timeout's repairs go out in the scan's order, and only to the replicas that lack something
   and haven't been sent one. That with no faults, retries end in a page, within the limit above.
-- That the timeout is the one that the script last set, which replicas a timeout blames, and that
-  the coordinator is down when a failure says so.
+- That the timeout is the one that the script last set, and which replicas a timeout blames. That a
+  crash of the coordinator fails the pages and writes in progress, and that it's down when a failure
+  says so.
 - When requests are sent again, who gets an extra fetch and for how much, and how many deletions fit
-  in an answer. That an answer and a page reach as far as they can: the functions that cut them have
-  claims on where they stop, but the cluster's promises don't.
+  in an answer. That an answer reaches as far as it can, and that a full page's next key is as far
+  on as it can be. It's proved that no matching row is skipped on the way, as above.
 - That a page with `need` chooses the first replicas to answer, just when it starts over, whom it
   blames for that, and the order of its list afterward.
 - That a write with `need` ends just at the Nth ack, and the order of writes and pages that tie.
 - That writes reach the replicas that they name, that the repairs which arrive are the ones that
   were reported, and so that a replica only ever has what some client wrote.
-- The network's delays and losses, when each step starts, the script's syntax and the printed lines.
+- The network's delays and losses, when each step starts, the script's syntax, what `show` lists and
+  the printed lines.
 
 Random runs on one to six replicas, with overlapping scans, `where`, writes, quorums, faults and
 changing timeouts, are checked event by event against a plain model of the rules. The model works out
