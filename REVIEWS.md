@@ -62,3 +62,79 @@ README.md or NOTES.md gives each of these as a rule or a limit. I tried them, an
   same instant. A write doesn't. Only the printed lines and the count of resends show it.
 - A script whose lines end in a lone CR is read as one line. `replicas a b\rput 1 x\rscan\r` names
   six replicas, runs nothing and exits with 0.
+
+## 2027-01-07, a second look (9884f36)
+I found no wrong page or lost data, and no panic but the one for memory that NOTES.md gives. I found
+three bugs, in cost and in a stated limit. None needs `where`. The two above are still open.
+
+**Tried.** What the review above left out: the cost of writes and repairs, retries, and more
+replicas. 3,000 random scripts on one to nine replicas, against a separate checker, all passed:
+- After faulty scans with `need`, a clean scan has the right rows and leaves the replicas the same,
+  and another repairs nothing.
+- Resuming from each `not read` under a short timeout gives every row once. Retries only stalled
+  where the range had more deletions than a page could cross.
+- The summary and the exit code agree with the lines, and `--verbose` only adds lines.
+
+Five large scripts print the same bytes as the builds before `where` and before `need`, and are no
+slower. By hand: the rates of `loss`, `duplicates` and `delay`, the ends of `--seed`, `by` and `at`,
+invisible characters, `put` with an open range, long values, falling keys, and a table as a queue.
+
+### Bugs, worst first
+**1. A large write with `need` takes minutes while it waits for a replica that's down.**
+
+    replicas a b c
+    crash c
+    after 120s restart c
+    timeout 180s
+    put 1..1000000 x need 3
+
+- Right: a second or two. Each replica stores the rows once, and all that happens in between is
+  1,200 lost resends. With `wait 120s` before the `put`, the run takes 0.7 s. README.md's limits
+  say nothing of writes with `need`.
+- Seen: the right lines, after 119 s and 83 s in two runs. If c never restarts, with `timeout 60s`,
+  it takes 55 s to report the failure.
+
+**2. On a slow network, a write with `need` or a plain scan takes gigabytes.** This is like bug 2
+above, but has no `where`, so check these too when that's fixed.
+
+    replicas a b c
+    delay 5s
+    timeout 60s
+    put 1..1000000 x need 2
+
+- Right: about a second and 450 MB, as at the default delay. Nothing is lost. Without `need 2`, this
+  script takes 0.6 s and 400 MB.
+- Seen: the right lines, after 78 s and with a peak of 8.4 GB, in each of two runs. With `delay 1s`
+  it's 15 s and 2 GB.
+- A large page does the same. `put 1..1000000 x on a`, that delay and timeout, and
+  `scan by 1000000` take 80 s and 8.8 GB, against 1.4 s and 0.8 GB at the default delay.
+- So does a page of 20 that crosses a missed deletion. `put 1..1000000 x`, `delete 1..999990 on a`,
+  `delay 5s`, `timeout 600s` and `scan` take 2.3 GB, against 0.4 GB.
+
+**3. After one wide deletion, a page crosses only half the deletions that README.md says.**
+
+    { echo 'replicas a b'; echo 'delete ..'; seq -f 'delete %.0f' 2 2 42000
+      printf 'delay 40ms\nscan\nscan\n'; } | tmp/main
+
+- Right: `no rows (end)` twice, as without `delete ..`. README.md says that a page can cross 40,960
+  separate deletions at this delay, and the script has 21,001.
+- Seen: both scans time out. Each stretch of the wide deletion between two later ones counts as
+  another deletion, and neither README.md nor NOTES.md says so. It may be the words that are wrong.
+- README.md's "one round trip" for `where` fails likewise. After `delete 1..1000`,
+  `put 1..1000 open`, `put 777 stuck` and a `delete` of each of 10, 20 and so on to 100, a
+  `scan where stuck` on one replica takes an extra fetch, with 11 deletions and `by` at 20.
+
+### For the owner to decide
+These follow from NOTES.md's rules, but they could hurt, and README.md's limits don't warn of them.
+- **Replicas that differ a little make a page time out on a healthy network.** Only those that have
+  answered least far get an extra fetch, so they take turns. Write keys 1 to 100,000 a line each
+  under `loss 10%`, then `loss 0%`, `delete 1..99990 on a` and `scan` again and again. With three
+  replicas the first scan works. With five, 1 fails first, with seven 5, and with nine 30. If no
+  write was lost, the first scan works on all of those.
+- **A table that's used as a queue takes minutes.** On three replicas, `put 1..10000 job` and then
+  `page by 1` and `delete K` for each key in turn take 103 s, and 4,000 jobs take 14 s. Each page
+  crosses all the deletions before it. With `delete ..K`, 100,000 jobs take 0.5 s.
+
+### Also noticed
+- 100 lines of `put 1..1000000 vN` on three replicas take 5.9 GB, though they leave a million rows.
+- `show`, repairs and `not read` print the whole range as `all keys`, which a script doesn't accept.
