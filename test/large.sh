@@ -89,6 +89,17 @@ test "$code" = 1
 test "$(grep -c 'scan [12] page 1 => FAILED' out)" = 2
 grep -q '^3 pages, 2 failures, .* 0 repairs' out
 
+# Each replica has lost a few writes. The third scan gives the page, as it does if none was lost.
+code=0
+{
+  printf 'replicas a b c\nloss 1%%\n'
+  seq -f 'put %.0f x' 1 100000
+  printf 'loss 0%%\ndelete 1..99990 on a\ndelay 40ms\nscan\nscan\nscan\n'
+} | "$PROGRAM" > out || code=$?
+test "$code" = 1
+seq -f '%.0f=x' 99991 100000 > expected
+rows_of_scan 3 | cmp - expected
+
 # Output that can't be written exits with 3.
 code=0
 printf 'replicas a\nscan\n' | "$PROGRAM" > /dev/full 2> errors || code=$?
