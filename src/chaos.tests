@@ -367,6 +367,35 @@ test "with no faults, retries end in a page unless there are too many deletions 
   })
 }
 
+// Returns how long a page takes to cross 1,000 rows that only the first replica knows to be
+// deleted, when each replica has missed some of them by this chance.
+fn time_to_cross(seed: Int, count: ReplicaCount, chance: F64) -> Duration {
+  var rng = random.new(seed), cluster = Cluster.new(count, seed), steps = List<Step>()
+  for replica in all_replicas(count) {
+    keys = List.filled_by(1000, key => key).filter(_ => not rng.chance(chance))
+    steps.push(:run(:write(put_each(keys, 1), [replica])))
+  }
+
+  scan = Scan { query: Query { span: all_keys, limit: 20 }, replicas: all_replicas(count) }
+  steps.extend([:run(:write(delete(0, 999, 2), [0])), :run(:scan(scan))])
+
+  var started = 0ms, shown: Duration? = none
+  cluster.run(steps, entry => {
+    if entry.event is :scan_started(_, _) { started = entry.time }
+    if entry.event is :page(_, _, _, _) { shown = entry.time }
+  })
+
+  (shown else panic("the page failed")) - started
+}
+
+test "replicas that differ a little cost a page one more round trip at most" (
+  seed: Int,
+  count: ReplicaCount,
+) {
+  set_time_limit(120s)
+  expect time_to_cross(seed, count, 0.05) <= time_to_cross(seed, count, 0.0) + 20ms
+}
+
 test "the random runs reach the hard cases" {
   set_time_limit(120s)
   var events = List<Event>()

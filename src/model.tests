@@ -62,6 +62,7 @@ data Reading {
   timeout: Duration,
   deadline: Duration,
   pending: Map<Size, Pending> = Map(),
+  round: List<Size> = [],  // Those that are due an extra fetch now, and haven't been sent it.
   last_heard_at: Duration,  // When its latest reply came, or else when it started.
   answers: List<(Size, Excerpt)> = [],
   repairs: Map<Size, Changes> = Map(),
@@ -98,13 +99,36 @@ fn Reading.silent(self, now: Duration) -> List<Size> {
   @consulted.filter(replica => @pending.get(replica) is some(sent) and sent.start_over_at == now)
 }
 
-fn Reading.expect_right_extra_fetch(self, replica: Size, query: Query) {
-  expect query.span.first == @next_key(replica) and query.span.first == @frontier()
-  expect query.span.last == @scan.query.span.last and query.value == @scan.query.value
+// Whether the keys that all have answered for fill the page, or reach the end of the range.
+fn Reading.is_certain(self) -> Bool {
+  Query { span, limit, value: _ } = @scan.query
+  if @frontier() == span.first { return false }
+  answered = cells(@heard(), Span { first: span.first, last: Int(@frontier() - 1) })
+  @frontier() > span.last or answered.count(found => wanted_row(found, @scan) is not none) >= limit
+}
 
-  received =
-    @heard_from(replica).sum(changes => wanted_count(changes, @scan) + changes.deletions.size)
-  expect query.limit == max(@scan.query.limit, received)
+// Returns the first key of each matching row and each deletion that a replica has sent.
+fn Reading.beginnings(self, replica: Size) -> List<Key> {
+  @heard_from(replica).flat_map(changes => {
+    changes.rows.filter(row => is_wanted(row, @scan)).map(row => row.key)
+      + changes.deletions.map(deletion => deletion.span.first)
+  })
+}
+
+fn Reading.next_round(self) -> List<Size> {
+  @consulted.filter(replica => {
+    within = @beginnings(replica).count(key => key < @frontier())
+    beyond = @beginnings(replica).size - within
+    @next_key(replica) == @frontier()
+      or (@next_key(replica) <= @scan.query.span.last and within > beyond)
+  })
+}
+
+fn Reading.see_extra_fetch(edit self, replica: Size, query: Query) {
+  expect not @round.is_empty() and @round.remove(0) == replica
+  expect query.span.first == @next_key(replica)
+  expect query.span.last == @scan.query.span.last and query.value == @scan.query.value
+  expect query.limit == max(@scan.query.limit, @beginnings(replica).size)
 }
 
 // A repair only has what was heard, among the keys that all have answered for.
@@ -214,7 +238,7 @@ fn Model.pass_time(edit self, time: Duration) {
   for _, reading in @readings {
     expect not @down.has(:coordinator)
     expect time <= reading.deadline
-    expect not reading.pending.is_empty()
+    expect not reading.pending.is_empty() and reading.round.is_empty()
     expect reading.pending.all((_, pending) => time <= pending.resend_at)
     expect reading.pending.all((_, pending) => time <= (pending.start_over_at else time))
     for replica in reading.consulted {
@@ -308,7 +332,7 @@ fn Model.see_request(edit self, id: ReadId, replica: Size, request: Request, rea
       expect query == reading.scan.query and reading.answers.is_empty()
       expect reading.scan.replicas[reading.pending.size] == replica
     }
-    (:fetch(query), :extra_fetch) => reading.expect_right_extra_fetch(replica, query)
+    (:fetch(query), :extra_fetch) => reading.see_extra_fetch(replica, query)
     (:repair(changes), _) => {
       expect reason is :first and reading.repairs.put(replica, changes) is none
       reading.expect_right_repair(changes)
@@ -374,6 +398,12 @@ fn Model.see_reply(edit self, id: ReadId, replica: Size, reply: Reply) {
     reading.consulted = reading.scan.replicas.filter(listed => not reading.pending.has(listed))
     reading.pending.clear()
   }
+
+  if reading.is_certain() {
+    reading.pending.clear()  // The rest of the round is ignored.
+  } else if reading.pending.is_empty() {
+    reading.round = reading.next_round()
+  }
 }
 
 fn Model.see_page(edit self, id: ReadId, page: Page, is_last: Bool, from: List<Size>?) {
@@ -409,6 +439,7 @@ fn Model.see_failure(edit self, id: ReadId, unread: Span, failure: Failure) {
   if reading.pending.is_empty() {
     // It had more to ask, but no time was left to send that.
     expect reading.last_heard_at == @now and not awaited.is_empty()
+    expect reading.is_certain() or awaited == reading.round
   } else {
     expect awaited == reading.consulted.filter(replica => reading.pending.has(replica))
   }
