@@ -28,8 +28,8 @@
 9. No replica counts twice toward `need`, and an ack confirms only the write or repair that it
    answers.
 10. A script without `need` prints what it did before there was `need`, for any seed, and is no
-    slower. The same goes for `where`. The one exception is the order in which a crash of the
-    coordinator fails pages.
+    slower. The same goes for `where`. The exceptions are the order in which a crash of the
+    coordinator fails pages, and the rounds of extra fetches.
 
 ## Other rules
 - A row survives a deletion with the same timestamp.
@@ -54,8 +54,14 @@
 - A full page's next key is the next matching row among the keys that every consulted replica has
   answered for, or else the first key after those.
 - Of two versions of a row with the same timestamp, the greater value wins, compared byte by byte.
-- An extra fetch goes only to the replicas that have answered least far. It asks for a page's worth,
-  or for as many matching rows and deletions as that replica has sent for this page if that's more.
+- Extra fetches go out in rounds, in the list's order, and a round starts only when every fetch of
+  the last one has been answered. A page that becomes certain during a round goes on at once, and
+  ignores that round's other answers.
+- A round goes to the replicas that have answered least far. It also goes to any other that hasn't
+  reached the end of the range, if more than half of the matching rows and deletions that it has sent
+  for this page begin within the keys that all have answered for.
+- An extra fetch starts where that replica stopped. It asks for a page's worth, or for as many
+  matching rows and deletions as that replica has sent for this page if that's more.
 - A request with no reply is sent again every 100ms, until the page's timeout.
 - Each page has the timeout that was set when it started. A reply that arrives just as that runs
   out still counts, but only repairs are sent then. So a timeout may name a replica whose extra

@@ -94,10 +94,10 @@ test "only repairs are sent at the deadline, and the timeout names who was still
   events = events_of([stale, :run(:set_timeout(20ms)), :run(scan_by(2))])
   expect repair_count(events) == 1 and failures(events) == [:timed_out([1])]
 
-  // Replica 1 is due an extra fetch, and gets just a repair.
+  // Both are due an extra fetch, and replica 1 gets just a repair.
   unfilled = events_of(disagreement() + [:run(:set_timeout(20ms)), :run(scan_by(2))])
   expect not unfilled.any(event => event is :sent(_, _, _, :extra_fetch))
-  expect repair_count(unfilled) == 1 and failures(unfilled) == [:timed_out([1])]
+  expect repair_count(unfilled) == 1 and failures(unfilled) == [:timed_out([0, 1])]
 
   at_once = events_of([:run(:set_timeout(0ms)), :run(scan_by(2))])
   expect not at_once.any(event => event is :sent(_, _, _, _))

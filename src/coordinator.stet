@@ -24,7 +24,7 @@ pub type PageRead {
   pub readonly status: Status,
   pub readonly deadline: Duration,
   // When it gives up on the requests that it's waiting for. One time does for all of them, since
-  // extra fetches and repairs are only made once all earlier requests have had their replies.
+  // they went out together: as the first fetches, as a round of extra fetches, or as the repairs.
   pub readonly cutoff: Duration,
   pub readonly need: Need?,
   pub readonly patience: Duration?,
@@ -349,14 +349,18 @@ fn PageRead.unsent_repairs(self) -> List<Send> {
 fn PageRead.repair_or_fetch(edit self) {
   proved require @status is :fetching
 
-  if @merge.page() is some(page) { @start_repairs(page) } else { @fetch_more() }
+  if @merge.page() is some(page) {
+    @start_repairs(page)
+  } else if @peers.all(peer => peer is :idle) {
+    @start_round()
+  }
 }
 
-fn PageRead.fetch_more(edit self) {
+fn PageRead.start_round(edit self) {
   proved require @status is :fetching
 
   for source, fetch in @merge.next_fetches() {
-    if @peers[source] is :idle and fetch is some(query) {
+    if fetch is some(query) {
       @peers[source] = :waiting(:fetch(query))
       @sent_at[source] = none
       @cutoff = @deadline

@@ -39,6 +39,8 @@ test "losses and crashes are printed, and a failed page exits with 1" with scena
         0ms  write to a b c: put 1..6 old at 1
        10ms  write to a b c: delete 2..3 at 2
        10ms  lost: write to c
+       40ms  scan 1 page 1 extra fetch from a: up to 3 rows of 5..
+       40ms  scan 1 page 1 extra fetch from b: up to 3 rows of 5..
        40ms  scan 1 page 1 extra fetch from c: up to 2 rows of 3..
        60ms  scan 1 page 1 repairs c: delete 2..3 at 2
        60ms  lost: repair to c
@@ -60,7 +62,7 @@ test "losses and crashes are printed, and a failed page exits with 1" with scena
       530ms  b restarts
       580ms  scan 5 page 1 resends its fetch to b
       600ms  scan 5 page 1 => 5=old 6=old (end)
-    4 pages, 2 failures, 1 extra fetch, 1 repair, 4 resends, 6 lost messages
+    4 pages, 2 failures, 3 extra fetches, 1 repair, 4 resends, 6 lost messages
 
     """
   with_tool(() => {
@@ -981,12 +983,13 @@ test "only matching rows count toward the size of an extra fetch" with scenarios
        10ms  write to a b: put 2..4 open at 2
        20ms  write to a: delete 1..6 at 3
        50ms  scan 1 page 1 extra fetch from b: up to 2 rows of 6..
+       70ms  scan 1 page 1 extra fetch from a: up to 3 rows of 9..
        70ms  scan 1 page 1 extra fetch from b: up to 4 rows of 8..
        90ms  scan 1 page 1 repairs b: delete 1..6 at 3
       110ms  scan 1 page 1 => 7=stuck 8=stuck (next key 9)
       130ms  scan 1 page 2 => 9=stuck 10=stuck (next key 11)
       150ms  scan 1 page 3 => 11=stuck 12=stuck (end)
-    3 pages, 0 failures, 2 extra fetches, 1 repair, 0 resends, 0 lost messages
+    3 pages, 0 failures, 3 extra fetches, 1 repair, 0 resends, 0 lost messages
 
     """
   expect_success(input, stdout)

@@ -10,7 +10,7 @@ pub data Page { span: Span, rows: List<Row> }
 pub data View {
   known: Store,
   through: Key?,
-  received: Int = 0,  // How many matching rows and deletions its answers had.
+  beginnings: List<Key> = [],  // The first key of each matching row and deletion in its answers.
 }
 
 pub type Merge { pub readonly query: Query, pub readonly views: List<View>, merged: Store }
@@ -152,8 +152,11 @@ pub fn Merge.add(edit self, source: Size, answer: Excerpt) -> Bool {
   if answer.span.first != rest.first or answer.span.last > rest.last { return false }
 
   @views[source].through = answer.span.last
-  match_count = answer.changes.rows.count(row => @query.matches(row))
-  @views[source].received += match_count + answer.changes.deletions.size
+  for row in answer.changes.rows {
+    if @query.matches(row) { @views[source].beginnings.push(row.key) }
+  }
+
+  for deletion in answer.changes.deletions { @views[source].beginnings.push(deletion.span.first) }
   @views[source].known.apply(answer.changes)
   @merged.apply(answer.changes)
   true
@@ -207,16 +210,25 @@ pub fn Merge.page(self) -> Page? {
   Page { span: newest.span, rows: newest.changes.rows }
 }
 
-// Returns what to ask each replica while there's no page, or none for one that's ahead of another.
+// Returns what to ask each replica in the next round, or none for one that's well ahead.
 pub fn Merge.next_fetches(self) -> List<Query?> {
   least_far = @answered()?.last
   List.filled_by(@views.size, source => {
     view = @views[source]
-    if view.through != least_far { return none }
+    if view.through != least_far and not view.is_mostly_within(try least_far) { return none }
 
     // Asking for as much as it has sent so far crosses a long run of deleted rows in few trips.
-    Query { ..@query, span: try @unanswered(source), limit: max(@query.limit, view.received) }
+    Query {
+      ..@query,
+      span: try @unanswered(source),
+      limit: max(@query.limit, view.beginnings.size),
+    }
   })
+}
+
+// Whether more than half of the matching rows and deletions that it has sent begin by `last`.
+fn View.is_mostly_within(self, last: Key) -> Bool {
+  @beginnings.count(key => key <= last) > @beginnings.size / 2
 }
 
 // Returns what a replica lacks among the keys that all have answered for. Beyond those, its silence

@@ -96,3 +96,17 @@ test "deletions count toward the size of an extra fetch, and rows with other val
   merge.hear(1, Store.new())
   expect merge.next_fetches()[0] == Query { span: span(9, 99), limit: 3, value: "x" }
 }
+
+// Whether a replica with these rows is in the first round, when another has answered up to key 4.
+fn joins_round(keys: [Key]) -> Bool {
+  var merge = merge_of_two(4)
+  merge.hear(0, store_of([put_each([1, 2, 3, 4, 5], 1)]))
+  merge.hear(1, store_of([put_each(keys, 1)]))
+  merge.next_fetches()[1] is not none
+}
+
+test "a replica that's ahead joins a round only if all have answered for most of what it sent" {
+  expect joins_round([1, 2, 4, 9, 20])
+  expect not joins_round([1, 2, 8, 9, 20])
+  expect not joins_round([1, 2, 4, 9])  // It has reached the end.
+}

@@ -62,7 +62,7 @@ data Reading {
   timeout: Duration,
   deadline: Duration,
   pending: Map<Size, Pending> = Map(),
-  round: List<Size> = [],  // Those that are due an extra fetch now, and haven't been sent it.
+  round: List<Size> = [],   // Those that are due an extra fetch now, and haven't been sent it.
   last_heard_at: Duration,  // When its latest reply came, or else when it started.
   answers: List<(Size, Excerpt)> = [],
   repairs: Map<Size, Changes> = Map(),
@@ -439,7 +439,8 @@ fn Model.see_failure(edit self, id: ReadId, unread: Span, failure: Failure) {
   if reading.pending.is_empty() {
     // It had more to ask, but no time was left to send that.
     expect reading.last_heard_at == @now and not awaited.is_empty()
-    expect reading.is_certain() or awaited == reading.round
+    unasked = if reading.answers.is_empty() { reading.consulted } else { reading.round }
+    expect reading.is_certain() or awaited == unasked
   } else {
     expect awaited == reading.consulted.filter(replica => reading.pending.has(replica))
   }
