@@ -105,4 +105,14 @@ check 'a quorum of many replicas' '1 page, 0 failures'
 } > in
 check 'matches among many other rows' '20,000 pages, 0 failures, 0 extra fetches, 0 repairs'
 
+cat > in <<END
+replicas a b c
+crash c
+after 120s restart c
+timeout 180s
+put 1..1000000 x need 3
+END
+check 'a large write that waits for a replica' \
+  '0 pages, 0 failures, 0 extra fetches, 0 repairs, 1,200 resends, 1,200 lost messages'
+
 exit $failed
