@@ -1,0 +1,58 @@
+#!/bin/sh
+# Checks that faults cost the built program, $PROGRAM, little more than their printed lines. It runs
+# each large job without a fault and then with each of several, and compares the processor time.
+
+failed=0
+
+# Runs the script in `in`, and prints how many milliseconds of processor time that took.
+measure() {
+  (timeout 60 "$PROGRAM" in > out; times) | awk -F '[ms ]+' '
+    NR == 2 { print int(1000 * (60 * $1 + $2 + 60 * $3 + $4)) }'
+}
+
+# Writes a script: the lines in the file `rows`, a fault and a step. A semicolon separates lines.
+script() {
+  { echo 'replicas a b c'; cat rows; echo "timeout 3600s;$1;$2" | tr ';' '\n'; } > in
+}
+
+# Fails unless the script in `in` succeeds in about the given time. That leaves room for a busy
+# machine, since doing a job again for each resend or page takes ten times as long or more.
+expect_cost() {
+  cost=$(measure)
+  if ! tail -n 1 out | grep -q ', 0 failures'; then
+    echo "$1: didn't succeed"
+    failed=1
+  elif [ "$cost" -gt $((3 * $2 + 500)) ]; then
+    echo "$1: took ${cost}ms, against ${2}ms"
+    failed=1
+  fi
+}
+
+# Tries a step under each fault that makes it send some request hundreds of times.
+resend() {
+  script '' "$1"
+  calm=$(measure)
+  for fault in \
+    'drop 300 write c;drop 300 fetch c;drop 300 repair c' \
+    'after 5ms crash c;after 30s restart c' \
+    'after 25ms crash c;after 30s restart c'
+  do
+    script "$fault" "$1"
+    expect_cost "$fault;$1" "$calm"
+  done
+}
+
+: > rows
+resend 'put 1..200000 x need 3'
+
+# The next three make large repairs: of rows that are alike, of rows that aren't, and of deletions.
+echo 'put 1..200000 x on a' > rows
+resend 'scan by 200000'
+
+seq -f 'put %.0f x on a' 1 100000 > rows
+resend 'page by 100000'
+
+seq -f 'delete %.0f on a' 2 2 200000 > rows
+resend 'scan by 200000'
+
+exit $failed
