@@ -98,7 +98,11 @@ fn with_need(edit rng: Rng, action: Action) -> Action {
   if rng.chance(0.2) { return action }
   match action {
     :write(changes, replicas) => {
-      :quorum_write(Write { changes, replicas, need: rng.between(1, replicas.size) })
+      :quorum_write(Write {
+        changes: Frozen.of(changes),
+        replicas,
+        need: rng.between(1, replicas.size),
+      })
     }
     :scan(scan) => :scan(Scan { ..scan, need: rng.between(1, scan.replicas.size) })
     else => action
@@ -138,7 +142,8 @@ fn overlapping_quorums(seed: Int, count: ReplicaCount) -> List<Step> {
     replicas = rng.sample(all_replicas(count), count)
     asked = if rng.chance(0.5) { some_write(edit rng, count) } else { some_scan(edit rng, count) }
     action: Action = match asked {
-      :write(changes, _) => :quorum_write(Write { changes, replicas, need: write_need })
+      :write(changes, _) =>
+        :quorum_write(Write { changes: Frozen.of(changes), replicas, need: write_need })
       :scan(scan) => :scan(Scan { ..scan, replicas, need: count + 1 - write_need })
       else => asked
     }
@@ -190,7 +195,9 @@ fn expect_steps_were_taken(steps: [Step], events: [Event]) {
 // A replica only misses a write if that was reported as lost.
 fn expect_writes_arrived(events: [Event], replica: Size) {
   missed = events.count(event => {
-    event is :wrote(changes, to) and to.has(replica) and not events.has(:stored(replica, changes))
+    event is :wrote(changes, to)
+      and to.has(replica)
+      and not events.has(:stored(replica, Frozen.of(changes)))
   })
 
   expect missed <= events.count(event => event is :lost(:write, to, _) and to == replica)

@@ -279,7 +279,8 @@ fn Cluster.start(edit self, action: Action) {
   match action {
     :write(changes, replicas) => {
       @record(:wrote(changes, replicas))
-      for replica in replicas { @send(Message { replica, body: :write(copy changes) }) }
+      frozen = Frozen.of(changes)
+      for replica in replicas { @send(Message { replica, body: :write(frozen) }) }
     }
     :quorum_write(write) => {
       @write_count += 1

@@ -186,7 +186,7 @@ test "scans that time out together all do so before the next step" {
 }
 
 fn write_needing(need: Int, replicas: List<Size>) -> Action {
-  :quorum_write(Write { changes: put(1, 1), replicas, need })
+  :quorum_write(Write { changes: Frozen.of(put(1, 1)), replicas, need })
 }
 
 // Names the writes and scans that fail or resend, in the order that they do.

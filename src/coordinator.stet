@@ -67,7 +67,7 @@ pub type PageRead {
 pub spec fn PageRead.has_given_up(self) -> Bool { @status is :timed_out | :stalled }
 
 // Returns the repair that `poll` has given out for a replica, if that's yet to be confirmed.
-pub spec fn PageRead.unconfirmed(self, source: Size) -> Changes? {
+pub spec fn PageRead.unconfirmed(self, source: Size) -> Frozen<Changes>? {
   some(:waiting(:repair(changes))) = @peers.get(source) else return none
   if @sent_at[source] is none { none } else { changes }
 }
@@ -340,7 +340,7 @@ fn PageRead.unsent_repairs(self) -> List<Send> {
     if @has_sent_repair(source) { continue }
     correction = @merge.correction(source)
     if correction.is_empty() { continue }
-    sends.push(Send { to: source, request: :repair(correction), reason: :first })
+    sends.push(Send { to: source, request: :repair(Frozen.of(correction)), reason: :first })
   }
 
   sends
@@ -375,7 +375,12 @@ fn PageRead.start_repairs(edit self, take page: Page) {
 
   for source in 0..@peers.size {
     correction = @merge.correction(source)
-    @peers[source] = if correction.is_empty() { :idle } else { :waiting(:repair(correction)) }
+    @peers[source] = if correction.is_empty() {
+      :idle
+    } else {
+      :waiting(:repair(Frozen.of(correction)))
+    }
+
     @sent_at[source] = none
   }
 

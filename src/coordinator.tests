@@ -22,7 +22,8 @@ test "a read fetches, fetches more, repairs, and only then returns its page" {
   page_read.exchange(extra, edit stores)
 
   repairs = page_read.poll(2ms)
-  expect repairs.map(send => send.request) == [:repair(put(3, 1)), :repair(delete(1, 2, 2))]
+  expect repairs.map(send => send.request)
+    == [:repair(Frozen.of(put(3, 1))), :repair(Frozen.of(delete(1, 2, 2)))]
   page_read.exchange(repairs[..1], edit stores)
   expect not page_read.receive(0, :ack)
   expect page_read.status is :repairing(_)
@@ -68,7 +69,7 @@ test "an extra fetch, a repair or an ack gives a read no more time" {
   expect not page_read.is_over() and page_read.next_poll() == 50ms
 
   // With fewer replies nothing was read, and with more the repairs have been sent.
-  repair = Send { to: 1, request: :repair(delete(1, 2, 2)), reason: :first }
+  repair = Send { to: 1, request: :repair(Frozen.of(delete(1, 2, 2))), reason: :first }
   last_sends: List<Send> = if replies == 2 { [repair] } else { [] }
   expect page_read.poll(50ms) == last_sends and page_read.status == :timed_out
   expect page_read.poll(150ms).is_empty()
@@ -84,7 +85,8 @@ test "a read that needs two of three goes on with the first two to answer" {
 
   page_read.exchange([fetches[0]], edit stores)
   expect page_read.choose() == [0, 2] and page_read.choose() is none
-  expect page_read.poll(100ms) == [Send { to: 1, request: :repair(put(1, 1)), reason: :first }]
+  expect page_read.poll(100ms)
+    == [Send { to: 1, request: :repair(Frozen.of(put(1, 1))), reason: :first }]
 }
 
 test "only a scan with a replica to spare starts over, after half its timeout" {

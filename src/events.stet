@@ -15,8 +15,8 @@ pub type Event =
   | write_acked(number: Int, replica: Size)
   | write_confirmed(number: Int, replicas: List<Size>)
   | write_failed(number: Int, Failure)
-  | stored(replica: Size, Changes)   // It took a write or a repair.
-  | scan_started(number: Int, Scan)  // This is what the client asked for.
+  | stored(replica: Size, Frozen<Changes>)  // It took a write or a repair.
+  | scan_started(number: Int, Scan)         // This is what the client asked for.
   | sent(ReadId, replica: Size, Request, Reason)
   | accepted(ReadId, replica: Size, Reply)
   | chose(ReadId, replicas: List<Size>)  // It asked more than it needs, and these answered first.

@@ -1,9 +1,9 @@
 // What the coordinator and the replicas send to each other. Any message may be lost, late or
-// delivered twice.
+// delivered twice. What a message carries is frozen, so that all its resends share one copy.
 import ./records { Changes }
 import ./store { Excerpt, Query }
 
-pub type Request = fetch(Query) | repair(Changes)
+pub type Request = fetch(Query) | repair(Frozen<Changes>)
 
 pub type Reply = answer(Excerpt) | ack
 
@@ -28,7 +28,7 @@ pub fn can_meet(replicas: [Size], need: Need) -> Bool {
 }
 
 // A write that goes through the coordinator, and ends once `need` of these replicas confirm it.
-pub data Write { changes: Changes, replicas: List<Size>, need: Need }
+pub data Write { changes: Frozen<Changes>, replicas: List<Size>, need: Need }
 
 // Reads the query's span from these replicas, a page at a time. The query's limit is a page's size.
 // With `need`, each page consults just that many of them: the first to answer.
@@ -44,8 +44,8 @@ ReadId is Ordered
 // A plain write comes straight from a client. It's sent once and isn't confirmed, which is how
 // replicas come to disagree. A quorum write's number, like a ReadId, is never used again.
 pub type Body =
-  | write(Changes)
-  | quorum_write(number: Int, Changes)
+  | write(Frozen<Changes>)
+  | quorum_write(number: Int, Frozen<Changes>)
   | write_ack(number: Int)
   | request(ReadId, Request)
   | reply(ReadId, Reply)

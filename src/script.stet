@@ -90,7 +90,7 @@ fn Parser.action(edit self) -> Action {
 
 fn Parser.write(edit self, take changes: Changes) -> Action {
   match take @quorum() {
-    (some(need), replicas) => :quorum_write(Write { changes, replicas, need })
+    (some(need), replicas) => :quorum_write(Write { changes: Frozen.of(changes), replicas, need })
     (none, replicas) => :write(changes, replicas)
   }
 }

@@ -29,8 +29,8 @@ test "a write is newer than those above it, unless it says otherwise" {
 
 test "`need` goes just before `on`, and is an ordinary word anywhere else" {
   expect steps_of("put 1 need need 2\ndelete 2 at 7 need 1 on b\nput 3 need") == [
-    :run(:quorum_write(Write { changes: put(1, 1, "need"), replicas: [0, 1], need: 2 })),
-    :run(:quorum_write(Write { changes: delete(2, 2, 7), replicas: [1], need: 1 })),
+    :run(:quorum_write(Write { changes: Frozen.of(put(1, 1, "need")), replicas: [0, 1], need: 2 })),
+    :run(:quorum_write(Write { changes: Frozen.of(delete(2, 2, 7)), replicas: [1], need: 1 })),
     :run(:write(put(3, 8, "need"), [0, 1])),
   ]
 }

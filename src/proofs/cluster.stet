@@ -152,7 +152,7 @@ spec fn will_catch_up(store: Store, repair: Changes, merge: Merge) -> Bool {
 spec fn OpenRead.is_passed_on(self, id: ReadId, network: Network, stores: [Store]) -> Bool {
   every replica in @consulted {
     replica < stores.size
-      and (has_caught_up(stores[replica], @page_read.merge) or any repair: Changes {
+      and (has_caught_up(stores[replica], @page_read.merge) or any repair: Frozen<Changes> {
         network.was_sent(Message { replica, body: :request(id, :repair(repair)) })
           and will_catch_up(stores[replica], repair, @page_read.merge)
       })
@@ -512,7 +512,7 @@ proof fn timeout_passes_on(
 
   prove every source, replica in open.consulted {
     replica < stores.size
-      and (has_caught_up(stores[replica], merge) or any repair: Changes {
+      and (has_caught_up(stores[replica], merge) or any repair: Frozen<Changes> {
         network.was_sent(Message { replica, body: :request(id, :repair(repair)) })
           and will_catch_up(stores[replica], repair, merge)
       })
