@@ -1126,3 +1126,31 @@ test "a round waits until every fetch of the last one has been answered" with sc
     """
   expect_success(input, stdout)
 }
+
+test "a resent fetch is answered from what the replica holds when it arrives" with scenarios {
+  input = """
+    replicas a b
+    put 1..5 open
+    put 2 stuck
+    drop 1 answer a
+    after 50ms put 2 open on a
+    after 50ms put 4 stuck on a
+    scan where stuck
+    show
+    """
+  stdout = """
+        0ms  write to a b: put 1..5 open at 1
+       10ms  write to a b: put 2 stuck at 2
+       30ms  lost: answer from a
+       70ms  write to a: put 2 open at 3
+       70ms  write to a: put 4 stuck at 4
+      120ms  scan 1 page 1 resends its fetch to a
+      140ms  scan 1 page 1 repairs b: put 2 open at 3, put 4 stuck at 4
+      160ms  scan 1 page 1 => 4=stuck (end)
+      160ms  a holds: put 1 open at 1, put 2 open at 3, put 3 open at 1, put 4 stuck at 4, put 5 open at 1
+      160ms  b holds: put 1 open at 1, put 2 open at 3, put 3 open at 1, put 4 stuck at 4, put 5 open at 1
+    1 page, 0 failures, 0 extra fetches, 1 repair, 1 resend, 1 lost message
+
+    """
+  expect_success(input, stdout)
+}

@@ -28,6 +28,14 @@ expect_cost() {
   fi
 }
 
+# Tries some lines and then a step, at the default delay and on a slow network.
+slow_down() {
+  script "$1" "$2"
+  calm=$(measure)
+  script "$1;delay 5s" "$2"
+  expect_cost "$1;delay 5s;$2" "$calm"
+}
+
 # Tries a step under each fault that makes it send some request hundreds of times.
 resend() {
   script '' "$1"
@@ -43,6 +51,11 @@ resend() {
 }
 
 : > rows
+slow_down '' 'put 1..1000000 x need 2'
+slow_down 'put 1..1000000 open;put 777777 stuck' 'scan where stuck'
+slow_down 'put 1..1000000 x on a' 'scan by 1000000'
+slow_down 'put 1..1000000 x;delete 1..999990 on a' 'scan'
+
 resend 'put 1..200000 x need 3'
 
 # The next three make large repairs: of rows that are alike, of rows that aren't, and of deletions.

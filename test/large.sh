@@ -100,6 +100,59 @@ test "$code" = 1
 seq -f '%.0f=x' 99991 100000 > expected
 rows_of_scan 3 | cmp - expected
 
+# Prints a line for each replica at every 100ms, from one time to another.
+each_resend() {
+  for time in $(seq "$1" 100 "$2"); do
+    for replica in a b c; do printf '%5dms  %s %s\n' "$time" "$3" "$replica"; done
+  done
+}
+
+# Large writes and answers are resent like any others, on a slow network or to a replica that's down.
+printf 'replicas a b c\ndelay 2s\ntimeout 60s\nput 1..1000000 x need 2\n' | "$PROGRAM" > out
+{
+  echo '    0ms  write 1 to a b c: put 1..1000000 x at 1'
+  each_resend 100 3900 'write 1 resends to'
+  echo ' 4000ms  write 1 => confirmed by a b'
+  echo '0 pages, 0 failures, 0 extra fetches, 0 repairs, 117 resends, 0 lost messages'
+} | cmp - out
+
+"$PROGRAM" > out <<END
+replicas a b c
+put 1..1000000 open
+put 777777 stuck
+delay 5s
+timeout 60s
+scan where stuck
+END
+{
+  echo '    0ms  write to a b c: put 1..1000000 open at 1'
+  echo '   10ms  write to a b c: put 777777 stuck at 2'
+  each_resend 120 9920 'scan 1 page 1 resends its fetch to'
+  echo '10020ms  scan 1 page 1 resends its fetch to b'
+  echo '10020ms  scan 1 page 1 resends its fetch to c'
+  echo '10020ms  scan 1 page 1 => 777777=stuck (end)'
+  echo '1 page, 0 failures, 0 extra fetches, 0 repairs, 299 resends, 0 lost messages'
+} | cmp - out
+
+"$PROGRAM" > out <<END
+replicas a b c
+crash c
+after 20s restart c
+timeout 30s
+put 1..1000000 x need 3
+END
+{
+  echo '    0ms  c crashes'
+  echo '    0ms  write 1 to a b c: put 1..1000000 x at 1'
+  for time in $(seq 100 100 20000); do
+    printf '%5dms  lost: write to c (c is down)\n' $((time - 90))
+    if [ "$time" = 20000 ]; then echo '20000ms  c restarts'; fi
+    printf '%5dms  write 1 resends to c\n' "$time"
+  done
+  echo '20020ms  write 1 => confirmed by a b c'
+  echo '0 pages, 0 failures, 0 extra fetches, 0 repairs, 200 resends, 200 lost messages'
+} | cmp - out
+
 # Output that can't be written exits with 3.
 code=0
 printf 'replicas a\nscan\n' | "$PROGRAM" > /dev/full 2> errors || code=$?
