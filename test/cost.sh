@@ -36,6 +36,9 @@ slow_down() {
   expect_cost "$1;delay 5s;$2" "$calm"
 }
 
+# Small writes that land between one resend and the next.
+trickle=$(seq 1 100 | sed 's/.*/after &00ms put &000 y/' | tr '\n' ';')
+
 # Tries a step under each fault that makes it send some request hundreds of times.
 resend() {
   script '' "$1"
@@ -43,10 +46,14 @@ resend() {
   for fault in \
     'drop 300 write c;drop 300 fetch c;drop 300 repair c' \
     'after 5ms crash c;after 30s restart c' \
-    'after 25ms crash c;after 30s restart c'
+    'after 25ms crash c;after 30s restart c' \
+    'drop 300 answer a;drop 300 ack c' \
+    'delay 5s' \
+    'delay 4s 8s;duplicates 50%;loss 10%' \
+    "delay 5s;$trickle"
   do
     script "$fault" "$1"
-    expect_cost "$fault;$1" "$calm"
+    expect_cost "$(echo "$fault" | cut -c -60);$1" "$calm"
   done
 }
 
@@ -67,5 +74,13 @@ resend 'page by 100000'
 
 seq -f 'delete %.0f on a' 2 2 200000 > rows
 resend 'scan by 200000'
+
+echo 'put 1..200000 x at 9' > rows
+resend 'delete .. at 1 need 3'
+resend 'scan by 2000'
+resend 'after 0ms scan 7.. where y;after 0ms scan where z;scan ..199999 by 200000'
+
+printf 'put 1..200000 x\ndelete 1..199990 on b\n' > rows
+resend 'scan'
 
 exit $failed
