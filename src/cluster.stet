@@ -4,11 +4,11 @@ part proofs/cluster
 import sorted { SortedMap }
 import ./coordinator { PageRead, Send }
 import ./events { Entry, Event, Failure, Node }
-import ./messages { Message, ReadId, Reply, Scan, Write, can_meet }
+import ./messages { Message, Origin, ReadId, Reply, Scan, Write, can_meet }
 import ./network { Fault, Network }
 import ./promises { Confirmed, Promise, Promises, has_taken, is_drawn_from }
 import ./records { Changes, all_keys }
-import ./replica
+import ./replica { Replica }
 import ./store { Query, Store }
 import ./timers { Timers }
 import ./writer { OpenWrite }
@@ -38,7 +38,7 @@ data OpenRead {
 type Timeout = Duration where it >= 0ms
 
 pub type Cluster {
-  stores: List<Store>,
+  replicas: List<Replica>,
   network: Network,
   now: Duration = 0ms,
   timeout: Timeout = 1s,
@@ -74,22 +74,22 @@ pub type Cluster {
   // What a read has heard is true of the replicas, and so is any answer that's on its way.
   claim every id: ReadId {
     if @reads.get(id) is some(open) and @promises.of_page(id) is some(promise) {
-      is_faithful(open.page_read.merge, open.consulted, promise.at_start, @stores)
+      is_faithful(open.page_read.merge, open.consulted, promise.at_start, @stores())
     }
   }
   claim every message: Message {
-    if @network.carries(message) { is_started(message, @promises, @scan_count) }
+    if @network.was_sent(message) { is_started(message, @promises, @scan_count) }
   }
   claim every message: Message {
-    if @network.carries(message) { is_honest(message, @reads, @promises, @stores) }
+    if @network.was_sent(message) { is_honest(message, @reads, @promises, @stores()) }
   }
 
   // A replica only counts as repaired once it is.
   claim every id: ReadId {
-    if @reads.get(id) is some(open) { open.has_true_acks(@stores) }
+    if @reads.get(id) is some(open) { open.has_true_acks(@stores()) }
   }
   claim every message: Message {
-    if @network.carries(message) { is_sound_repair(message, @reads, @stores) }
+    if @network.was_sent(message) { is_sound_repair(message, @reads, @stores()) }
   }
 
   // Each open write is the one that was asked for, will be polled by its deadline, and only counts
@@ -109,15 +109,21 @@ pub type Cluster {
   }
   claim every number: Int {
     if @writes.get(number) is some(open) {
-      every replica in open.acked { has_taken(@stores, replica, open.write.changes) }
+      every replica in open.acked { has_taken(@stores(), replica, open.write.changes) }
     }
   }
   claim every message: Message {
-    if @network.carries(message) { is_sound_write(message, @promises, @write_count, @stores) }
+    if @network.was_sent(message) { is_sound_write(message, @promises, @write_count, @stores()) }
   }
 
+  // A replica only skips a write or a repair if it has stored that very one.
+  claim every message: Message {
+    if @network.was_sent(message) { is_alone(message, @network) }
+  }
+  claim every at, replica in @replicas { took_what_was_sent(replica, at, @network) }
+
   // Those that confirmed a write still have it, and had it when each later page started.
-  claim are_kept(@promises.confirmed, @stores)
+  claim are_kept(@promises.confirmed, @stores())
   claim every number: Int {
     if @promises.of_scan(number) is some(promise) {
       are_kept(promise.confirmed_before, promise.at_start)
@@ -132,8 +138,8 @@ pub type Cluster {
 pub fn Cluster.new(replica_count: Size, seed: Int) -> Cluster {
   claim result.is_settled()
 
-  stores = List.filled(replica_count, Store.new())
-  Cluster { stores, network: Network.new(seed), scheduled: SortedMap() }
+  replicas = List.filled(replica_count, Replica.new())
+  Cluster { replicas, network: Network.new(seed), scheduled: SortedMap() }
 }
 
 // Takes each step, and goes on until nothing is left to happen. Tells `observe` of every event.
@@ -183,7 +189,7 @@ fn Cluster.flush<E>(edit self, observe: fn(Entry) fails E) {
 
 // Every event is reported here, so no page, confirmation or failure can break a promise.
 fn Cluster.record(edit self, take event: Event) {
-  proved require @promises.allow(event, @now, @stores)
+  proved require @promises.allow(event, @now, @stores())
   proved require if event is :page(id, _, _, _) | :failed(id, _, _) | :started_over(id, _, _) {
     not @reads.has(id)
   }
@@ -198,21 +204,21 @@ fn Cluster.record(edit self, take event: Event) {
 
   proved require if event is :write_started(number, _) {
     number <= @write_count and every message: Message {
-      if @network.carries(message) and write_of(message) is some(earlier) { earlier < number }
+      if @network.was_sent(message) and write_of(message) is some(earlier) { earlier < number }
     }
   }
 
   proved require if event is :scan_started(number, _) {
     number <= @scan_count and every message: Message {
-      if @network.carries(message) and read_of(message) is some(id) { id.scan < number }
+      if @network.was_sent(message) and read_of(message) is some(id) { id.scan < number }
     }
   }
 
-  claim identical(@promises, (old @promises).after(event, @now + @timeout, @stores))
+  claim identical(@promises, (old @promises).after(event, @now + @timeout, @stores()))
   claim identical(self, Cluster { ..old self, promises: @promises, log: @log })
   claim @log == old @log + [Entry { time: @now, event: old event }]
 
-  @promises = proof_only(@promises.after(event, @now + @timeout, @stores))
+  @promises = proof_only(@promises.after(event, @now + @timeout, @stores()))
   @log.push(Entry { time: @now, event })
 }
 
@@ -310,8 +316,9 @@ fn Cluster.start(edit self, action: Action) {
       @timeout = timeout
       @record(:timeout_set(timeout))
     }
-    :show => for replica in 0..@stores.size {
-      everything = @stores[replica].excerpt(Query { span: all_keys, limit: Int.max_value() })
+    :show => for replica in 0..@replicas.size {
+      everything =
+        @replicas[replica].store.excerpt(Query { span: all_keys, limit: Int.max_value() })
       @record(:contents(replica, everything.changes))
     }
   }
@@ -319,16 +326,16 @@ fn Cluster.start(edit self, action: Action) {
 
 fn Cluster.send(edit self, message: Message) {
   proved require @may_carry(message)
+  proved require is_alone(message, @network)
 
   // What's promised of a request that's reported also holds of the one that's really sent.
   proved require if message.body is :request(id, request) {
-    @promises.allow_request(id, message.replica, request, @stores)
+    @promises.allow_request(id, message.replica, request, @stores())
   }
 
   claim identical(self, Cluster { ..old self, network: @network, log: @log })
-  claim @network.was_sent(message)
   claim every other: Message {
-    if (old @network).was_sent(other) { @network.was_sent(other) }
+    @network.was_sent(other) == (other == message or (old @network).was_sent(other))
   }
 
   if not @network.send(@now, message) { @record(:lost(message.body.kind(), message.replica, none)) }
@@ -336,14 +343,14 @@ fn Cluster.send(edit self, message: Message) {
 
 fn Cluster.deliver(edit self, message: Message) {
   proved require @is_settled()
-  proved require @may_carry(message)
+  proved require @network.was_sent(message)
 
   // A replica that's up takes just what a write or a repair carries.
   claim if message.body is :write(changes)
         | :quorum_write(_, changes)
         | :request(_, :repair(changes))
       and not (old @down).has(:replica(message.replica)) {
-    @stores[message.replica].is_merge_of((old @stores)[message.replica], changes)
+    @stores()[message.replica].is_merge_of((old self).stores()[message.replica], changes)
   }
 
   Message { replica: at, body } = message
@@ -352,26 +359,26 @@ fn Cluster.deliver(edit self, message: Message) {
 
   match body {
     :write(changes) | :quorum_write(_, changes) => {
-      @stores[at].apply(changes)
-      prove all_follow(@stores, old @stores)
+      @replicas[at].accept(changes, body.origin())
+      prove all_follow(@stores(), (old self).stores())
       @record(:stored(at, changes))
       if body is :quorum_write(number, _) {
-        prove has_taken(@stores, at, changes)
+        prove has_taken(@stores(), at, changes)
         @send(Message { replica: at, body: :write_ack(number) })
       }
     }
     :write_ack(number) => @take_write_ack(number, at)
     :request(id, request) => {
-      reply = replica.respond(edit @stores[at], request)
-      prove all_follow(@stores, old @stores)
+      reply = @replicas[at].respond(id, request)
+      prove all_follow(@stores(), (old self).stores())
       proof if reply is :answer(answer)
           and @reads.has(id)
           and @promises.of_page(id) is some(promise) {
-        answer_is_honest(answer, promise.at_start[at], @stores[at])
+        answer_is_honest(answer, promise.at_start[at], @stores()[at])
       }
 
       proof if request is :repair(changes) and @reads.get(id) is some(open) {
-        repair_catches_up((old @stores)[at], @stores[at], changes, open.page_read.merge)
+        repair_catches_up((old self).stores()[at], @stores()[at], changes, open.page_read.merge)
       }
 
       if request is :repair(changes) { @record(:stored(at, changes)) }
@@ -439,9 +446,9 @@ fn Cluster.start_page(edit self, id: ReadId, scan: Scan) {
     and is_promised(scan, promise)
     and promise.consulted == scan.replicas
     and promise.deadline == @now + @timeout
-    and identical(promise.at_start, @stores)
+    and identical(promise.at_start, @stores())
   proved require every message: Message {
-    if @network.carries(message) { read_of(message) != id }
+    if @network.was_sent(message) { read_of(message) != id }
   }
 
   @start_read(id, scan, @now + @timeout, coordinator.patience(scan, @timeout))
@@ -454,15 +461,15 @@ fn Cluster.start_read(edit self, id: ReadId, scan: Scan, deadline: Duration, pat
     and is_promised(scan, promise)
     and promise.consulted == scan.replicas
     and promise.deadline == deadline
-    and all_follow(@stores, promise.at_start)
+    and all_follow(@stores(), promise.at_start)
   proved require @now <= deadline
   proved require if patience is not none { scan.need is some(need) and need < scan.replicas.size }
   proved require every message: Message {
-    if @network.carries(message) { read_of(message) != id }
+    if @network.was_sent(message) { read_of(message) != id }
   }
 
-  require scan.replicas.all(replica => replica < @stores.size)
-  require if scan.need is some(need) { can_meet(scan.replicas, need) }
+  require scan.replicas.all(replica => replica < @replicas.size)
+  require can_meet(scan.replicas, scan.need else 1)
 
   page_read = PageRead.new(scan.query, scan.replicas.size, deadline, scan.need, patience)
   @read_timers.set(id, page_read.deadline)
@@ -479,7 +486,7 @@ fn Cluster.take_reply(edit self, id: ReadId, replica: Size, reply: Reply) {
   spec before = open.page_read.merge
   if not open.page_read.receive(source, reply) { return }
   proof if reply is :answer(answer) and @promises.of_page(id) is some(promise) {
-    merge_takes_answer(before, open.page_read.merge, source, answer, promise, @stores)
+    merge_takes_answer(before, open.page_read.merge, source, answer, promise, @stores())
   }
 
   spec wide = open.page_read.merge
@@ -488,7 +495,7 @@ fn Cluster.take_reply(edit self, id: ReadId, replica: Size, reply: Reply) {
     open.consulted = kept.map(position => open.consulted[position])
     chosen = open.consulted
     proof if @promises.of_page(id) is some(promise) {
-      choice_is_sound(wide, open.page_read.merge, kept, open.consulted, promise, @stores)
+      choice_is_sound(wide, open.page_read.merge, kept, open.consulted, promise, @stores())
     }
   }
 
@@ -515,7 +522,7 @@ fn Cluster.poll(edit self, id: ReadId) {
       awaited = open.page_read.awaited().map(source => open.consulted[source])
       @send_requests(id, open.consulted, sends)
       proof if @reads.get(id) is some(failed) and @promises.of_page(id) is some(promise) {
-        timeout_passes_on(failed, id, sends, promise, @network, @stores)
+        timeout_passes_on(failed, id, sends, promise, @network, @stores())
       }
 
       if has_stalled { @start_over(id, awaited) } else { @fail_read(id, :timed_out(awaited)) }
@@ -524,9 +531,9 @@ fn Cluster.poll(edit self, id: ReadId) {
       scan = open.scan
       rest = scan.query.span.after(page.span.last)
       proof if @promises.of_page(id) is some(promise) {
-        page_is_true(open.page_read.merge, page, promise, @stores)
-        page_is_repaired(open, page, promise, @stores)
-        page_reflects_writes(open.page_read.merge, page, promise, @stores)
+        page_is_true(open.page_read.merge, page, promise, @stores())
+        page_is_repaired(open, page, promise, @stores())
+        page_reflects_writes(open.page_read.merge, page, promise, @stores())
       }
 
       event = Event.page(id, page, rest is none, scan.need.map(_ => copy open.consulted))
@@ -554,6 +561,7 @@ fn Cluster.send_requests(edit self, id: ReadId, consulted: [Size], sends: [Send]
           open.page_read.status is not :fetching
             and not open.page_read.is_choosing()
             and open.page_read.merge.is_correction(send.to, changes)
+            and open.page_read.merge.yields(send.to, changes)
         }
     }
 
@@ -574,11 +582,13 @@ fn Cluster.send_requests(edit self, id: ReadId, consulted: [Size], sends: [Send]
     proof if send.request is :repair(changes)
         and @reads.get(id) is some(open)
         and @promises.of_page(id) is some(promise) {
-      correction_is_right(open.page_read.merge, send.to, changes, promise, @stores)
+      correction_is_right(open.page_read.merge, send.to, changes, promise, @stores())
+
+      prove consulted.find(replica) == send.to
 
       // Without this step, the proof that the repair may be sent takes a long search.
-      prove replica < @stores.size
-        and will_catch_up(@stores[replica], changes, open.page_read.merge)
+      prove replica < @stores().size
+        and will_catch_up(@stores()[replica], changes, open.page_read.merge)
     }
 
     @record(:sent(id, replica, send.request, send.reason))
@@ -591,7 +601,7 @@ fn Cluster.start_over(edit self, id: ReadId, silent: List<Size>) {
   // What it had read isn't wasted.
   proved require @reads.get(id) is some(open)
     and open.page_read.status is :stalled
-    and open.is_passed_on(id, @network, @stores)
+    and open.is_passed_on(id, @network, @stores())
   proved require @is_settled_but_for(id)
   claim @is_settled()
 
@@ -609,11 +619,11 @@ fn Cluster.fail_read(edit self, id: ReadId, failure: Failure) {
   proved require if failure is :timed_out(_) {
     @reads.get(id) is some(open)
       and open.page_read.status is :timed_out
-      and open.is_passed_on(id, @network, @stores)
+      and open.is_passed_on(id, @network, @stores())
   }
 
   claim if (old self).is_settled_but_for(id) { @is_settled() }
-  claim identical(@network, old @network) and identical(@stores, old @stores)
+  claim identical(@network, old @network) and identical(@stores(), (old self).stores())
   claim every other: ReadId {
     identical(@reads.get(other), if other == id { none } else { (old @reads).get(other) })
   }

@@ -49,7 +49,11 @@ pub type PageRead {
     every source in 0..@peers.size {
       match @peers[source] {
         :idle => @merge.is_correction(source, Changes {})
-        :waiting(request) => request is :repair(changes) and @merge.is_correction(source, changes)
+        :waiting(request) => {
+          request is :repair(changes)
+            and @merge.is_correction(source, changes)
+            and @merge.yields(source, changes)
+        }
         :repaired => true
       }
     }
@@ -246,7 +250,9 @@ pub fn PageRead.poll(edit self, now: Duration) -> List<Send> {
       and if now < old @cutoff {
         @peers[send.to] == :waiting(send.request)
       } else {
-        send.request is :repair(changes) and @merge.is_correction(send.to, changes)
+        send.request is :repair(changes)
+          and @merge.is_correction(send.to, changes)
+          and @merge.yields(send.to, changes)
       }
   }
 

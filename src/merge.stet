@@ -87,6 +87,11 @@ pub spec fn Merge.is_correction(self, source: Size, repair: Changes) -> Bool {
   }
 }
 
+// Whether this is the very repair that `correction` works out. So a replica's repairs can't differ.
+pub spec fn Merge.yields(self, source: Size, repair: Changes) -> Bool {
+  source < @views.size and @correction(source) returns _ and @correction(source) == repair
+}
+
 // Whether this is `before` with one more answer, which starts where that replica's last one
 // stopped.
 pub spec fn Merge.is_extension_of(self, before: Merge, source: Size, answer: Excerpt) -> Bool {

@@ -41,6 +41,10 @@ pub data ReadId { scan: Int, page: Int, attempt: Int = 1 }
 
 ReadId is Ordered
 
+// What a write with `need` or a repair has in common with its resends, and with nothing else that
+// the same replica is sent. A read has just one repair for each replica.
+pub type Origin = write(number: Int) | repair(ReadId)
+
 // A plain write comes straight from a client. It's sent once and isn't confirmed, which is how
 // replicas come to disagree. A quorum write's number, like a ReadId, is never used again.
 pub type Body =
@@ -62,5 +66,13 @@ pub fn Body.kind(self) -> Kind {
     :request(_, :repair(_)) => :repair
     :reply(_, :answer(_)) => :answer
     :reply(_, :ack) | :write_ack(_) => :ack
+  }
+}
+
+pub fn Body.origin(self) -> Origin? {
+  match self {
+    :quorum_write(number, _) => :write(number)
+    :request(id, :repair(_)) => :repair(id)
+    else => none
   }
 }

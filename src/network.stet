@@ -25,22 +25,22 @@ pub type Network {
 }
   claim @in_flight.is_valid()
 
-pub spec fn Network.carries(self, message: Message) -> Bool {
-  opaque
-  any key: (Duration, Int) { @in_flight.get(key) == message }
-}
+  // The network never makes up a message, or alters one.
+  claim every key: (Duration, Int) {
+    if @in_flight.get(key) is some(message) { @was_sent(message) }
+  }
 
 // Whether `message` was ever sent, even if it was lost or has arrived.
 pub spec fn Network.was_sent(self, message: Message) -> Bool { @history.has(message) }
 
 pub fn Network.new(seed: Int) -> Network {
-  claim every message: Message { not result.carries(message) }
+  claim every message: Message { not result.was_sent(message) }
 
   Network { rng: random.new(seed), in_flight: SortedMap() }
 }
 
 pub fn Network.inject(edit self, fault: Fault) {
-  claim every message: Message { @carries(message) == (old self).carries(message) }
+  claim every message: Message { @was_sent(message) == (old self).was_sent(message) }
 
   match fault {
     :loss(percent) => @loss = percent
@@ -52,14 +52,8 @@ pub fn Network.inject(edit self, fault: Fault) {
 
 // Returns false if the message is lost.
 pub fn Network.send(edit self, now: Duration, message: Message) -> Bool {
-  // The network never makes up a message, or alters one.
   claim every other: Message {
-    if @carries(other) { other == message or (old self).carries(other) }
-  }
-
-  claim @was_sent(message)
-  claim every other: Message {
-    if (old self).was_sent(other) { @was_sent(other) }
+    @was_sent(other) == (other == message or (old self).was_sent(other))
   }
 
   @history = proof_only(@history + [message])
@@ -80,10 +74,8 @@ pub fn Network.next_arrival(self) -> Duration? { (try @in_flight.first()).key.0 
 
 // Removes and returns the next message that has arrived by `now`.
 pub fn Network.receive(edit self, now: Duration) -> Message? {
-  claim if result is some(message) { (old self).carries(message) }
-  claim every other: Message {
-    if @carries(other) { (old self).carries(other) }
-  }
+  claim if result is some(message) { @was_sent(message) }
+  claim every other: Message { @was_sent(other) == (old self).was_sent(other) }
 
   if (try @next_arrival()) > now { return none }
   (try @in_flight.pop_first()).value
@@ -92,6 +84,8 @@ pub fn Network.receive(edit self, now: Duration) -> Message? {
 fn Network.happens(edit self, chance: Percent) -> Bool { @rng.below(100) < chance }
 
 fn Network.enqueue(edit self, now: Duration, message: Message) {
+  proved require @was_sent(message)
+
   arrival = now + Duration.from_ms(@rng.between(@delay.min_ms, @delay.max_ms))
   _ = @in_flight.put((arrival, @sent), message)
   @sent += 1

@@ -1,5 +1,6 @@
 // Short ways to write test data.
 import ./records { Changes, Deletion, Key, Row, Span, Timestamp }
+import ./replica { Replica }
 import ./store { Store }
 
 pub fn span(first: Key, last: Key) -> Span { Span { first, last } }
@@ -20,6 +21,12 @@ pub fn store_of(writes: [Changes]) -> Store {
   var store = Store.new()
   for changes in writes { store.apply(changes) }
   store
+}
+
+pub fn replica_of(writes: [Changes]) -> Replica {
+  var replica = Replica.new()
+  for changes in writes { replica.accept(Frozen.of(changes), none) }
+  replica
 }
 
 pub fn keys_of(rows: [Row]) -> List<Key> { rows.map(row => row.key) }

@@ -37,6 +37,13 @@ pub fn Store.outdates(self, row: Row) -> Bool {
 // Whether this store has `row`, or has moved past it.
 pub spec fn Store.is_up_to(self, row: Row) -> Bool { @holds(row) or @outdates(row) }
 
+// Whether this store has all that `changes` carry, or has moved past it.
+pub spec fn Store.has_taken(self, changes: Changes) -> Bool {
+  every row: Row {
+    (if changes.rows.has(row) { @is_up_to(row) }) and if changes.outdates(row) { @outdates(row) }
+  }
+}
+
 // Whether this store is at least as up to date as `other`, for each key from `first` to `last`.
 pub spec fn Store.follows_in(self, other: Store, first: Key, last: Key) -> Bool {
   opaque

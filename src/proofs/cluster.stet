@@ -5,6 +5,17 @@ import ../merge { Merge, Page, View }
 import ../records { Key, Row }
 import ../store { Excerpt }
 
+spec fn Cluster.stores(self) -> List<Store> { stores_of(@replicas) }
+
+spec fn stores_of(replicas: List<Replica>) -> List<Store> {
+  opaque
+
+  claim result.size == replicas.size
+  claim every at in 0..result.size { identical(result[at], replicas[at].store) }
+
+  replicas.map(replica => replica.store)
+}
+
 // Whether a read of `scan` is a read of just what's owed next.
 spec fn is_promised(scan: Scan, promise: Promise) -> Bool {
   scan.replicas == promise.scan.replicas
@@ -30,9 +41,9 @@ spec fn OpenRead.serves(self, promise: Promise, now: Duration) -> Bool {
 // Whether it consults all its scan's replicas, or has chosen as many as it needs, or has yet to.
 spec fn OpenRead.consults_enough(self) -> Bool {
   @page_read.need == @scan.need
+    and is_drawn_from(@consulted, @scan.replicas)
     and if @scan.need is some(need) {
-      is_drawn_from(@consulted, @scan.replicas)
-        and need <= @consulted.size
+      need <= @consulted.size
         and (if need < @consulted.size { @page_read.merge.answer_count() < need })
         and if @page_read.patience is not none { need < @scan.replicas.size }
     } else {
@@ -203,8 +214,10 @@ spec fn is_sound_repair(message: Message, reads: Map<ReadId, OpenRead>, stores: 
   if read_of(message) is some(id) and reads.get(id) is some(open) {
     is_ready = open.page_read.status is not :fetching and at < stores.size
     match message.body {
-      :request(_, :repair(changes)) =>
-        is_ready and will_catch_up(stores[at], changes, open.page_read.merge)
+      :request(_, :repair(changes)) => is_ready
+        and will_catch_up(stores[at], changes, open.page_read.merge)
+        and open.consulted.find(at) is some(source)
+        and open.page_read.merge.yields(source, changes)
       :reply(_, :ack) => is_ready and has_caught_up(stores[at], open.page_read.merge)
       else => true
     }
@@ -235,11 +248,35 @@ spec fn is_sound_write(
     }
 }
 
+// Whether all that its replica was sent from the same origin is this very message.
+spec fn is_alone(message: Message, network: Network) -> Bool {
+  every other: Message {
+    if network.was_sent(other)
+        and other.replica == message.replica
+        and message.body.origin() is some(origin)
+        and other.body.origin() == origin {
+      other == message
+    }
+  }
+}
+
+spec fn took_what_was_sent(taker: Replica, replica: Size, network: Network) -> Bool {
+  every origin: Origin {
+    if taker.taken_from(origin) is some(changes) {
+      match origin {
+        :write(number) =>
+          network.was_sent(Message { replica, body: :quorum_write(number, changes) })
+        :repair(id) => network.was_sent(Message { replica, body: :request(id, :repair(changes)) })
+      }
+    }
+  }
+}
+
 spec fn Cluster.may_carry(self, message: Message) -> Bool {
   is_started(message, @promises, @scan_count)
-    and is_honest(message, @reads, @promises, @stores)
-    and is_sound_repair(message, @reads, @stores)
-    and is_sound_write(message, @promises, @write_count, @stores)
+    and is_honest(message, @reads, @promises, @stores())
+    and is_sound_repair(message, @reads, @stores())
+    and is_sound_write(message, @promises, @write_count, @stores())
 }
 
 proof fn write_stays_taken(write: Changes, earlier: [Store], later: [Store], at: Size) {
@@ -307,6 +344,8 @@ proof fn page_reflects_writes(merge: Merge, page: Page, promise: Promise, stores
 
   claim promise.reflects_writes(page, stores)
 
+  prove all_follow(stores, promise.at_start)
+  prove every replica in promise.consulted { replica < stores.size }
   prove every write in promise.confirmed_before {
     if promise.scan.need is some(need) and need + write.replicas.size > stores.size {
       promise.reflects(write.changes, page, stores)
