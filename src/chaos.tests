@@ -1,12 +1,13 @@
 // Random writes, overlapping scans and faults, with every event checked against the model.
 import random { Rng }
+import ./answers
 import ./cluster { Action, Cluster, Step }
 import ./events { Event, Node }
 import ./messages { Scan, Write }
 import ./model { Model, key_count }
 import ./network { Delay }
 import ./records { Changes, Row, Span, all_keys }
-import ./samples { delete, put_each }
+import ./samples { delete, put_each, whole }
 import ./store { Query }
 
 type ReplicaCount = Int where 1 <= it <= 6
@@ -215,7 +216,11 @@ fn expect_repairs_arrived(events: [Event], replica: Size) {
 }
 
 fn checked_events(steps: [Step], seed: Int, count: ReplicaCount) -> List<Event> {
-  var cluster = Cluster.new(count, seed), model = Model.new(count), events = List<Event>()
+  // There are few keys, so answers only come in parts, and share them, if the parts are tiny.
+  part_size = [1, 2, answers.default_part_size][seed.floor_div(7).floor_mod(3)]
+  var cluster = Cluster.new(count, seed, part_size)
+  var model = Model.new(count)
+  var events = List<Event>()
   cluster.run(steps, entry => {
     model.observe(entry)
     events.push(entry.event)
@@ -455,7 +460,7 @@ test "the random runs with `where` reach the hard cases" {
 
       // One replica sent a matching row, and another sent the row that replaces it.
       heard = events.flat_map(other => match other {
-        :accepted(id, _, :answer(answer)) if id.scan == number => copy answer.changes.rows
+        :accepted(id, _, :answer(answer)) if id.scan == number => whole(answer).changes.rows
         else => List<Row>()
       })
 

@@ -2,6 +2,7 @@
 part proofs/cluster
 
 import sorted { SortedMap }
+import ./answers
 import ./coordinator { PageRead, Send }
 import ./events { Entry, Event, Failure, Node }
 import ./messages { Message, Origin, ReadId, Reply, Scan, Write, can_meet }
@@ -9,7 +10,7 @@ import ./network { Fault, Network }
 import ./promises { Confirmed, Promise, Promises, has_taken, is_drawn_from }
 import ./records { Changes, all_keys }
 import ./replica { Replica }
-import ./store { Query, Store }
+import ./store { Limit, Query, Store }
 import ./timers { Timers }
 import ./writer { OpenWrite }
 
@@ -135,10 +136,14 @@ pub type Cluster {
     if (old self).is_settled() { @is_settled() }
   }
 
-pub fn Cluster.new(replica_count: Size, seed: Int) -> Cluster {
+pub fn Cluster.new(
+  replica_count: Size,
+  seed: Int,
+  part_size: Limit = answers.default_part_size,
+) -> Cluster {
   claim result.is_settled()
 
-  replicas = List.filled(replica_count, Replica.new())
+  replicas = List.filled(replica_count, Replica.new(part_size))
   Cluster { replicas, network: Network.new(seed), scheduled: SortedMap() }
 }
 
@@ -317,8 +322,7 @@ fn Cluster.start(edit self, action: Action) {
       @record(:timeout_set(timeout))
     }
     :show => for replica in 0..@replicas.size {
-      everything =
-        @replicas[replica].store.excerpt(Query { span: all_keys, limit: Int.max_value() })
+      everything = @replicas[replica].store.everything_in(all_keys)
       @record(:contents(replica, everything.changes))
     }
   }

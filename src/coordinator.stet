@@ -140,9 +140,8 @@ pub fn PageRead.receive(edit self, source: Size, reply: Reply) -> Bool {
   claim @merge.answer_count() <= (old @merge).answer_count() + 1
 
   // An answer counts for the replica that sent it, and for no other.
-  claim if result and reply is :answer(excerpt) {
-    @merge.views[source].through == excerpt.span.last
-      and @merge.views[source].known.is_merge_of((old @merge).views[source].known, excerpt.changes)
+  claim if result and reply is :answer(answer) {
+    @merge.views[source].extends((old @merge).views[source], answer)
   }
 
   claim every other in 0..@peers.size {
@@ -151,8 +150,8 @@ pub fn PageRead.receive(edit self, source: Size, reply: Reply) -> Bool {
   }
 
   // No key is passed over, and only an answer changes what the read knows.
-  claim if result and reply is :answer(excerpt) {
-    @merge.is_extension_of(old @merge, source, excerpt)
+  claim if result and reply is :answer(answer) {
+    @merge.is_extension_of(old @merge, source, answer)
   } else {
     identical(@merge, old @merge)
   }
@@ -173,8 +172,8 @@ pub fn PageRead.receive(edit self, source: Size, reply: Reply) -> Bool {
   }
 
   match (@status, reply) {
-    (:fetching, :answer(excerpt)) => {
-      if not @merge.add(source, excerpt) { return false }
+    (:fetching, :answer(answer)) => {
+      if not @merge.add(source, answer) { return false }
       @peers[source] = :idle
       @repair_or_fetch()
     }

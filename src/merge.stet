@@ -1,7 +1,8 @@
 // What the coordinator knows while it reads one page: what each consulted replica has answered,
 // and the merge of it all. A replica is named here by its position among those consulted.
+import ./answers { Answer }
 import ./records { Changes, Key, Row, Span, in_key_order }
-import ./store { Excerpt, Query, Store }
+import ./store { Query, Store }
 
 // The matching rows of a span. The next page starts just after the span.
 pub data Page { span: Span, rows: List<Row> }
@@ -11,6 +12,15 @@ pub data View {
   known: Store,
   through: Key?,
   beginnings: List<Key> = [],  // The first key of each matching row and deletion in its answers.
+}
+
+// Whether this is `before` with one more answer.
+pub spec fn View.extends(self, before: View, answer: Answer) -> Bool {
+  @through == answer.span.last and every row: Row {
+    @known.outdates(row) == (before.known.outdates(row) or answer.outdates(row))
+      and @known.holds(row)
+        == ((before.known.holds(row) or answer.has(row)) and not @known.outdates(row))
+  }
 }
 
 pub type Merge { pub readonly query: Query, pub readonly views: List<View>, merged: Store }
@@ -94,7 +104,7 @@ pub spec fn Merge.yields(self, source: Size, repair: Changes) -> Bool {
 
 // Whether this is `before` with one more answer, which starts where that replica's last one
 // stopped.
-pub spec fn Merge.is_extension_of(self, before: Merge, source: Size, answer: Excerpt) -> Bool {
+pub spec fn Merge.is_extension_of(self, before: Merge, source: Size, answer: Answer) -> Bool {
   opaque
   @query == before.query
     and source < @views.size == before.views.size
@@ -104,8 +114,7 @@ pub spec fn Merge.is_extension_of(self, before: Merge, source: Size, answer: Exc
       } else {
         @query.span.first
       })
-    and @views[source].through == answer.span.last
-    and @views[source].known.is_merge_of(before.views[source].known, answer.changes)
+    and @views[source].extends(before.views[source], answer)
     and every other in 0..@views.size {
       other == source or identical(@views[other], before.views[other])
     }
@@ -133,7 +142,7 @@ pub fn Merge.new(query: Query, replica_count: Size) -> Merge {
 
 // Takes an answer only if it starts just where that replica's last one stopped. So a repeat is
 // ignored, and no key is passed over.
-pub fn Merge.add(edit self, source: Size, answer: Excerpt) -> Bool {
+pub fn Merge.add(edit self, source: Size, answer: Answer) -> Bool {
   require source < @views.size
   claim @query == old @query and @views.size == (old @views).size
   claim result
@@ -148,22 +157,22 @@ pub fn Merge.add(edit self, source: Size, answer: Excerpt) -> Bool {
     other == source or identical(@views[other], (old @views)[other])
   }
 
-  claim if result {
-    @views[source].through == answer.span.last
-      and @views[source].known.is_merge_of((old @views)[source].known, answer.changes)
-  }
+  claim if result { @views[source].extends((old @views)[source], answer) }
 
   rest = @unanswered(source) else return false
   if answer.span.first != rest.first or answer.span.last > rest.last { return false }
 
   @views[source].through = answer.span.last
-  for row in answer.changes.rows {
-    if @query.matches(row) { @views[source].beginnings.push(row.key) }
+  for deletion in answer.deletions() { @views[source].beginnings.push(deletion.span.first) }
+  for part in answer.parts {
+    for row in part.changes.rows {
+      if @query.matches(row) { @views[source].beginnings.push(row.key) }
+    }
+
+    @views[source].known.apply(part.changes)
+    @merged.apply(part.changes)
   }
 
-  for deletion in answer.changes.deletions { @views[source].beginnings.push(deletion.span.first) }
-  @views[source].known.apply(answer.changes)
-  @merged.apply(answer.changes)
   true
 }
 
@@ -244,8 +253,7 @@ pub fn Merge.correction(self, source: Size) -> Changes {
   claim result.is_empty() or @has_heard_from_all()
 
   span = @answered() else return Changes {}
-  everything = @merged.excerpt(Query { span, limit: Int.max_value() })
-  @views[source].known.missing(everything.changes)
+  @views[source].known.missing(@merged.everything_in(span).changes)
 }
 
 // Returns the keys that every replica has answered for, or none if one hasn't answered at all.

@@ -1,6 +1,12 @@
+import ./answers { Shelf }
 import ./samples { delete, keys_of, put, put_each, span, store_of }
 
 fn merge_of_two(limit: Int) -> Merge { Merge.new(Query { span: span(0, 99), limit }, 2) }
+
+fn Store.answer(self, query: Query) -> Answer {
+  var shelf = Shelf.new(1)
+  shelf.answer(self, query)
+}
 
 // Answers the fetch that the merge wants from this replica next.
 fn Merge.hear(edit self, source: Size, replica: Store) {
@@ -48,9 +54,9 @@ test "a page is short only once every replica has reached the end" {
 
 test "an answer that repeats, leaves a gap or overshoots is ignored" {
   var merge = merge_of_two(2)
-  expect merge.add(0, Excerpt { span: span(0, 5), changes: Changes {} })
+  expect merge.add(0, Store.new().answer(Query { span: span(0, 5), limit: 2 }))
   wrong = each(span(0, 5), span(0, 9), span(7, 9), span(6, 100))
-  expect not merge.add(0, Excerpt { span: wrong, changes: Changes {} })
+  expect not merge.add(0, Store.new().answer(Query { span: wrong, limit: 2 }))
 }
 
 test "each replica's correction has just what it missed" {

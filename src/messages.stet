@@ -1,11 +1,12 @@
 // What the coordinator and the replicas send to each other. Any message may be lost, late or
 // delivered twice. What a message carries is frozen, so that all its resends share one copy.
+import ./answers { Answer }
 import ./records { Changes }
-import ./store { Excerpt, Query }
+import ./store { Query }
 
 pub type Request = fetch(Query) | repair(Frozen<Changes>)
 
-pub type Reply = answer(Excerpt) | ack
+pub type Reply = answer(Answer) | ack
 
 // How many replicas are enough.
 pub type Need = Int where it >= 1

@@ -6,6 +6,7 @@ import ./events { Entry, Event, Failure, Node }
 import ./merge { Page }
 import ./messages { ReadId, Reply, Request, Scan, Write }
 import ./records { Changes, Key, Row, Span }
+import ./samples { whole }
 import ./store { Excerpt, Query }
 
 // The model only knows of keys from 0 to just below this.
@@ -369,7 +370,8 @@ fn Model.see_reply(edit self, id: ReadId, replica: Size, reply: Reply) {
   expect (reply is :ack) == (pending.request is :repair(_))
   reading.last_heard_at = @now
 
-  :answer(answer) = reply else return
+  :answer(parts) = reply else return
+  answer = whole(parts)
   :fetch(query) = pending.request else panic("an answer came for a repair")
   expect answer.span.first == query.span.first and answer.span.last <= query.span.last
   row_count = wanted_count(answer.changes, reading.scan)

@@ -36,6 +36,26 @@ pub fn Deletion.removes(self, row: Row) -> Bool { @span.has(row.key) and row.tim
 
 pub fn Changes.is_empty(self) -> Bool { @rows.is_empty() and @deletions.is_empty() }
 
+// Returns the least span that has all the keys that they touch, or none if they're empty.
+pub fn Changes.bounds(self) -> Span? {
+  claim every row: Row {
+    if @rows.has(row) or @outdates(row) { result is some(span) and span.has(row.key) }
+  }
+
+  var first = Int.max_value(), last = Int.min_value()
+  for row in @rows {
+    first = min(first, row.key)
+    last = max(last, row.key)
+  }
+
+  for deletion in @deletions {
+    first = min(first, deletion.span.first)
+    last = max(last, deletion.span.last)
+  }
+
+  if first > last { none } else { Span { first, last } }
+}
+
 // Whether these changes make `row` out of date.
 pub spec fn Changes.outdates(self, row: Row) -> Bool {
   (any newer in @rows { newer.replaces(row) })

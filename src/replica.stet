@@ -1,23 +1,26 @@
 // The rules that a replica follows. It keeps all of its state through a crash.
+import ./answers { Shelf }
 import ./messages { Origin, ReadId, Reply, Request }
 import ./records { Changes, Row }
-import ./store { Store }
+import ./store { Limit, Store }
 
 pub type Replica {
   pub readonly store: Store,
+  shelf: Shelf,
   // The repairs and the writes with `need` that it has stored, so that a resend costs nothing.
   taken: Map<Origin, ProofOnly<Frozen<Changes>>> = Map(),
 }
+  claim @shelf.describes(@store)
   claim every origin: Origin {
     if @taken_from(origin) is some(changes) { @store.has_taken(changes) }
   }
 
 pub spec fn Replica.taken_from(self, origin: Origin) -> Frozen<Changes>? { @taken.get(origin) }
 
-pub fn Replica.new() -> Replica {
+pub fn Replica.new(part_size: Limit = answers.default_part_size) -> Replica {
   claim every origin: Origin { result.taken_from(origin) is none }
 
-  Replica { store: Store.new() }
+  Replica { store: Store.new(), shelf: Shelf.new(part_size) }
 }
 
 // Stores a write or a repair, unless it has already stored the one from that origin.
@@ -32,6 +35,7 @@ pub fn Replica.accept(edit self, changes: Frozen<Changes>, origin: Origin?) {
   }
 
   if origin is some(same) and @taken.has(same) { return }
+  @shelf.forget(changes)
   @store.apply(changes)
   if origin is some(first) { @taken[first] = proof_only(changes) }
 }
@@ -44,10 +48,10 @@ pub fn Replica.respond(edit self, id: ReadId, request: Request) -> Reply {
   // An answer starts where it was asked to, and hides nothing as far as it reaches.
   claim if request is :fetch(query) {
     identical(@store, old @store)
-      and result is :answer(excerpt)
-      and @store.is_described_by(excerpt)
-      and excerpt.span.first == query.span.first
-      and excerpt.span.last <= query.span.last
+      and result is :answer(answer)
+      and answer.describes(@store)
+      and answer.span.first == query.span.first
+      and answer.span.last <= query.span.last
   }
 
   // A repair is stored before it's confirmed, and whatever was newer stays.
@@ -63,7 +67,7 @@ pub fn Replica.respond(edit self, id: ReadId, request: Request) -> Reply {
   }
 
   match request {
-    :fetch(query) => :answer(@store.answer(query))
+    :fetch(query) => :answer(@shelf.answer(@store, query))
     :repair(changes) => {
       @accept(changes, :repair(id))
       :ack

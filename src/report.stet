@@ -1,9 +1,9 @@
 // Puts a cluster's events into words, and counts them.
+import ./answers { Answer }
 import ./events { Entry, Event, Failure, Node }
 import ./merge { Page }
 import ./messages { Body, Kind, ReadId }
-import ./records { Changes, Span, all_keys }
-import ./store { Excerpt }
+import ./records { Changes, Deletion, Key, Row, Span, all_keys }
 
 pub type Report {
   names: List<Text>,
@@ -77,8 +77,8 @@ fn Report.describe(self, event: Event) -> Text? {
     :sent(id, replica, :repair(changes), _) => {
       "{id_text(id)} repairs {@names[replica]}: {changes_text(changes)}"
     }
-    :accepted(id, replica, :answer(Excerpt { span, changes })) => {
-      "{id_text(id)} hears from {@names[replica]} on {span_text(span)}: {changes_text(changes)}"
+    :accepted(id, replica, :answer(answer)) => {
+      "{id_text(id)} hears from {@names[replica]} on {span_text(answer.span)}: {answer_text(answer)}"
     }
     :accepted(id, replica, :ack) => "{id_text(id)} hears that {@names[replica]} is repaired"
     :started_over(id, silent, _) => "{id_text(id)} starts over: no reply from {@list(silent)}"
@@ -137,25 +137,44 @@ fn span_text(span: Span) -> Text {
   "{first}..{last}"
 }
 
-// Writes changes as a script would, with neighboring rows that are alike as one range.
 fn changes_text(changes: Changes) -> Text {
-  if changes.is_empty() { return "nothing" }
+  var runs = List<Run>()
+  add_runs(edit runs, changes.rows)
+  steps_text(runs, changes.deletions)
+}
 
-  var parts = List<Text>(), run_start = 0
-  for at, row in changes.rows {
-    continues = changes.rows.get(at + 1) is some(next)
-      and next.key - 1 == row.key
-      and next.time == row.time
-      and next.value == row.value
-    if continues { continue }
-    keys = Span { first: changes.rows[run_start].key, last: row.key }
-    parts.push("put {span_text(keys)} {row.value} at {row.time}")
-    run_start = at + 1
+fn answer_text(answer: Answer) -> Text {
+  var runs = List<Run>()
+  for part in answer.parts { add_runs(edit runs, part.changes.rows) }
+  steps_text(runs, answer.deletions())
+}
+
+// Neighboring rows that are alike.
+data Run { first: Row, last_key: Key }
+
+fn add_runs(edit runs: List<Run>, rows: [Row]) {
+  for row in rows {
+    if edit runs.last() is some(run)
+        and run.last_key == row.key - 1
+        and run.first.time == row.time
+        and run.first.value == row.value {
+      run.last_key = row.key
+    } else {
+      runs.push(Run { first: row, last_key: row.key })
+    }
+  }
+}
+
+// Writes rows and deletions as a script would.
+fn steps_text(runs: [Run], deletions: [Deletion]) -> Text {
+  var steps = runs.map(run => {
+    keys = Span { first: run.first.key, last: run.last_key }
+    "put {span_text(keys)} {run.first.value} at {run.first.time}"
+  })
+
+  for deletion in deletions {
+    steps.push("delete {span_text(deletion.span)} at {deletion.time}")
   }
 
-  for deletion in changes.deletions {
-    parts.push("delete {span_text(deletion.span)} at {deletion.time}")
-  }
-
-  parts.join(", ")
+  if steps.is_empty() { "nothing" } else { steps.join(", ") }
 }

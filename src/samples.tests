@@ -1,7 +1,8 @@
 // Short ways to write test data.
+import ./answers { Answer }
 import ./records { Changes, Deletion, Key, Row, Span, Timestamp }
 import ./replica { Replica }
-import ./store { Store }
+import ./store { Excerpt, Store }
 
 pub fn span(first: Key, last: Key) -> Span { Span { first, last } }
 
@@ -27,6 +28,12 @@ pub fn replica_of(writes: [Changes]) -> Replica {
   var replica = Replica.new()
   for changes in writes { replica.accept(Frozen.of(changes), none) }
   replica
+}
+
+// Puts an answer's parts together.
+pub fn whole(answer: Answer) -> Excerpt {
+  rows = answer.parts.flat_map(part => part.changes.rows)
+  Excerpt { span: answer.span, changes: Changes { rows, deletions: answer.deletions() } }
 }
 
 pub fn keys_of(rows: [Row]) -> List<Key> { rows.map(row => row.key) }

@@ -17,8 +17,18 @@ pub data Query { span: Span, limit: Limit, value: Text? = none }
 
 pub fn Query.matches(self, row: Row) -> Bool { @value is none or @value == row.value }
 
+pub fn Query.match_count(self, rows: [Row]) -> Size { rows.count(row => @matches(row)) }
+
 // All that a store has within a span. A key in the span that has no row here has none in the store.
 pub data Excerpt { span: Span, changes: Changes }
+
+pub fn Excerpt.size(self) -> Int { @changes.rows.size + @changes.deletions.size }
+
+pub spec fn Excerpt.stays_in_span(self) -> Bool {
+  every row: Row {
+    if @changes.rows.has(row) or @changes.outdates(row) { @span.has(row.key) }
+  }
+}
 
 pub fn Store.new() -> Store {
   claim every row: Row { not result.holds(row) and not result.outdates(row) }
@@ -105,10 +115,31 @@ pub spec fn Store.is_described_by(self, excerpt: Excerpt) -> Bool {
     }
 }
 
-// Like `excerpt`, but the limit applies to deletions too. Otherwise a replica with few rows would
-// send all its later deletions again for every page.
-pub fn Store.answer(self, query: Query) -> Excerpt {
-  @excerpt(Query { ..query, span: @tombstones.cut_to_fit(query.span, query.limit) })
+// Returns the start of `span`, up to just before the deletion that would be one more than `limit`.
+pub fn Store.cut_to_deletions(self, span: Span, limit: Limit) -> Span {
+  @tombstones.cut_to_fit(span, limit)
+}
+
+// Returns the start of `span`, up to just before the row that would be one more than `limit`, or
+// one more than `match_limit` that match the query. It's none if that leaves no keys.
+pub fn Store.cut_to_rows(self, span: Span, limit: Limit, query: Query, match_limit: Size) -> Span? {
+  claim if result is some(start) { start.first == span.first and start.last <= span.last }
+
+  var count = 0, match_count = 0
+  for (key, row) in @rows.iter().at_least(span.first).pairs() {
+    if key > span.last { break }
+    count += 1
+    if query.matches(row) { match_count += 1 }
+    if count > limit or match_count > match_limit {
+      return if key == span.first { none } else { Span { first: span.first, last: key - 1 } }
+    }
+  }
+
+  span
+}
+
+pub fn Store.everything_in(self, span: Span) -> Excerpt {
+  @excerpt(Query { span, limit: Int.max_value() })
 }
 
 // Returns the start of the query's span, up to just before the first matching row that doesn't fit.

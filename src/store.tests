@@ -33,29 +33,3 @@ test "an excerpt covers the whole span if no row is left over" {
   expect store.excerpt(Query { span: span(3, 8), limit: 1 })
     == Excerpt { span: span(3, 8), changes: Changes {} }
 }
-
-test "an answer stops just before the deletion that doesn't fit" {
-  store = store_of([delete(1, 2, 5), delete(4, 4, 5), delete(7, 9, 5), put(20, 1)])
-  answer = store.answer(Query { span: span(0, 99), limit: 2 })
-  expect answer.span == span(0, 6) and answer.changes.deletions.size == 2
-  expect store.answer(Query { span: span(0, 99), limit: 3 }).span == span(0, 99)
-}
-
-test "only matching rows count toward the limit, and the others come along" {
-  stuck = [put(2, 2, "stuck"), put(5, 2, "stuck"), put(8, 2, "stuck")]
-  store = store_of([put_each([1, 3, 4, 6, 9], 1)] + stuck)
-  answer = store.answer(Query { span: span(0, 99), limit: 2, value: "stuck" })
-  expect answer.span == span(0, 7) and keys_of(answer.changes.rows) == [1, 2, 3, 4, 5, 6]
-  expect store.answer(Query { span: span(0, 99), limit: 3, value: "stuck" }).span == span(0, 99)
-}
-
-test "a value matches only if every byte does" {
-  store = store_of([put(1, 1, "stuck"), put(2, 1, "stuck")])
-  value = each("Stuck", "stuc", "stucks")
-  expect store.answer(Query { span: span(0, 99), limit: 1, value }).span == span(0, 99)
-}
-
-test "deletions stop an answer even if no row has matched" {
-  store = store_of([put(1, 1), delete(2, 2, 5), delete(4, 4, 5), put(20, 1, "stuck")])
-  expect store.answer(Query { span: span(0, 99), limit: 1, value: "stuck" }).span == span(0, 3)
-}

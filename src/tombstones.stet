@@ -86,16 +86,17 @@ pub fn Tombstones.cut_to_fit(self, span: Span, limit: Int) -> Span {
   claim result.first == span.first and result.last <= span.last
 
   var first = span.first, count = 0
-  loop {
-    piece = @piece_at(first)
-    if piece.time > 0 {
+  for (last, time) in @pieces.iter().at_least(span.first).pairs() {
+    if time > 0 {
       if count == limit { return Span { first: span.first, last: first - 1 } }
       count += 1
     }
 
-    if piece.last >= span.last { return span }
-    first = piece.last + 1
+    if last >= span.last { break }
+    first = last + 1
   }
+
+  span
 }
 
 // Whether one piece already does all that `deletion` would.

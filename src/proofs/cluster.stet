@@ -1,9 +1,9 @@
 // Why the cluster keeps its promises: what's true of its open reads and of the messages in flight.
 part of cluster
 
+import ../answers { Answer }
 import ../merge { Merge, Page, View }
 import ../records { Key, Row }
-import ../store { Excerpt }
 
 spec fn Cluster.stores(self) -> List<Store> { stores_of(@replicas) }
 
@@ -62,14 +62,14 @@ spec fn all_follow(later: [Store], earlier: [Store]) -> Bool {
 }
 
 // An answer has all that its replica held at first within its span, and no more than it holds now.
-spec fn lies_between(answer: Excerpt, at_start: Store, store: Store) -> Bool {
+spec fn lies_between(answer: Answer, at_start: Store, store: Store) -> Bool {
   opaque
   every row: Row {
-    (if answer.changes.rows.has(row) { store.is_up_to(row) })
-      and (if answer.changes.outdates(row) { store.outdates(row) })
+    (if answer.has(row) { store.is_up_to(row) })
+      and (if answer.outdates(row) { store.outdates(row) })
       and if answer.span.has(row.key) {
-        (if at_start.holds(row) { answer.changes.rows.has(row) or answer.changes.outdates(row) })
-          and if at_start.outdates(row) { answer.changes.outdates(row) }
+        (if at_start.holds(row) { answer.has(row) or answer.outdates(row) })
+          and if at_start.outdates(row) { answer.outdates(row) }
       }
   }
 }
@@ -370,22 +370,22 @@ proof fn merge_stays_faithful(
   claim is_faithful(merge, consulted, at_start, later)
 }
 
-proof fn answer_is_honest(answer: Excerpt, at_start: Store, store: Store) {
-  require store.is_described_by(answer), follows(store, at_start)
+proof fn answer_is_honest(answer: Answer, at_start: Store, store: Store) {
+  require answer.describes(store), follows(store, at_start)
   claim lies_between(answer, at_start, store)
 }
 
 proof fn view_takes_answer(
   view: View,
   next: View,
-  answer: Excerpt,
+  answer: Answer,
   first: Key,
   at_start: Store,
   store: Store,
 ) {
   require view_lies_between(view, first, at_start, store), lies_between(answer, at_start, store)
   require answer.span.first == if view.through is some(through) { through + 1 } else { first }
-  require next.through == answer.span.last and next.known.is_merge_of(view.known, answer.changes)
+  require next.extends(view, answer)
   claim view_lies_between(next, first, at_start, store)
 }
 
@@ -393,7 +393,7 @@ proof fn merge_takes_answer(
   merge: Merge,
   next: Merge,
   source: Size,
-  answer: Excerpt,
+  answer: Answer,
   promise: Promise,
   stores: [Store],
 ) {
