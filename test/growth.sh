@@ -115,4 +115,12 @@ END
 check 'a large write that waits for a replica' \
   '0 pages, 0 failures, 0 extra fetches, 0 repairs, 1,200 resends, 1,200 lost messages'
 
+cat > in <<END
+replicas a b c
+put 1..1000000 open
+put 1..10000 stuck on a b
+scan where stuck
+END
+check 'matches that a replica has missed' '500 pages, 0 failures, 0 extra fetches, 500 repairs'
+
 exit $failed
