@@ -1,6 +1,6 @@
 #!/bin/sh
-# Checks that faults cost the built program, $PROGRAM, little more than their printed lines. It runs
-# each large job without a fault and then with each of several, and compares the processor time.
+# Checks that the built program, $PROGRAM, doesn't go through the same rows again for each resend or
+# page. It compares the processor time of each large job with that of one that has no reason to.
 
 failed=0
 
@@ -57,6 +57,28 @@ resend() {
   done
 }
 
+# Prints the rows that are stuck on the pages in `out`, each on its own line.
+stuck_rows() {
+  sed -n 's/.* page [0-9]* => \(.*\) (.*/\1/p' out | tr ' ' '\n' | grep =stuck
+}
+
+# Writes many rows, and then the lines of standard input, which leave the replicas disagreeing about
+# which are stuck. Finding those has to cost about what listing everything does.
+find_stuck() {
+  { echo 'put 1..300000 open'; cat; } > rows
+  script '' scan
+  plain=$(measure)
+  stuck_rows > expected
+  for step in 'where stuck' 'by 3 where stuck' 'where stuck need 2' 'where stuck need 2 on c b a'; do
+    script '' "scan $step"
+    expect_cost "$1;scan $step" "$plain"
+    if ! stuck_rows | cmp -s - expected; then
+      echo "$1;scan $step: found the wrong rows"
+      failed=1
+    fi
+  done
+}
+
 : > rows
 slow_down '' 'put 1..1000000 x need 2'
 slow_down 'put 1..1000000 open;put 777777 stuck' 'scan where stuck'
@@ -82,5 +104,33 @@ resend 'after 0ms scan 7.. where y;after 0ms scan where z;scan ..199999 by 20000
 
 printf 'put 1..200000 x\ndelete 1..199990 on b\n' > rows
 resend 'scan'
+
+find_stuck 'c missed them all' <<END
+put 1..6000 stuck on a b
+END
+
+find_stuck 'c missed matches that are spread out, and has a few' <<END
+$(seq -f 'put %.0f stuck on a b' 50 50 300000)
+$(seq -f 'put %.0f stuck' 70000 70000 300000)
+END
+
+find_stuck 'each replica missed a third' <<END
+put 1..2000 stuck on a b
+put 100001..102000 stuck on b c
+put 200001..202000 stuck on a c
+END
+
+find_stuck 'c missed clusters of matches, and only b has the deletions among them' <<END
+$(seq 1 200 | awk '{
+  key = 7 * $1 * $1 + 50 * $1
+  print "put " key ".." key + 40 " stuck on a b"
+  print "delete " key + 5 ".." key + 25 " on b"
+}')
+END
+
+find_stuck 'c missed them all, and rows ahead of the scan keep changing' <<END
+put 1..6000 stuck on a b
+$(seq 1 280 | awk '{ print "after " 40 * $1 "ms put " 300000 - 1000 * $1 " closed" }')
+END
 
 exit $failed
