@@ -31,10 +31,19 @@ pub spec fn Answer.outdates(self, row: Row) -> Bool {
 
 // Whether it has all of the store's rows and deletions within its span, and nothing else.
 pub spec fn Answer.describes(self, store: Store) -> Bool {
+  make_up(@parts, store, @span.first, @span.last)
+}
+
+spec fn make_up(parts: [Part], store: Store, first: Int, last: Int) -> Bool {
   every row: Row {
-    @has(row) == (@span.has(row.key) and store.holds(row))
-      and @outdates(row) == (@span.has(row.key) and store.outdates(row))
+    is_within = first <= row.key <= last
+    (any part in parts { part.changes.rows.has(row) }) == (is_within and store.holds(row))
+      and (any part in parts { part.changes.outdates(row) }) == (is_within and store.outdates(row))
   }
+}
+
+pub spec fn matches_in(parts: [Part], query: Query) -> Int {
+  parts.sum(part => part.changes.rows.count(row => query.matches(row)))
 }
 
 // Returns its deletions in key order. One that runs through several parts is still one deletion.
@@ -56,17 +65,21 @@ pub fn Answer.deletions(self) -> List<Deletion> {
 }
 
 // A part, and how many of its rows have each value that has been asked for.
-data Shelved { part: Part, match_counts: Map<Text, Int> = Map() }
+type Shelved { part: Part, match_counts: Map<Text, Int> = Map() }
+  claim every value, count in @match_counts {
+    count == @part.changes.rows.count(row => row.value == value)
+  }
 
-// Each part is kept under its last key, and no two overlap.
+// Each part is kept under its last key.
 pub type Shelf { part_size: Limit, parts: SortedMap<Key, Shelved> }
   claim @parts.is_valid()
   claim every last: Key {
-    if @parts.get(last) is some(shelved) {
-      shelved.part.span.last == last and every other: Key {
-        if shelved.part.span.first <= other < last { not @parts.has(other) }
-      }
-    }
+    if @part_at(last) is some(part) { part.span.last == last }
+  }
+
+  // No two overlap.
+  claim every last: Key, other: Key {
+    if @part_at(last) is some(part) and part.span.first <= other < last { @part_at(other) is none }
   }
 
 pub spec fn Shelf.part_at(self, last: Key) -> Part? { @parts.get(last)?.part }
@@ -90,61 +103,113 @@ pub fn Shelf.answer(edit self, store: Store, query: Query) -> Answer {
   proved require @describes(store)
   claim @describes(store) and result.describes(store)
   claim result.span.first == query.span.first and result.span.last <= query.span.last
+  claim result.match_count == matches_in(result.parts, query) <= query.limit
 
-  whole = store.cut_to_deletions(query.span, query.limit)
-  var parts = List<Part>(), match_count = 0, size = 0, rest: Span? = whole
-  while rest is some(span) {
-    part_size = size.clamp(@part_size, @part_size * most_growth)
-    (part, count) = @part_from(store, span, query, query.limit - match_count, part_size) else break
-    rest = span.after(part.span.last)
-    match_count += count
-    size += part.size()
-    parts.push(part)
+  // It only stops short of where its deletions would if it's full, and the very next key has a
+  // match.
+  claim if store.cut_to_deletions(query.span, query.limit) returns cut and result.span != cut {
+    result.match_count == query.limit and store.has_match_at(result.span.last + 1, query)
   }
 
-  last = parts.last()?.span.last else panic("the first row always fits")
-  Answer { span: Span { first: whole.first, last }, parts, match_count }
+  whole = store.cut_to_deletions(query.span, query.limit)
+  var parts = List<Part>(), match_count = 0, size = 0, rest = whole
+  loop {
+    invariant @describes(store)
+    invariant whole.first <= rest.first and rest.last == whole.last
+    invariant match_count == matches_in(parts, query) <= query.limit
+    invariant rest.first > whole.first or match_count == 0
+    invariant every part in parts { part.stays_in_span() }
+    invariant make_up(parts, store, whole.first, rest.first - 1)
+
+    part_size = size.clamp(@part_size, @part_size * most_growth)
+    next = @next_part(store, rest, query, query.limit - match_count, part_size)
+      else return Answer { span: Span { ..whole, last: rest.first - 1 }, parts, match_count }
+
+    last = next.part.span.last
+    match_count += next.match_count
+    size += next.part.size()
+    parts.push(next.part)
+    if next.is_last or last == whole.last {
+      return Answer { span: Span { ..whole, last }, parts, match_count }
+    }
+
+    rest = Span { ..whole, first: last + 1 }
+  }
 }
 
 // Call this before the store takes these changes.
 pub fn Shelf.forget(edit self, changes: Changes) {
+  claim every last: Key {
+    if @part_at(last) is some(part) {
+      (old self).part_at(last) == part and every row: Row {
+        if changes.rows.has(row) or changes.outdates(row) { not part.span.has(row.key) }
+      }
+    }
+  }
+
   if not @parts.is_empty() and changes.bounds() is some(span) { @remove(span) }
 }
 
-// Returns a part for the start of `span` that has at most `room` matching rows, and how many it
-// has. It's none if there's no room for the row at the span's first key.
-fn Shelf.part_from(
+// The next part of an answer. `is_last` is true if it's known that nothing more would fit.
+data Next { part: Part, match_count: Int, is_last: Bool = false }
+
+// Returns a part for the start of `span` that has at most `room` matching rows. It's none if
+// there's no room for the row at the span's first key.
+fn Shelf.next_part(
   edit self,
   store: Store,
   span: Span,
   query: Query,
-  room: Size,
+  room: Int,
   part_size: Limit,
-) -> (Part, Int)? {
-  // A new part stops where a kept one starts or ends, so that the parts after it can still be used.
+) -> Next? {
+  proved require @describes(store) and room >= 0
+  claim @describes(store)
+  claim if result is none { room == 0 and store.has_match_at(span.first, query) }
+  claim if result is some(Next { part, match_count, is_last }) {
+    store.is_described_by(part)
+      and part.span.first == span.first
+      and part.span.last <= span.last
+      and match_count == part.changes.rows.count(row => query.matches(row)) <= room
+      and if is_last {
+        match_count == room and store.has_match_at(part.span.last + 1, query)
+      }
+  }
+
   var last = span.last
   if @next_span(span.first) is some(kept) {
     if kept.first == span.first
         and kept.last <= span.last
         and edit @parts.get(kept.last) is some(shelved) {
-      count = shelved.match_count(query)
-      if count <= room { return (shelved.part, count) }
+      match_count = shelved.match_count(query)
+      if match_count <= room { return Next { part: shelved.part, match_count } }
     }
 
+    // A new part stops where a kept one starts or ends, so that the rest can still be used.
     last = min(last, if kept.first > span.first { kept.first - 1 } else { kept.last })
   }
 
-  fitting = try store.cut_to_rows(Span { first: span.first, last }, part_size, query, room)
-  part = Frozen.of(store.everything_in(store.cut_to_deletions(fitting, part_size)))
-  if part.size() >= @part_size {
-    @remove(part.span)
-    _ = @parts.put(part.span.last, Shelved { part })
+  keys = store.cut_to_deletions(Span { first: span.first, last }, part_size)
+  part = Frozen.of(try store.read(keys, query, room, part_size))
+  if part.size() >= @part_size { @keep(part) }
+
+  rows = part.changes.rows
+  is_last = part.span != keys and rows.size < part_size
+  Next { part, match_count: query.match_count(rows), is_last }
+}
+
+fn Shelf.keep(edit self, part: Part) {
+  claim every last: Key {
+    if @part_at(last) is some(kept) { kept == part or (old self).part_at(last) == kept }
   }
 
-  (part, query.match_count(part.changes.rows))
+  @remove(part.span)
+  _ = @parts.put(part.span.last, Shelved { part })
 }
 
 fn Shelved.match_count(edit self, query: Query) -> Int {
+  claim @part == old @part and result == @part.changes.rows.count(row => query.matches(row))
+
   rows = @part.changes.rows
   value = query.value else return rows.size
   @match_counts.get_or_insert_by(value, () => query.match_count(rows))
@@ -152,10 +217,29 @@ fn Shelved.match_count(edit self, query: Query) -> Int {
 
 // Removes the parts that overlap `span`.
 fn Shelf.remove(edit self, span: Span) {
+  claim every last: Key {
+    if @part_at(last) is some(part) {
+      (old self).part_at(last) == part and (last < span.first or span.last < part.span.first)
+    }
+  }
+
   while @next_span(span.first) is some(kept) and kept.first <= span.last {
+    invariant every last: Key {
+      if @part_at(last) is some(part) { (old self).part_at(last) == part }
+    }
+
     _ = @parts.remove(kept.last)
   }
 }
 
 // Returns the span of the first part that ends at or after `key`.
-fn Shelf.next_span(self, key: Key) -> Span? { @parts.iter().at_least(key).first()?.value.part.span }
+fn Shelf.next_span(self, key: Key) -> Span? {
+  claim if result is some(span) { key <= span.last and @part_at(span.last)?.span == span }
+  claim every last: Key {
+    if key <= last and @part_at(last) is not none { result is some(span) and span.last <= last }
+  }
+
+  entry = try @parts.iter().at_least(key).first()
+  prove @part_at(entry.key) == entry.value.part
+  entry.value.part.span
+}

@@ -267,8 +267,10 @@ fn Cluster.advance(edit self, time: Duration) {
   }
 }
 
+// allow(slow-guard): starting a scan goes through its replicas anyway.
 fn Cluster.start(edit self, action: Action) {
   proved require @is_settled()
+  require if action is :scan(scan) and scan.need is none { can_meet(scan.replicas, 1) }
 
   // The scan that's promised is the one that was asked for.
   claim if action is :scan(scan) {
@@ -451,6 +453,7 @@ fn Cluster.start_page(edit self, id: ReadId, scan: Scan) {
     and promise.consulted == scan.replicas
     and promise.deadline == @now + @timeout
     and identical(promise.at_start, @stores())
+  proved require if scan.need is none { scan.replicas.all_distinct(replica => replica) }
   proved require every message: Message {
     if @network.was_sent(message) { read_of(message) != id }
   }
@@ -467,13 +470,14 @@ fn Cluster.start_read(edit self, id: ReadId, scan: Scan, deadline: Duration, pat
     and promise.deadline == deadline
     and all_follow(@stores(), promise.at_start)
   proved require @now <= deadline
+  proved require if scan.need is none { scan.replicas.all_distinct(replica => replica) }
   proved require if patience is not none { scan.need is some(need) and need < scan.replicas.size }
   proved require every message: Message {
     if @network.was_sent(message) { read_of(message) != id }
   }
 
   require scan.replicas.all(replica => replica < @replicas.size)
-  require can_meet(scan.replicas, scan.need else 1)
+  require if scan.need is some(need) { can_meet(scan.replicas, need) }
 
   page_read = PageRead.new(scan.query, scan.replicas.size, deadline, scan.need, patience)
   @read_timers.set(id, page_read.deadline)

@@ -146,7 +146,7 @@ pub fn PageRead.receive(edit self, source: Size, reply: Reply) -> Bool {
 
   claim every other in 0..@peers.size {
     (other == source and reply is :answer(_))
-      or identical(@merge.views[other], (old @merge).views[other])
+      or @merge.views[other].is_like((old @merge).views[other])
   }
 
   // No key is passed over, and only an answer changes what the read knows.

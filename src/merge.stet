@@ -1,6 +1,6 @@
 // What the coordinator knows while it reads one page: what each consulted replica has answered,
 // and the merge of it all. A replica is named here by its position among those consulted.
-import ./answers { Answer }
+import ./answers { Answer, Part }
 import ./records { Changes, Key, Row, Span, in_key_order }
 import ./store { Query, Store }
 
@@ -8,18 +8,75 @@ import ./store { Query, Store }
 pub data Page { span: Span, rows: List<Row> }
 
 // What one replica has sent. Its answers cover each key from the query's first to `through`.
+//
+// A part of an answer is only merged once every replica has answered for its first key. One that
+// lacks the matches may answer to the end of the range for each page, and most of that isn't
+// needed.
 pub data View {
-  known: Store,
   through: Key?,
-  beginnings: List<Key> = [],  // The first key of each matching row and deletion in its answers.
+  known: Store,  // The parts that have been merged.
+  unmerged: List<Part> = [],
+  received: Int = 0,           // How many matching rows and deletions its answers had.
+  beginnings: List<Key> = [],  // The first key of each of those, apart from rows in `unmerged`.
+}
+
+// Whether it sent a newer version of `row`, or a deletion that removes it.
+pub spec fn View.outdates(self, row: Row) -> Bool {
+  @known.outdates(row) or any part in @unmerged { part.changes.outdates(row) }
+}
+
+// Whether it sent `row`, and nothing that makes that out of date.
+pub spec fn View.holds(self, row: Row) -> Bool {
+  (@known.holds(row) or any part in @unmerged { part.changes.rows.has(row) }) and not @outdates(row)
+}
+
+// Whether the two have the same answers, however much of them has been merged.
+pub spec fn View.is_like(self, other: View) -> Bool {
+  @through == other.through and every row: Row {
+    @outdates(row) == other.outdates(row) and @holds(row) == other.holds(row)
+  }
 }
 
 // Whether this is `before` with one more answer.
 pub spec fn View.extends(self, before: View, answer: Answer) -> Bool {
   @through == answer.span.last and every row: Row {
-    @known.outdates(row) == (before.known.outdates(row) or answer.outdates(row))
-      and @known.holds(row)
-        == ((before.known.holds(row) or answer.has(row)) and not @known.outdates(row))
+    @outdates(row) == (before.outdates(row) or answer.outdates(row))
+      and @holds(row) == ((before.holds(row) or answer.has(row)) and not @outdates(row))
+  }
+}
+
+spec fn View.is_merged_at(self, row: Row) -> Bool {
+  @known.outdates(row) == @outdates(row) and @known.holds(row) == @holds(row)
+}
+
+spec fn View.is_merged_through(self, last: Key) -> Bool {
+  every row: Row {
+    if row.key <= last { @is_merged_at(row) }
+  }
+}
+
+spec fn View.is_well_formed(self) -> Bool {
+  (every part in @unmerged { part.stays_in_span() })
+    and if @through is none {
+      @unmerged.is_empty() and every row: Row { not @known.holds(row) and not @known.outdates(row) }
+    }
+}
+
+// Whether all that they sent has been merged, among the keys that they have all answered for.
+spec fn is_merged(views: [View]) -> Bool {
+  every row: Row {
+    if every view in views { view.through is some(through) and row.key <= through } {
+      every view in views { view.is_merged_at(row) }
+    }
+  }
+}
+
+// Whether `merged` has just the newest of all the parts that have been merged.
+spec fn is_union(merged: Store, views: [View]) -> Bool {
+  every row: Row {
+    merged.outdates(row) == (any view in views { view.known.outdates(row) })
+      and merged.holds(row)
+        == ((any view in views { view.known.holds(row) }) and not merged.outdates(row))
   }
 }
 
@@ -28,18 +85,9 @@ pub type Merge { pub readonly query: Query, pub readonly views: List<View>, merg
   claim every view in @views {
     if view.through is some(key) { @query.span.has(key) }
   }
-  claim every view in @views {
-    if view.through is none {
-      every row: Row { not view.known.holds(row) and not view.known.outdates(row) }
-    }
-  }
-  claim every row: Row {
-    @merged.outdates(row) == any view in @views { view.known.outdates(row) }
-  }
-  claim every row: Row {
-    @merged.holds(row)
-      == ((any view in @views { view.known.holds(row) }) and not @merged.outdates(row))
-  }
+  claim every view in @views { view.is_well_formed() }
+  claim is_union(@merged, @views)
+  claim is_merged(@views)
 
 // Whether every consulted replica has answered for all of the query's keys up to and including
 // `key`.
@@ -60,11 +108,11 @@ pub spec fn Merge.was_read(self, key: Key) -> Bool { @query.span.has(key) and @i
 
 // Whether some replica sent a newer version of `row`, or a deletion that removes it.
 pub spec fn Merge.is_outdated(self, row: Row) -> Bool {
-  any view in @views { view.known.outdates(row) }
+  any view in @views { view.outdates(row) }
 }
 
 pub spec fn Merge.is_current(self, row: Row) -> Bool {
-  (any view in @views { view.known.holds(row) }) and not @is_outdated(row)
+  (any view in @views { view.holds(row) }) and not @is_outdated(row)
 }
 
 // All that's promised of a page.
@@ -84,7 +132,7 @@ pub spec fn Merge.justifies(self, page: Page) -> Bool {
 pub spec fn Merge.is_correction(self, source: Size, repair: Changes) -> Bool {
   opaque
   source < @views.size and every row: Row {
-    known = @views[source].known
+    view = @views[source]
     is_current = @was_read(row.key) and @is_current(row)
     is_outdated = @was_read(row.key) and @is_outdated(row)
 
@@ -92,8 +140,8 @@ pub spec fn Merge.is_correction(self, source: Size, repair: Changes) -> Bool {
     (if repair.rows.has(row) { is_current })
       and (if repair.outdates(row) { is_outdated })
       // It leaves nothing out.
-      and (if is_current { repair.rows.has(row) != known.holds(row) })
-      and if is_outdated { repair.outdates(row) or known.outdates(row) }
+      and (if is_current { repair.rows.has(row) != view.holds(row) })
+      and if is_outdated { repair.outdates(row) or view.outdates(row) }
   }
 }
 
@@ -116,14 +164,14 @@ pub spec fn Merge.is_extension_of(self, before: Merge, source: Size, answer: Ans
       })
     and @views[source].extends(before.views[source], answer)
     and every other in 0..@views.size {
-      other == source or identical(@views[other], before.views[other])
+      other == source or @views[other].is_like(before.views[other])
     }
 }
 
 // Whether this is `before` with just these of its replicas.
 pub spec fn Merge.is_narrowing_of(self, before: Merge, sources: [Size]) -> Bool {
   @query == before.query and @views.size == sources.size and every at, source in sources {
-    source < before.views.size and identical(@views[at], before.views[source])
+    source < before.views.size and @views[at].is_like(before.views[source])
   }
 }
 
@@ -132,11 +180,10 @@ pub fn Merge.new(query: Query, replica_count: Size) -> Merge {
   claim result.query == query and result.views.size == replica_count
   claim result.answer_count() == 0
   claim every view in result.views {
-    view.through is none
-      and every row: Row { not view.known.holds(row) and not view.known.outdates(row) }
+    view.through is none and every row: Row { not view.holds(row) and not view.outdates(row) }
   }
 
-  views = List.filled(replica_count, View { known: Store.new(), through: none })
+  views = List.filled(replica_count, View { through: none, known: Store.new() })
   Merge { query, views, merged: Store.new() }
 }
 
@@ -154,7 +201,7 @@ pub fn Merge.add(edit self, source: Size, answer: Answer) -> Bool {
   claim if not result { identical(self, old self) }
   claim @answer_count() <= (old self).answer_count() + 1
   claim every other in 0..@views.size {
-    other == source or identical(@views[other], (old @views)[other])
+    other == source or @views[other].is_like((old @views)[other])
   }
 
   claim if result { @views[source].extends((old @views)[source], answer) }
@@ -162,18 +209,20 @@ pub fn Merge.add(edit self, source: Size, answer: Answer) -> Bool {
   rest = @unanswered(source) else return false
   if answer.span.first != rest.first or answer.span.last > rest.last { return false }
 
-  @views[source].through = answer.span.last
-  for deletion in answer.deletions() { @views[source].beginnings.push(deletion.span.first) }
-  for part in answer.parts {
-    for row in part.changes.rows {
-      if @query.matches(row) { @views[source].beginnings.push(row.key) }
-    }
-
-    @views[source].known.apply(part.changes)
-    @merged.apply(part.changes)
-  }
-
+  @views[source].add(answer)
+  merge_answered(edit @views, edit @merged, @query)
   true
+}
+
+fn View.add(edit self, answer: Answer) {
+  proved require @is_well_formed()
+  claim @is_well_formed() and @extends(old self, answer) and identical(@known, old @known)
+
+  deletions = answer.deletions()
+  @through = answer.span.last
+  @unmerged.extend(answer.parts)
+  @received += answer.match_count + deletions.size
+  for deletion in deletions { @beginnings.push(deletion.span.first) }
 }
 
 // Returns the replicas that have answered at all.
@@ -199,6 +248,7 @@ pub fn Merge.narrow(edit self, sources: [Size]) {
   claim @is_narrowing_of(old self, sources)
 
   @views = sources.map(source => @views[source])
+  merge_answered(edit @views, edit @merged, @query)
 }
 
 // Returns the page, or none if it takes more answers to fill it or to be sure that the data has
@@ -232,17 +282,13 @@ pub fn Merge.next_fetches(self) -> List<Query?> {
     if view.through != least_far and not view.is_mostly_within(try least_far) { return none }
 
     // Asking for as much as it has sent so far crosses a long run of deleted rows in few trips.
-    Query {
-      ..@query,
-      span: try @unanswered(source),
-      limit: max(@query.limit, view.beginnings.size),
-    }
+    Query { ..@query, span: try @unanswered(source), limit: max(@query.limit, view.received) }
   })
 }
 
 // Whether more than half of the matching rows and deletions that it has sent begin by `last`.
 fn View.is_mostly_within(self, last: Key) -> Bool {
-  @beginnings.count(key => key <= last) > @beginnings.size / 2
+  @beginnings.count(key => key <= last) > @received / 2
 }
 
 // Returns what a replica lacks among the keys that all have answered for. Beyond those, its silence
@@ -264,9 +310,79 @@ pub fn Merge.answered(self) -> Span? {
     span.first == @query.span.first and span.last <= @query.span.last and @is_answered(span.last)
   }
 
-  var last = @query.span.last
-  for view in @views { last = min(last, try view.through) }
-  Span { first: @query.span.first, last }
+  Span { first: @query.span.first, last: try least_through(@views) }
+}
+
+fn least_through(views: [View]) -> Key? {
+  claim every key: Key {
+    (result is some(last) and key <= last)
+      == every view in views { view.through is some(through) and key <= through }
+  }
+
+  var last = Int.max_value()
+  for view in views { last = min(last, try view.through) }
+  last
+}
+
+// Merges the parts that begin within the keys that every replica has answered for.
+fn merge_answered(edit views: List<View>, edit merged: Store, query: Query) {
+  proved require is_union(merged, views) and every view in views { view.is_well_formed() }
+  claim is_union(merged, views) and every view in views { view.is_well_formed() }
+  claim views.size == (old views).size
+  claim every source in 0..views.size { views[source].is_like((old views)[source]) }
+  claim is_merged(views)
+
+  last = least_through(views) else return
+  for source in 0..views.size {
+    invariant is_union(merged, views) and every view in views { view.is_well_formed() }
+    invariant views.size == (old views).size
+    invariant every at in 0..views.size { views[at].is_like((old views)[at]) }
+    invariant every at in 0..source { views[at].is_merged_through(last) }
+
+    views[source].merge_through(last, query, edit merged)
+  }
+}
+
+fn View.merge_through(edit self, last: Key, query: Query, edit merged: Store) {
+  proved require @is_well_formed()
+  claim @is_well_formed() and @is_like(old self) and @is_merged_through(last)
+
+  // The two stores take the same parts.
+  claim any parts: List<Part> {
+    is_merge_of_all(@known, old @known, parts) and is_merge_of_all(merged, old merged, parts)
+  }
+
+  due_count = 1 + (@unmerged.find_last_where(part => part.span.first <= last) else -1)
+  due = @unmerged[..due_count]
+  apply_all(edit @known, due)
+  apply_all(edit merged, due)
+  for part in due {
+    for row in part.changes.rows {
+      if query.matches(row) { @beginnings.push(row.key) }
+    }
+  }
+
+  @unmerged.remove_range(0, due_count)
+}
+
+spec fn is_merge_of_all(store: Store, before: Store, parts: [Part]) -> Bool {
+  every row: Row {
+    store.outdates(row)
+        == (before.outdates(row) or any part in parts { part.changes.outdates(row) })
+      and store.holds(row)
+        == ((before.holds(row) or any part in parts { part.changes.rows.has(row) })
+          and not store.outdates(row))
+  }
+}
+
+fn apply_all(edit store: Store, parts: [Part]) {
+  claim is_merge_of_all(store, old store, parts)
+
+  for at, part in parts {
+    invariant is_merge_of_all(store, old store, parts[..at])
+
+    store.apply(part.changes)
+  }
 }
 
 fn Merge.unanswered(self, source: Size) -> Span? {

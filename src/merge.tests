@@ -116,3 +116,17 @@ test "a replica that's ahead joins a round only if all have answered for most of
   expect not joins_round([1, 2, 8, 9, 20])
   expect not joins_round([1, 2, 4, 9])  // It has reached the end.
 }
+
+test "an answer that's far ahead is merged as the others catch up, and counts in full meanwhile" {
+  ahead = store_of([put(1, 1, "y"), put(3, 3, "y"), put(5, 3), put(7, 3, "y"), put(9, 3)])
+  behind = store_of([put_each([1, 3, 7, 8], 0)])
+  var merge = merge_of_two_wanting_x(2)
+  merge.hear(0, ahead)
+  merge.hear(1, behind)
+  expect merge.views[0].received == 2 and not merge.views[0].unmerged.is_empty()
+  expect merge.page() is none
+
+  merge.hear(1, behind)
+  expect merge.views[0].unmerged.is_empty()
+  expect merge.page() == Page { span: span(0, 8), rows: put(5, 3).rows + put(8, 0).rows }
+}

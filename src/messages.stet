@@ -6,7 +6,7 @@ import ./store { Query }
 
 pub type Request = fetch(Query) | repair(Frozen<Changes>)
 
-pub type Reply = answer(Answer) | ack
+pub type Reply = answer(Frozen<Answer>) | ack
 
 // How many replicas are enough.
 pub type Need = Int where it >= 1

@@ -67,7 +67,7 @@ pub fn Replica.respond(edit self, id: ReadId, request: Request) -> Reply {
   }
 
   match request {
-    :fetch(query) => :answer(@shelf.answer(@store, query))
+    :fetch(query) => :answer(Frozen.of(@shelf.answer(@store, query)))
     :repair(changes) => {
       @accept(changes, :repair(id))
       :ack

@@ -47,6 +47,10 @@ pub fn Store.outdates(self, row: Row) -> Bool {
 // Whether this store has `row`, or has moved past it.
 pub spec fn Store.is_up_to(self, row: Row) -> Bool { @holds(row) or @outdates(row) }
 
+pub spec fn Store.has_match_at(self, key: Int, query: Query) -> Bool {
+  Int.min_value() <= key <= Int.max_value() and @rows.get(key) is some(row) and query.matches(row)
+}
+
 // Whether this store has all that `changes` carry, or has moved past it.
 pub spec fn Store.has_taken(self, changes: Changes) -> Bool {
   every row: Row {
@@ -120,24 +124,6 @@ pub fn Store.cut_to_deletions(self, span: Span, limit: Limit) -> Span {
   @tombstones.cut_to_fit(span, limit)
 }
 
-// Returns the start of `span`, up to just before the row that would be one more than `limit`, or
-// one more than `match_limit` that match the query. It's none if that leaves no keys.
-pub fn Store.cut_to_rows(self, span: Span, limit: Limit, query: Query, match_limit: Size) -> Span? {
-  claim if result is some(start) { start.first == span.first and start.last <= span.last }
-
-  var count = 0, match_count = 0
-  for (key, row) in @rows.iter().at_least(span.first).pairs() {
-    if key > span.last { break }
-    count += 1
-    if query.matches(row) { match_count += 1 }
-    if count > limit or match_count > match_limit {
-      return if key == span.first { none } else { Span { first: span.first, last: key - 1 } }
-    }
-  }
-
-  span
-}
-
 pub fn Store.everything_in(self, span: Span) -> Excerpt {
   @excerpt(Query { span, limit: Int.max_value() })
 }
@@ -157,8 +143,31 @@ pub fn Store.excerpt(self, query: Query) -> Excerpt {
       and query.matches(next)
   }
 
-  var rows = List<Row>(), match_count = 0, span = query.span
-  for entry in @rows.iter().at_least(query.span.first) {
+  @read(query.span, query, query.limit, Int.max_value()) else panic("the first row always fits")
+}
+
+// Like `excerpt`, but it reads `keys`, and has room for `match_limit` rows that match the query and
+// `row_limit` rows in all. It's none if there's no room for the row at the very first key.
+pub fn Store.read(self, keys: Span, query: Query, match_limit: Int, row_limit: Limit) -> Excerpt? {
+  require match_limit >= 0
+  claim if result is none { match_limit == 0 and @has_match_at(keys.first, query) }
+  claim if result is some(excerpt) {
+    excerpt.span.first == keys.first
+      and excerpt.span.last <= keys.last
+      and excerpt.changes.rows.count(row => query.matches(row)) <= match_limit
+      and in_key_order(excerpt.changes.rows)
+      and @is_described_by(excerpt)
+  }
+
+  claim if result is some(excerpt)
+      and excerpt.span != keys
+      and excerpt.changes.rows.size < row_limit {
+    excerpt.changes.rows.count(row => query.matches(row)) == match_limit
+      and @has_match_at(excerpt.span.last + 1, query)
+  }
+
+  var rows = List<Row>(), match_count = 0, span = keys
+  for entry in @rows.iter().at_least(keys.first) {
     invariant every left in _rest.entries() {
       left.key >= span.first and @rows.get(left.key) == left.value
     }
@@ -175,16 +184,15 @@ pub fn Store.excerpt(self, query: Query) -> Excerpt {
     }
 
     next = entry.value
-    if next.key > query.span.last { break }
-    if query.matches(next) {
-      if match_count == query.limit {
-        span = Span { first: span.first, last: next.key - 1 }
-        break
-      }
-
-      match_count += 1
+    if next.key > keys.last { break }
+    is_match = query.matches(next)
+    if rows.size == row_limit or (is_match and match_count == match_limit) {
+      if next.key == keys.first { return none }
+      span = Span { first: span.first, last: next.key - 1 }
+      break
     }
 
+    if is_match { match_count += 1 }
     rows.push(next)
   }
 

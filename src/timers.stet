@@ -33,7 +33,11 @@ pub fn Timers.set(edit self, id: Id, time: Duration) {
     @time_of(other) == if other == id { time } else { (old self).time_of(other) }
   }
 
-  if @times.put(id, time) is some(previous) { _ = @queue.remove((previous, id)) }
+  if @times.put(id, time) is some(previous) {
+    if previous == time { return }
+    _ = @queue.remove((previous, id))
+  }
+
   _ = @queue.put((time, id), ())
 }
 

@@ -85,6 +85,8 @@ pub fn Tombstones.cut_to_fit(self, span: Span, limit: Int) -> Span {
   require limit >= 1
   claim result.first == span.first and result.last <= span.last
 
+  if @pieces.size <= limit { return span }
+
   var first = span.first, count = 0
   for (last, time) in @pieces.iter().at_least(span.first).pairs() {
     if time > 0 {
@@ -115,6 +117,11 @@ fn Tombstones.piece_at(self, key: Key) -> Piece {
   claim result.last >= key and @pieces.get(result.last) == result.time
   claim every other: Key {
     if key <= other < result.last { not @pieces.has(other) }
+  }
+
+  // There's often just one piece, and this is much quicker than a search.
+  if @pieces.first() is some(first) and key <= first.key {
+    return Piece { last: first.key, time: first.value }
   }
 
   entry = @pieces.iter().at_least(key).first() else panic("the last piece ends at the last key")

@@ -77,8 +77,14 @@ spec fn lies_between(answer: Answer, at_start: Store, store: Store) -> Bool {
 // The same, of all the answers that a replica has given from the key `first` on.
 spec fn view_lies_between(view: View, first: Key, at_start: Store, store: Store) -> Bool {
   opaque
-  follows(store, view.known)
-    and if view.through is some(last) { view.known.follows_in(at_start, first, last) }
+  every row: Row {
+    (if view.holds(row) { store.is_up_to(row) })
+      and (if view.outdates(row) { store.outdates(row) })
+      and if view.through is some(last) and first <= row.key <= last {
+        (if at_start.holds(row) { view.holds(row) or view.outdates(row) })
+          and if at_start.outdates(row) { view.outdates(row) }
+      }
+  }
 }
 
 // Whether a merge has a true view of each replica that it consults.
