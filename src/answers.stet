@@ -34,6 +34,7 @@ pub spec fn Answer.describes(self, store: Store) -> Bool {
   make_up(@parts, store, @span.first, @span.last)
 }
 
+// Whether the parts have just what the store has from `first` to `last`.
 spec fn make_up(parts: [Part], store: Store, first: Int, last: Int) -> Bool {
   every row: Row {
     is_within = first <= row.key <= last
@@ -105,8 +106,7 @@ pub fn Shelf.answer(edit self, store: Store, query: Query) -> Answer {
   claim result.span.first == query.span.first and result.span.last <= query.span.last
   claim result.match_count == matches_in(result.parts, query) <= query.limit
 
-  // It only stops short of where its deletions would if it's full, and the very next key has a
-  // match.
+  // Unless its deletions stop it, it only stops early if it's full, and the next key has a match.
   claim if store.cut_to_deletions(query.span, query.limit) returns cut and result.span != cut {
     result.match_count == query.limit and store.has_match_at(result.span.last + 1, query)
   }

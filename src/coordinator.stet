@@ -17,7 +17,7 @@ pub type Reason = first | extra_fetch | resend
 // `to` is the replica's position among those consulted.
 pub data Send { to: Size, request: Request, reason: Reason }
 
-// A replica has at most one request to answer at a time.
+// The read waits for at most one reply from each replica at a time.
 pub type Peer = idle | waiting(Request) | repaired
 
 pub type PageRead {

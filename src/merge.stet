@@ -1,66 +1,12 @@
 // What the coordinator knows while it reads one page: what each consulted replica has answered,
 // and the merge of it all. A replica is named here by its position among those consulted.
-import ./answers { Answer, Part }
+import ./answers { Answer }
 import ./records { Changes, Key, Row, Span, in_key_order }
 import ./store { Query, Store }
+import ./view { View }
 
 // The matching rows of a span. The next page starts just after the span.
 pub data Page { span: Span, rows: List<Row> }
-
-// What one replica has sent. Its answers cover each key from the query's first to `through`.
-//
-// A part of an answer is only merged once every replica has answered for its first key. One that
-// lacks the matches may answer to the end of the range for each page, and most of that isn't
-// needed.
-pub data View {
-  through: Key?,
-  known: Store,  // The parts that have been merged.
-  unmerged: List<Part> = [],
-  received: Int = 0,           // How many matching rows and deletions its answers had.
-  beginnings: List<Key> = [],  // The first key of each of those, apart from rows in `unmerged`.
-}
-
-// Whether it sent a newer version of `row`, or a deletion that removes it.
-pub spec fn View.outdates(self, row: Row) -> Bool {
-  @known.outdates(row) or any part in @unmerged { part.changes.outdates(row) }
-}
-
-// Whether it sent `row`, and nothing that makes that out of date.
-pub spec fn View.holds(self, row: Row) -> Bool {
-  (@known.holds(row) or any part in @unmerged { part.changes.rows.has(row) }) and not @outdates(row)
-}
-
-// Whether the two have the same answers, however much of them has been merged.
-pub spec fn View.is_like(self, other: View) -> Bool {
-  @through == other.through and every row: Row {
-    @outdates(row) == other.outdates(row) and @holds(row) == other.holds(row)
-  }
-}
-
-// Whether this is `before` with one more answer.
-pub spec fn View.extends(self, before: View, answer: Answer) -> Bool {
-  @through == answer.span.last and every row: Row {
-    @outdates(row) == (before.outdates(row) or answer.outdates(row))
-      and @holds(row) == ((before.holds(row) or answer.has(row)) and not @outdates(row))
-  }
-}
-
-spec fn View.is_merged_at(self, row: Row) -> Bool {
-  @known.outdates(row) == @outdates(row) and @known.holds(row) == @holds(row)
-}
-
-spec fn View.is_merged_through(self, last: Key) -> Bool {
-  every row: Row {
-    if row.key <= last { @is_merged_at(row) }
-  }
-}
-
-spec fn View.is_well_formed(self) -> Bool {
-  (every part in @unmerged { part.stays_in_span() })
-    and if @through is none {
-      @unmerged.is_empty() and every row: Row { not @known.holds(row) and not @known.outdates(row) }
-    }
-}
 
 // Whether all that they sent has been merged, among the keys that they have all answered for.
 spec fn is_merged(views: [View]) -> Bool {
@@ -85,7 +31,6 @@ pub type Merge { pub readonly query: Query, pub readonly views: List<View>, merg
   claim every view in @views {
     if view.through is some(key) { @query.span.has(key) }
   }
-  claim every view in @views { view.is_well_formed() }
   claim is_union(@merged, @views)
   claim is_merged(@views)
 
@@ -183,7 +128,7 @@ pub fn Merge.new(query: Query, replica_count: Size) -> Merge {
     view.through is none and every row: Row { not view.holds(row) and not view.outdates(row) }
   }
 
-  views = List.filled(replica_count, View { through: none, known: Store.new() })
+  views = List.filled(replica_count, View.new())
   Merge { query, views, merged: Store.new() }
 }
 
@@ -212,17 +157,6 @@ pub fn Merge.add(edit self, source: Size, answer: Answer) -> Bool {
   @views[source].add(answer)
   merge_answered(edit @views, edit @merged, @query)
   true
-}
-
-fn View.add(edit self, answer: Answer) {
-  proved require @is_well_formed()
-  claim @is_well_formed() and @extends(old self, answer) and identical(@known, old @known)
-
-  deletions = answer.deletions()
-  @through = answer.span.last
-  @unmerged.extend(answer.parts)
-  @received += answer.match_count + deletions.size
-  for deletion in deletions { @beginnings.push(deletion.span.first) }
 }
 
 // Returns the replicas that have answered at all.
@@ -286,11 +220,6 @@ pub fn Merge.next_fetches(self) -> List<Query?> {
   })
 }
 
-// Whether more than half of the matching rows and deletions that it has sent begin by `last`.
-fn View.is_mostly_within(self, last: Key) -> Bool {
-  @beginnings.count(key => key <= last) > @received / 2
-}
-
 // Returns what a replica lacks among the keys that all have answered for. Beyond those, its silence
 // about a row doesn't mean that it lacks it.
 pub fn Merge.correction(self, source: Size) -> Changes {
@@ -326,62 +255,20 @@ fn least_through(views: [View]) -> Key? {
 
 // Merges the parts that begin within the keys that every replica has answered for.
 fn merge_answered(edit views: List<View>, edit merged: Store, query: Query) {
-  proved require is_union(merged, views) and every view in views { view.is_well_formed() }
-  claim is_union(merged, views) and every view in views { view.is_well_formed() }
+  proved require is_union(merged, views)
+  claim is_union(merged, views)
   claim views.size == (old views).size
   claim every source in 0..views.size { views[source].is_like((old views)[source]) }
   claim is_merged(views)
 
   last = least_through(views) else return
   for source in 0..views.size {
-    invariant is_union(merged, views) and every view in views { view.is_well_formed() }
+    invariant is_union(merged, views)
     invariant views.size == (old views).size
     invariant every at in 0..views.size { views[at].is_like((old views)[at]) }
     invariant every at in 0..source { views[at].is_merged_through(last) }
 
     views[source].merge_through(last, query, edit merged)
-  }
-}
-
-fn View.merge_through(edit self, last: Key, query: Query, edit merged: Store) {
-  proved require @is_well_formed()
-  claim @is_well_formed() and @is_like(old self) and @is_merged_through(last)
-
-  // The two stores take the same parts.
-  claim any parts: List<Part> {
-    is_merge_of_all(@known, old @known, parts) and is_merge_of_all(merged, old merged, parts)
-  }
-
-  due_count = 1 + (@unmerged.find_last_where(part => part.span.first <= last) else -1)
-  due = @unmerged[..due_count]
-  apply_all(edit @known, due)
-  apply_all(edit merged, due)
-  for part in due {
-    for row in part.changes.rows {
-      if query.matches(row) { @beginnings.push(row.key) }
-    }
-  }
-
-  @unmerged.remove_range(0, due_count)
-}
-
-spec fn is_merge_of_all(store: Store, before: Store, parts: [Part]) -> Bool {
-  every row: Row {
-    store.outdates(row)
-        == (before.outdates(row) or any part in parts { part.changes.outdates(row) })
-      and store.holds(row)
-        == ((before.holds(row) or any part in parts { part.changes.rows.has(row) })
-          and not store.outdates(row))
-  }
-}
-
-fn apply_all(edit store: Store, parts: [Part]) {
-  claim is_merge_of_all(store, old store, parts)
-
-  for at, part in parts {
-    invariant is_merge_of_all(store, old store, parts[..at])
-
-    store.apply(part.changes)
   }
 }
 

@@ -2,8 +2,9 @@
 part of cluster
 
 import ../answers { Answer }
-import ../merge { Merge, Page, View }
+import ../merge { Merge, Page }
 import ../records { Key, Row }
+import ../view { View }
 
 spec fn Cluster.stores(self) -> List<Store> { stores_of(@replicas) }
 
