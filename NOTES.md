@@ -49,6 +49,9 @@
 - An answer has no more matching rows than the fetch asked for, and no more deletions than that
   either. It reaches to just before the first of either that doesn't fit. So a page that crosses many
   deletions takes extra fetches even if the replicas agree. Without `where`, every row matches.
+- Wherever deletions are counted, each stretch of one that newer ones leave counts separately. So
+  `delete 1..9`, `delete 3` and `delete 6` count as five. Stretches that touch and have the same
+  timestamp count as one.
 - The word after `where` is its value, even `need` or `on`, and is compared byte by byte. A comment
   isn't a word, so `where #x` is wrong, as `put 1 #x` is.
 - A full page's next key is the next matching row among the keys that every consulted replica has

@@ -67,8 +67,9 @@ A write that fails isn't undone, so some replicas may have it. NOTES.md has the 
 
 ## Finding rows by value
 `where VALUE` lists only the rows that have that value, and `by` counts only those. When the replicas
-agree, finding one row among a million takes one round trip, unless the range has more separate
-deletions than `by`. `tmp/main examples/where.txt` runs this script:
+agree, finding one row among a million takes one round trip, unless the range has more deletions
+than `by`. Each stretch of a deletion that newer ones leave counts separately.
+`tmp/main examples/where.txt` runs this script:
 
     # Row 500 stops being stuck, and one replica misses that.
     replicas a b c
@@ -118,16 +119,17 @@ Without `on`, a step uses every replica. `need` takes from 1 to as many as the s
 ## Limits
 - **Retrying can't help if the replicas agree and a page has too many deletions to cross in time.**
   Deletions are never forgotten, so there's nothing to repair, and each try fails in the same way.
-  Each round trip doubles how many separate deletions a page has crossed, starting from its size.
-  With `delay 40ms` and the other defaults, it can cross 40,960. Raise the `timeout`, ask for larger
-  pages with `by`, or scan a narrower range of keys at a time.
+  Each round trip doubles how many deletions a page has crossed, starting from its size. With
+  `delay 40ms` and the other defaults, it can cross 40,960. Each stretch of a deletion that newer ones
+  leave counts separately, so after `delete ..` it can only cross 20,479 narrow ones with gaps between
+  them. Raise the `timeout`, ask for larger pages with `by`, or scan a narrower range at a time.
 - **Thousands of wide deletions over newer rows are slow.** A deletion visits each row and earlier
-  deletion in its range, even those that it spares. 20,000 of them over 20,000 newer rows take up to
-  about half a minute.
+  deletion in its range, even those that it spares. 20,000 of them over 20,000 newer rows take about
+  50 s on three replicas.
 - **`where` saves round trips, and not work.** A page takes time and memory for each row that its
-  answers cross: about 1.5 s and 350 MB for a million on three replicas. A replica that has missed all
-  the matches answers to the end of the range again for each page, so 20 such pages take 13 s. Ask
-  for larger pages with `by`, or repair it first with a plain scan.
+  answers cross: about 1 s and 530 MB for a million on three replicas, on top of the 340 MB that
+  the rows take. A replica that has missed the matches answers to the end of the range for each page,
+  but those answers share their rows, so 500 such pages take about as long as one.
 
 ## What's proved
 These hold for any number of replicas and any writes, overlapping scans, crashes, and lost, late or
@@ -206,7 +208,7 @@ checks, which stop the program if they fail.
   crash of the coordinator fails the pages and writes in progress, and that it's down when a failure
   says so.
 - When requests are sent again, who gets an extra fetch and for how much, and how many deletions fit
-  in an answer. That an answer reaches as far as it can, and that a full page's next key is as far
+  in an answer, counting each stretch that newer ones leave. That an answer reaches as far as it can, and that a full page's next key is as far
   on as it can be. It's proved that no matching row is skipped on the way, as above.
 - That a page with `need` chooses the first replicas to answer, just when it starts over, whom it
   blames for that, and the order of its list afterward.

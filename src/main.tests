@@ -1154,3 +1154,28 @@ test "a resent fetch is answered from what the replica holds when it arrives" wi
     """
   expect_success(input, stdout)
 }
+
+test "each stretch that newer deletions leave of a wide one counts separately" with scenarios {
+  input = """
+    replicas a b
+    delete 1..9
+    delete 3
+    delete 6
+    put 12 x
+    page by 4
+    page by 5
+    """
+  stdout = """
+        0ms  write to a b: delete 1..9 at 1
+       10ms  write to a b: delete 3 at 2
+       20ms  write to a b: delete 6 at 3
+       30ms  write to a b: put 12 x at 4
+       60ms  scan 1 page 1 extra fetch from a: up to 4 rows of 7..
+       60ms  scan 1 page 1 extra fetch from b: up to 4 rows of 7..
+       80ms  scan 1 page 1 => 12=x (end)
+      100ms  scan 2 page 1 => 12=x (end)
+    2 pages, 0 failures, 2 extra fetches, 0 repairs, 0 resends, 0 lost messages
+
+    """
+  expect_success(input, stdout)
+}

@@ -89,6 +89,17 @@ test "$code" = 1
 test "$(grep -c 'scan [12] page 1 => FAILED' out)" = 2
 grep -q '^3 pages, 2 failures, .* 0 repairs' out
 
+# After a wide deletion, README.md says that a page crosses 20,479 narrow ones within it, and no more.
+code=0
+{
+  printf 'replicas a b c\ndelete ..\n'
+  seq -f 'delete %.0f' 2 2 40958
+  printf 'delay 40ms\nscan\ndelete 40960\nscan\n'
+} | "$PROGRAM" > out || code=$?
+test "$code" = 1
+grep -q 'scan 1 page 1 => no rows (end)' out
+grep -q 'scan 2 page 1 => FAILED' out
+
 # Each replica has lost a few writes. The third scan gives the page, as it does if none was lost.
 code=0
 {
