@@ -1,12 +1,7 @@
 # Notes
 
 ## Open questions
-- **Is it all right that an answer to `where` still carries the rows that it skips?** The ticket says
-  to have the replicas do the skipping. They do skip other values as they count, so one answer can
-  cross a million rows. But if they left those rows out, then after `put 1 stuck` and
-  `put 1 open on b`, `scan where stuck` would show a's stale row, against rules 2, 5 and 8. A replica
-  can't tell which of its rows another has a stale version of, so it sends them all. That saves round
-  trips and not bytes, and rows with other values get repaired too.
+None.
 
 ## Rules that must always hold
 1. I'm shown a row only after every consulted replica has answered past its key.
@@ -30,6 +25,7 @@
 10. A script without `need` prints what it did before there was `need`, for any seed, and is no
     slower. The same goes for `where`. The exceptions are the order in which a crash of the
     coordinator fails pages, and the rounds of extra fetches.
+11. A fetch, even a resent one, is answered from what the replica holds when it arrives.
 
 ## Other rules
 - A row survives a deletion with the same timestamp.
@@ -52,6 +48,7 @@
 - Wherever deletions are counted, each stretch of one that newer ones leave counts separately. So
   `delete 1..9`, `delete 3` and `delete 6` count as five. Stretches that touch and have the same
   timestamp count as one.
+- An answer to `where` carries the rows that it skips, since one may replace a stale match.
 - The word after `where` is its value, even `need` or `on`, and is compared byte by byte. A comment
   isn't a word, so `where #x` is wrong, as `put 1 #x` is.
 - A full page's next key is the next matching row among the keys that every consulted replica has
@@ -66,6 +63,7 @@
 - An extra fetch starts where that replica stopped. It asks for a page's worth, or for as many
   matching rows and deletions as that replica has sent for this page if that's more.
 - A request with no reply is sent again every 100ms, until the page's timeout.
+- Resends add little time or memory to a large write, repair or answer, however many there are.
 - Each page has the timeout that was set when it started. A reply that arrives just as that runs
   out still counts, but only repairs are sent then. So a timeout may name a replica whose extra
   fetch there was no time to send, or whose repair has only just gone, and `timeout 0ms` fails every

@@ -130,6 +130,8 @@ Without `on`, a step uses every replica. `need` takes from 1 to as many as the s
   answers cross: about 1 s and 530 MB for a million on three replicas, on top of the 340 MB that
   the rows take. A replica that has missed the matches answers to the end of the range for each page,
   but those answers share their rows, so 500 such pages take about as long as one.
+- **Large answers stay in memory.** A replica keeps up to one more copy of the rows that it has sent
+  in them, until they're written again. That's about 45 MB for a million.
 
 ## What's proved
 These hold for any number of replicas and any writes, overlapping scans, crashes, and lost, late or
@@ -176,8 +178,12 @@ last. A replica has *caught up* with a row or a deletion if it has that, or some
 
 **Deletions and repairs**
 - A range deletion removes exactly the older rows within its bounds, whichever arrives first.
-- A replica's answer has all its rows and deletions for the keys that it answers for.
-- When a write or a repair arrives at a replica that's up, it takes just what that carries.
+- A replica's answer has just the rows and deletions that it holds when the fetch arrives, for the
+  keys that it answers for. That holds even where it shares rows with an earlier answer. It has no
+  more matching rows than were asked for, and only stops early at one more, or where its limit on
+  deletions ends it.
+- When a write or a repair arrives at a replica that's up, it takes just what that carries. It only
+  skips a resend of one that it has stored already.
 - A repair goes only to a consulted replica, and has all that the replica lacked when it answered,
   among the keys that every consulted replica answered for. It adds or removes only what some answer
   did, and can't undo a newer write. That holds even if its page has failed, and however late it
@@ -196,8 +202,8 @@ though it's proved that every replica picks the same one.
 
 ## What's checked as it runs
 Time never goes back, a timeout isn't negative, and a scan names at least one replica and only ones
-that exist. A step with `need` lists at least that many, and none twice. The proofs rely on these
-checks, which stop the program if they fail.
+that exist, each once. A step with `need` lists at least that many, and none twice. The proofs rely
+on these checks, which stop the program if they fail.
 
 ## What's only tested
 - That a scan goes on to its end when its messages get through, that a reply just at the deadline
@@ -207,9 +213,10 @@ checks, which stop the program if they fail.
 - That the timeout is the one that the script last set, and which replicas a timeout blames. That a
   crash of the coordinator fails the pages and writes in progress, and that it's down when a failure
   says so.
-- When requests are sent again, who gets an extra fetch and for how much, and how many deletions fit
-  in an answer, counting each stretch that newer ones leave. That an answer reaches as far as it can, and that a full page's next key is as far
-  on as it can be. It's proved that no matching row is skipped on the way, as above.
+- When requests are sent again, when a round of extra fetches starts, who gets one and for how much.
+  That replicas which each missed a few rows at random cost a page about one more round trip.
+- Where deletions stop an answer, counting each stretch that newer ones leave, and that a full page's
+  next key is as far on as it can be. It's proved that no matching row is skipped on the way.
 - That a page with `need` chooses the first replicas to answer, just when it starts over, whom it
   blames for that, and the order of its list afterward.
 - That a write with `need` ends just at the Nth ack, and the order of writes and pages that tie.
@@ -222,11 +229,14 @@ Random runs on one to six replicas, with overlapping scans, `where`, writes, quo
 changing timeouts, are checked event by event against a plain model of the rules. The model works out
 each page's replicas, range, size and deadline from what was asked for and who answered. Scripts run
 a million rows through the built program, with and without `where`, and check that it stays quick
-with 40,000 scans or 100,000 confirmed writes at once, or 3,000 replicas.
+with 40,000 scans or 100,000 confirmed writes at once, or 3,000 replicas. Another checks that hundreds
+of resends, or replicas that disagree about the matches, add little to the time that a large job
+takes. Memory is only measured by hand.
 
 ## The code
 The nodes' rules use no clock or network of their own. They're in src/: `records`, `tombstones` and
-`store` hold data, `replica` answers, `merge` decides pages, extra fetches and corrections,
-`coordinator` runs one page's read, and `writer` one write with `need`. `network`, `timers` and
-`cluster` simulate, and `script`, `report` and `main` are the command. `promises` and
-`proofs/cluster` are only for the prover, and never run.
+`store` hold data, `replica` responds, and `answers` lets its answers share rows. `view` holds what
+one replica has sent, `merge` decides pages, extra fetches and corrections, `coordinator` runs one
+page's read, and `writer` one write with `need`. `network`, `timers` and `cluster` simulate, and
+`script`, `report` and `main` are the command. `promises` and `proofs/cluster` are only for the
+prover, and never run.
