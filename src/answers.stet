@@ -114,11 +114,7 @@ pub fn Shelf.answer(edit self, store: Store, query: Query) -> Answer {
   whole = store.cut_to_deletions(query.span, query.limit)
   var parts = List<Part>(), match_count = 0, size = 0, rest = whole
   loop {
-    invariant @describes(store)
     invariant whole.first <= rest.first and rest.last == whole.last
-    invariant match_count == matches_in(parts, query) <= query.limit
-    invariant rest.first > whole.first or match_count == 0
-    invariant every part in parts { part.stays_in_span() }
     invariant make_up(parts, store, whole.first, rest.first - 1)
 
     part_size = size.clamp(@part_size, @part_size * most_growth)

@@ -353,6 +353,7 @@ fn PageRead.unsent_repairs(self) -> List<Send> {
 
 fn PageRead.repair_or_fetch(edit self) {
   proved require @status is :fetching
+  claim not @has_given_up()
 
   if @merge.page() is some(page) {
     @start_repairs(page)

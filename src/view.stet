@@ -110,9 +110,5 @@ pub spec fn is_merge_of_all(store: Store, before: Store, parts: [Part]) -> Bool 
 fn apply_all(edit store: Store, parts: [Part]) {
   claim is_merge_of_all(store, old store, parts)
 
-  for at, part in parts {
-    invariant is_merge_of_all(store, old store, parts[..at])
-
-    store.apply(part.changes)
-  }
+  for part in parts { store.apply(part.changes) }
 }

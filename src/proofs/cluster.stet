@@ -351,8 +351,9 @@ proof fn page_reflects_writes(merge: Merge, page: Page, promise: Promise, stores
 
   claim promise.reflects_writes(page, stores)
 
+  // `page_reflects` needs these two, and finding them in `is_faithful` can take a long search.
   prove all_follow(stores, promise.at_start)
-  prove every replica in promise.consulted { replica < stores.size }
+    and every replica in promise.consulted { replica < stores.size }
   prove every write in promise.confirmed_before {
     if promise.scan.need is some(need) and need + write.replicas.size > stores.size {
       promise.reflects(write.changes, page, stores)
