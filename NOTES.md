@@ -22,77 +22,75 @@ None.
    range, unless that has been replaced or deleted, or lacks the value that `where` asks for.
 9. No replica counts twice toward `need`, and an ack confirms only the write or repair that it
    answers.
-10. A script without `need` prints what it did before there was `need`, for any seed, and is no
-    slower. The same goes for `where`. The exceptions are the order in which a crash of the
-    coordinator fails pages, and the rounds of extra fetches.
-11. A fetch, even a resent one, is answered from what the replica holds when it arrives.
+10. A fetch, even a resent one, is answered from what the replica holds when it arrives.
 
 ## Other rules
-- A row survives a deletion with the same timestamp.
-- A scan without `need` consults the replicas that it names, or else all of them. A silent one is
-  never dropped or swapped for another.
-- Each page of a scan with `need N` sends its first fetch to every listed replica, consults the first
-  N to answer, and sends the others nothing more. If fewer answer in time, it fails, names all that
-  haven't, and repairs nothing.
+
+### Writes
+- When timestamps tie, a row survives a deletion, and of two versions of a row the greater value
+  wins, compared byte by byte.
+- A write without `need` is sent once, so a replica that's down or loses the message misses it. The
+  next line waits for the longest delay. It doesn't go through the coordinator, and has no number.
+- A write with `need N` ends at the Nth replica's ack, and the next line waits until it ends. Nothing
+  is sent once it has ended, but one that has failed may still be stored later.
+
+### Answers and pages
+- An answer has no more matching rows than the fetch asked for, and no more deletions than that
+  either. It reaches to just before the first of either that doesn't fit. So a page that crosses many
+  deletions takes extra fetches even if the replicas agree.
+- Wherever deletions are counted, stretches that touch and have the same timestamp count as one, and
+  all others separately. So `delete 1..9`, `delete 3` and `delete 6` count as five.
+- A full page's next key is the next matching row among the keys that every consulted replica has
+  answered for, or else the first key after those. So an empty last page may follow a full one.
+- A page's repairs cover all of those keys, even past the end of the page.
+- A scan isn't a snapshot, so it may see just part of a write that lands during it.
+
+### Rounds of extra fetches
+- Extra fetches go out in rounds, and a round starts only when every fetch of the last one has been
+  answered. A page that becomes certain during a round goes on at once, and ignores that round's
+  other answers.
+- A round goes to the replicas that have answered least far. It also goes to any other that hasn't
+  reached the end of the range, if more than half of the matching rows and deletions that it has sent
+  for this page begin within the keys that all have answered for.
+- An extra fetch starts where that replica stopped. It asks for a page's worth, or for as many
+  matching rows and deletions as that replica has sent for this page if that's more.
+
+### Resends and timeouts
+- A fetch, a repair or a write with `need` is sent again every 100ms to each replica that hasn't
+  replied, until the timeout. An ack that arrives just then saves a write's resend. However many
+  resends there are, they add little time or memory to a large write, repair or answer.
+- Each page, and each write with `need`, has the timeout that was set when it started. A page fails
+  unless its repairs are confirmed in that time too. A reply just at the deadline still counts, but
+  only repairs are sent then. So a timeout may name a replica whose extra fetch there was no time to
+  send, or whose repair has only just gone, and `timeout 0ms` fails them all and sends nothing.
+- At its deadline, just before the FAILED line, a page repairs each replica that lacks something and
+  hasn't been sent its repair since the page started or started over. If some consulted replica hasn't
+  answered at all, it repairs nothing. These repairs are sent once, and nothing waits for them. They're
+  printed, counted, lost, delayed and repeated like any other. The repairs of a page that has failed
+  still apply when they arrive.
+
+### Scans with `need`
+- Each page of a scan with `need N` sends its first fetch to every listed replica. If fewer than N
+  answer in time, it fails and names all that haven't.
 - If more than N are listed, a page starts over when an extra fetch or a repair has had no reply for
   half the page's timeout, rounded up to a millisecond, since it was first sent. A reply at that
   instant still counts, no resend goes out then, and if it's the deadline the page fails instead.
 - A page that starts over sends the repairs that a timeout would, and moves the silent replicas, in
   order, to the end of its scan's list. It forgets what it read, ignores replies to all that it sent
   before, and sends first fetches again. Its deadline stays, so it can only start over once.
-- Replicas are sent to, and named, in the list's current order, and not in the order they replied.
-- A page waits for its repairs, and fails if they aren't confirmed in time.
-- An answer has no more matching rows than the fetch asked for, and no more deletions than that
-  either. It reaches to just before the first of either that doesn't fit. So a page that crosses many
-  deletions takes extra fetches even if the replicas agree. Without `where`, every row matches.
-- Wherever deletions are counted, each stretch of one that newer ones leave counts separately. So
-  `delete 1..9`, `delete 3` and `delete 6` count as five. Stretches that touch and have the same
-  timestamp count as one.
-- An answer to `where` carries the rows that it skips, since one may replace a stale match.
+
+### Order and faults
+- Fetches and repairs go out, and replicas are named, in the list's current order, and not in the
+  order that they replied. The same goes for a write with `need`.
+- A crash of the coordinator fails the writes and pages in progress at once. Then, and when timers
+  tie, writes come before pages, each by number.
+- A replica loses the messages that arrive while it's down.
+- A `drop` replaces what's left of an earlier one for the same kind and replica.
+
+### Scripts
+- A script is checked in full before any of it runs.
 - The word after `where` is its value, even `need` or `on`, and is compared byte by byte. A comment
   isn't a word, so `where #x` is wrong, as `put 1 #x` is.
-- A full page's next key is the next matching row among the keys that every consulted replica has
-  answered for, or else the first key after those.
-- Of two versions of a row with the same timestamp, the greater value wins, compared byte by byte.
-- Extra fetches go out in rounds, in the list's order, and a round starts only when every fetch of
-  the last one has been answered. A page that becomes certain during a round goes on at once, and
-  ignores that round's other answers.
-- A round goes to the replicas that have answered least far. It also goes to any other that hasn't
-  reached the end of the range, if more than half of the matching rows and deletions that it has sent
-  for this page begin within the keys that all have answered for.
-- An extra fetch starts where that replica stopped. It asks for a page's worth, or for as many
-  matching rows and deletions as that replica has sent for this page if that's more.
-- A request with no reply is sent again every 100ms, until the page's timeout.
-- Resends add little time or memory to a large write, repair or answer, however many there are.
-- Each page has the timeout that was set when it started. A reply that arrives just as that runs
-  out still counts, but only repairs are sent then. So a timeout may name a replica whose extra
-  fetch there was no time to send, or whose repair has only just gone, and `timeout 0ms` fails every
-  page.
-- A page that times out sends its repairs at the deadline, in the order that the scan lists its
-  replicas, just before the FAILED line. Each is sent once, and nothing waits for it. They're
-  printed and counted like any repair, and can be lost, delayed or repeated like any other.
-- A timeout sends nothing to a replica that was already sent its repair since the page started or
-  started over, or that lacks nothing. If some consulted replica hasn't answered at all, it repairs
-  nothing.
-- Repairs cover the keys that every consulted replica has answered for, which may go past the page.
-  They cover rows of any value, whatever `where` asks for.
-- A scan isn't a snapshot. A write that lands during it may be seen in whole, in part or not at all.
-- A full page may be followed by an empty last one, if the replicas hadn't yet answered to the end.
-- A failed page ends its scan, and names the keys that are left. Repairs that it had sent still apply.
-- A write without `need` is sent once, so a replica that's down or loses the message misses it. The
-  next line waits for the longest delay. It doesn't go through the coordinator, and has no number.
-- A write with `need N` goes through the coordinator, and ends at the Nth replica's ack. The next
-  line waits until it ends. Until then it goes again every 100ms to those not heard from, and an ack
-  that arrives just then saves its resend. Nothing is sent once it has ended.
-- Such a write times out as a page does, so `timeout 0ms` fails it and sends nothing. A write that
-  fails isn't undone, and may be stored later.
-- When timers tie, writes come before pages, each by number. So they do when the coordinator
-  crashes, in every script.
-- A replica keeps its data through a crash, and loses the messages that arrive while it's down. A
-  crash of the coordinator fails the writes and pages in progress at once, and sends no repairs.
-- A `drop` replaces what's left of an earlier one for the same kind and replica.
-- Deletions are remembered forever. Thousands of wide ones over newer rows may be slow.
-- The clock stops after about 36,500 simulated years. From then on every page times out, and so does
-  every write with `need`.
-- A script is checked in full before any of it runs. A TIME has to fit in 32 bits of milliseconds,
-  which is about 49 days. A `put` of more rows than fit in memory stops the program with code 102.
+- A TIME has to fit in 32 bits of milliseconds, which is about 49 days. The clock stops after about
+  36,500 simulated years. From then on every page times out, and so does every write with `need`.
+- A `put` of more rows than fit in memory stops the program with code 102.
