@@ -12,6 +12,24 @@ fn with_tool(scene: fn()) {
   scenarios.run(main, autostart: false, files: [("short-page.txt", short_page)], scene)
 }
 
+fn expect_result(input: Str, args: Str, expected: CommandResult) {
+  with_tool(() => { expect run_command(args, input: input) == expected })
+}
+
+fn expect_success(input: Str, stdout: Str, args: Str = "") {
+  expect_result(input, args, CommandResult { stdout })
+}
+
+// A page or a write fails, and the script goes on to its end.
+fn expect_failure(input: Str, stdout: Str) {
+  expect_result(input, "", CommandResult { exit_code: 1, stdout })
+}
+
+// None of the script runs.
+fn expect_refusal(input: Str, stderr: Str) {
+  expect_result(input, "", CommandResult { exit_code: 2, stderr })
+}
+
 test "a short page is filled by extra fetches, and both replicas are repaired" with scenarios {
   stdout = """
         0ms  write to a b c: put 1..12 old at 1
@@ -29,9 +47,7 @@ test "a short page is filled by extra fetches, and both replicas are repaired" w
     2 pages, 0 failures, 2 extra fetches, 2 repairs, 0 resends, 0 lost messages
 
     """
-  with_tool(() => {
-    expect run_command("short-page.txt") == CommandResult { stdout }
-  })
+  expect_success("", stdout, args: "short-page.txt")
 }
 
 test "losses and crashes are printed, and a failed page exits with 1" with scenarios {
@@ -65,9 +81,7 @@ test "losses and crashes are printed, and a failed page exits with 1" with scena
     4 pages, 2 failures, 3 extra fetches, 1 repair, 4 resends, 6 lost messages
 
     """
-  with_tool(() => {
-    expect run_command("", input: faults) == CommandResult { exit_code: 1, stdout }
-  })
+  expect_failure(faults, stdout)
 }
 
 test "--verbose prints the routine messages too" with scenarios {
@@ -86,9 +100,7 @@ test "--verbose prints the routine messages too" with scenarios {
 
     """
   input = "replicas a b\ndelete .. on b\nscan ..7 by 1 on b a"
-  with_tool(() => {
-    expect run_command("-v -", input: input) == CommandResult { stdout }
-  })
+  expect_success(input, stdout, args: "-v -")
 }
 
 test "a scan reaches the first and last keys" with scenarios {
@@ -108,11 +120,14 @@ test "a seed repeats its run" with scenarios {
   })
 }
 
+test "a script with a wrong line runs nothing, and exits with 2" with scenarios {
+  input = "replicas a\nscan\ncrash b"
+  stderr = "pagescan: line 3: expected the name of a replica, but found `b`\n"
+  expect_refusal(input, stderr)
+}
+
 test "a script that can't be read runs nothing, and exits with 2" with scenarios {
   with_tool(() => {
-    stderr = "pagescan: line 3: expected the name of a replica, but found `b`\n"
-    expect run_command("", input: "replicas a\nscan\ncrash b")
-      == CommandResult { exit_code: 2, stderr }
     expect run_command("x")
       == CommandResult { exit_code: 2, stderr: "pagescan: \"x\": no such file or folder\n" }
 
@@ -135,18 +150,6 @@ test "a scan consults and repairs all its replicas, however many there are" with
     stdout = run_command("", input: "replicas {names}\n{writes}{scan}\nshow").stdout
     expect stdout.contains("scan 1 page 1 => {rows} (end)\n")
     expect stdout.count("holds: put 0..39 x at 1\n") == 40
-  })
-}
-
-fn expect_success(input: Str, stdout: Str) {
-  with_tool(() => {
-    expect run_command("", input: input) == CommandResult { stdout }
-  })
-}
-
-fn expect_failure(input: Str, stdout: Str) {
-  with_tool(() => {
-    expect run_command("", input: input) == CommandResult { exit_code: 1, stdout }
   })
 }
 
@@ -635,9 +638,7 @@ test "each page chooses afresh, and one with too few answers repairs nothing" wi
 test "a script can't need more replicas than its step lists" with scenarios {
   input = "replicas a b c\nput 1 x need 3\nscan need 3 on a b\n"
   stderr = "pagescan: line 3: `need 3` is more than the 2 replicas listed\n"
-  with_tool(() => {
-    expect run_command("", input: input) == CommandResult { exit_code: 2, stderr }
-  })
+  expect_refusal(input, stderr)
 }
 
 test "a page starts over when an extra fetch has no reply, and repairs what it read"
@@ -857,9 +858,7 @@ test "--verbose prints a write's acks, and just the answers that a page takes" w
 
     """
   input = "replicas a b\nput 1 x need 1\nscan need 1 on b a"
-  with_tool(() => {
-    expect run_command("-v", input: input) == CommandResult { stdout }
-  })
+  expect_success(input, stdout, args: "-v")
 }
 
 test "a crash fails pages in the order of their scans' numbers" with scenarios {
@@ -1024,9 +1023,7 @@ test "a page with `where` times out like any other" with scenarios {
 test "a script with no word after `where` is wrong" with scenarios {
   input = "replicas a b\nput 1 stuck\nscan by 2 where\n"
   stderr = "pagescan: line 3: expected a value, but found nothing\n"
-  with_tool(() => {
-    expect run_command("", input: input) == CommandResult { exit_code: 2, stderr }
-  })
+  expect_refusal(input, stderr)
 }
 
 test "replicas that have answered nearly as far get their extra fetches together" with scenarios {
