@@ -64,6 +64,38 @@ test "--verbose prints a write's acks, and just the answers that a page takes" w
   expect_success(input, stdout, args: "-v")
 }
 
+test "a file may have comments, blank lines and CRLF" with scenarios {
+  lines = [
+    "# b misses a change.",
+    "replicas a b",
+    "",
+    "put 1..3 job#1  # not a value",
+    "put 2 done on a",
+    "scan where job#1",
+  ]
+  stdout = """
+        0ms  write to a b: put 1..3 job#1 at 1
+       10ms  a stores: put 1..3 job#1 at 1
+       10ms  b stores: put 1..3 job#1 at 1
+       10ms  write to a: put 2 done at 2
+       20ms  a stores: put 2 done at 2
+       20ms  scan 1 page 1 fetch from a: up to 20 rows of all keys
+       20ms  scan 1 page 1 fetch from b: up to 20 rows of all keys
+       40ms  scan 1 page 1 hears from a on all keys: put 1 job#1 at 1, put 2 done at 2, put 3 job#1 at 1
+       40ms  scan 1 page 1 hears from b on all keys: put 1..3 job#1 at 1
+       40ms  scan 1 page 1 repairs b: put 2 done at 2
+       50ms  b stores: put 2 done at 2
+       60ms  scan 1 page 1 hears that b is repaired
+       60ms  scan 1 page 1 => 1=job#1 3=job#1 (end)
+    1 page, 0 failures, 0 extra fetches, 1 repair, 0 resends, 0 lost messages
+
+    """
+  with_tool(() => {
+    write_file("jobs.txt", lines.map(line => "{line}\r\n").join(""))
+    expect run_command("jobs.txt --verbose") == CommandResult { stdout }
+  })
+}
+
 test "a seed repeats its run" with scenarios {
   with_tool(() => {
     first = run_command("--seed 7", input: storm)
@@ -76,6 +108,10 @@ test "a script with a wrong line runs nothing, and exits with 2" with scenarios 
   input = "replicas a\nscan\ncrash b"
   stderr = "pagescan: line 3: expected the name of a replica, but found `b`\n"
   expect_refusal(input, stderr)
+}
+
+test "a step can't name a replica twice" with scenarios {
+  expect_refusal("replicas a b\nput 1 x\nscan on a b a\n", "pagescan: line 3: a is named twice\n")
 }
 
 test "a script that can't be read runs nothing, and exits with 2" with scenarios {

@@ -149,3 +149,26 @@ test "a crash fails writes before pages, and a write's ack counts at the deadlin
     """
   expect_failure(input, stdout)
 }
+
+test "a `drop` replaces what's left of an earlier one" with scenarios {
+  input = """
+    replicas a b
+    put 1 x
+    drop 9 answer b
+    drop 1 answer b
+    scan
+    drop 5 fetch a
+    drop 0 fetch a
+    scan
+    """
+  stdout = """
+        0ms  write to a b: put 1 x at 1
+       20ms  lost: answer from b
+      110ms  scan 1 page 1 resends its fetch to b
+      130ms  scan 1 page 1 => 1=x (end)
+      150ms  scan 2 page 1 => 1=x (end)
+    2 pages, 0 failures, 0 extra fetches, 0 repairs, 1 resend, 1 lost message
+
+    """
+  expect_success(input, stdout)
+}

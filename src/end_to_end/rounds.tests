@@ -99,3 +99,30 @@ test "a round waits until every fetch of the last one has been answered" with sc
     """
   expect_success(input, stdout)
 }
+
+test "deletions take a round of extra fetches, which may end in an empty last page" with scenarios {
+  input = """
+    replicas a b
+    put 1..3 x
+    delete 3 on a
+    delete 5
+    delete 7
+    delete 9
+    scan by 2
+    """
+  stdout = """
+        0ms  write to a b: put 1..3 x at 1
+       10ms  write to a: delete 3 at 2
+       20ms  write to a b: delete 5 at 3
+       30ms  write to a b: delete 7 at 4
+       40ms  write to a b: delete 9 at 5
+       70ms  scan 1 page 1 => 1=x 2=x (next key 3)
+       90ms  scan 1 page 2 extra fetch from a: up to 2 rows of 7..
+       90ms  scan 1 page 2 extra fetch from b: up to 3 rows of 9..
+      110ms  scan 1 page 2 repairs b: delete 3 at 2
+      130ms  scan 1 page 2 => no rows (end)
+    2 pages, 0 failures, 2 extra fetches, 1 repair, 0 resends, 0 lost messages
+
+    """
+  expect_success(input, stdout)
+}

@@ -144,3 +144,33 @@ test "a script with no word after `where` is wrong" with scenarios {
   stderr = "pagescan: line 3: expected a value, but found nothing\n"
   expect_refusal(input, stderr)
 }
+
+test "`where` finds the changes to a large answer that was sent before" with scenarios {
+  input = """
+    replicas a b
+    put 1..1000 open
+    put 900 stuck
+    scan where stuck
+    put 128..129 stuck on a
+    delete 900 on b
+    scan where stuck
+    scan 129.. where stuck on b
+    show
+    """
+  stdout = """
+        0ms  write to a b: put 1..1000 open at 1
+       10ms  write to a b: put 900 stuck at 2
+       40ms  scan 1 page 1 => 900=stuck (end)
+       40ms  write to a: put 128..129 stuck at 3
+       50ms  write to b: delete 900 at 4
+       80ms  scan 2 page 1 repairs a: delete 900 at 4
+       80ms  scan 2 page 1 repairs b: put 128..129 stuck at 3
+      100ms  scan 2 page 1 => 128=stuck 129=stuck (end)
+      120ms  scan 3 page 1 => 129=stuck (end)
+      120ms  a holds: put 1..127 open at 1, put 128..129 stuck at 3, put 130..899 open at 1, put 901..1000 open at 1, delete 900 at 4
+      120ms  b holds: put 1..127 open at 1, put 128..129 stuck at 3, put 130..899 open at 1, put 901..1000 open at 1, delete 900 at 4
+    3 pages, 0 failures, 0 extra fetches, 2 repairs, 0 resends, 0 lost messages
+
+    """
+  expect_success(input, stdout)
+}
