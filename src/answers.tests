@@ -1,40 +1,42 @@
 import random
-import ./samples { delete, keys_of, put, put_each, span, store_of, whole }
+import ./samples { delete, first_answer, keys_of, put, put_each, span, store_of, whole }
 
-fn Store.answer(self, query: Query) -> Excerpt {
-  var shelf = Shelf.new(each(1, default_part_size))
-  whole(shelf.answer(self, query))
+// The size of an answer's parts makes no difference to what it has, so this tries two.
+fn whole_answer(store: Store, query: Query) -> Excerpt {
+  whole(first_answer(store, query, part_size: each(1, default_part_size)))
 }
 
 test "an answer stops just before the deletion that doesn't fit" {
   store = store_of([delete(1, 2, 5), delete(4, 4, 5), delete(7, 9, 5), put(20, 1)])
-  answer = store.answer(Query { span: span(0, 99), limit: 2 })
+  answer = whole_answer(store, Query { span: span(0, 99), limit: 2 })
   expect answer.span == span(0, 6) and answer.changes.deletions.size == 2
-  expect store.answer(Query { span: span(0, 99), limit: 3 }).span == span(0, 99)
+  expect whole_answer(store, Query { span: span(0, 99), limit: 3 }).span == span(0, 99)
 }
 
 test "only matching rows count toward the limit, and the others come along" {
   stuck = [put(2, 2, "stuck"), put(5, 2, "stuck"), put(8, 2, "stuck")]
   store = store_of([put_each([1, 3, 4, 6, 9], 1)] + stuck)
-  answer = store.answer(Query { span: span(0, 99), limit: 2, value: "stuck" })
+  answer = whole_answer(store, Query { span: span(0, 99), limit: 2, value: "stuck" })
   expect answer.span == span(0, 7) and keys_of(answer.changes.rows) == [1, 2, 3, 4, 5, 6]
-  expect store.answer(Query { span: span(0, 99), limit: 3, value: "stuck" }).span == span(0, 99)
+  expect whole_answer(store, Query { span: span(0, 99), limit: 3, value: "stuck" }).span
+    == span(0, 99)
 }
 
 test "a value matches only if every byte does" {
   store = store_of([put(1, 1, "stuck"), put(2, 1, "stuck")])
   value = each("Stuck", "stuc", "stucks")
-  expect store.answer(Query { span: span(0, 99), limit: 1, value }).span == span(0, 99)
+  expect whole_answer(store, Query { span: span(0, 99), limit: 1, value }).span == span(0, 99)
 }
 
 test "deletions stop an answer even if no row has matched" {
   store = store_of([put(1, 1), delete(2, 2, 5), delete(4, 4, 5), put(20, 1, "stuck")])
-  expect store.answer(Query { span: span(0, 99), limit: 1, value: "stuck" }).span == span(0, 3)
+  expect whole_answer(store, Query { span: span(0, 99), limit: 1, value: "stuck" }).span
+    == span(0, 3)
 }
 
 test "a deletion that runs through many parts counts once" {
   store = store_of([delete(0, 9, 1), put_each([1, 2, 3, 4, 5], 2), delete(20, 20, 1)])
-  answer = store.answer(Query { span: span(0, 99), limit: 1, value: "stuck" })
+  answer = whole_answer(store, Query { span: span(0, 99), limit: 1, value: "stuck" })
   expect answer.span == span(0, 19) and answer.changes.deletions == delete(0, 9, 1).deletions
 }
 

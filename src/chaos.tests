@@ -8,7 +8,7 @@ import ./model { Model, key_count }
 import ./network { Delay }
 import ./records { Changes, Row, Span, all_keys }
 import ./samples { delete, put_each, whole }
-import ./store { Query }
+import ./store { Limit, Query }
 
 type ReplicaCount = Int where 1 <= it <= 6
 
@@ -85,14 +85,18 @@ fn hurried_start(edit rng: Rng, count: ReplicaCount) -> List<Step> {
   steps + [:run(:set_timeout(10ms * rng.between(2, 7)))]
 }
 
+fn map_actions(steps: [Step], change: fn(Action) -> Action) -> List<Step> {
+  steps.map(step => match step {
+    :run(action) => Step.run(change(action))
+    :after(delay, action) => Step.after(delay, change(action))
+    :wait(duration) => Step.wait(duration)
+  })
+}
+
 // Gives most of the writes and scans a `need`.
 fn with_needs(steps: [Step], seed: Int) -> List<Step> {
   var rng = random.new(~seed)
-  steps.map(step => match step {
-    :run(action) => Step.run(with_need(edit rng, action))
-    :after(delay, action) => Step.after(delay, with_need(edit rng, action))
-    :wait(duration) => Step.wait(duration)
-  })
+  map_actions(steps, action => with_need(edit rng, action))
 }
 
 fn with_need(edit rng: Rng, action: Action) -> Action {
@@ -113,11 +117,7 @@ fn with_need(edit rng: Rng, action: Action) -> Action {
 // Gives most of the scans a `where`.
 fn with_values(steps: [Step], seed: Int) -> List<Step> {
   var rng = random.new(seed ^ 1)
-  steps.map(step => match step {
-    :run(action) => Step.run(with_value(edit rng, action))
-    :after(delay, action) => Step.after(delay, with_value(edit rng, action))
-    :wait(duration) => Step.wait(duration)
-  })
+  map_actions(steps, action => with_value(edit rng, action))
 }
 
 // No row ever has the value z.
@@ -215,10 +215,16 @@ fn expect_repairs_arrived(events: [Event], replica: Size) {
   expect missed <= events.count(event => event is :lost(:repair, to, _) and to == replica)
 }
 
+// There are few keys, so answers only come in parts, and share them, if the parts are tiny. The
+// size is drawn at random so that it doesn't follow the count of replicas, which may come from the
+// seed.
+fn some_part_size(seed: Int) -> Limit {
+  var rng = random.new(seed ^ 2)
+  [1, 2, answers.default_part_size][rng.below(3)]
+}
+
 fn checked_events(steps: [Step], seed: Int, count: ReplicaCount) -> List<Event> {
-  // There are few keys, so answers only come in parts, and share them, if the parts are tiny.
-  part_size = [1, 2, answers.default_part_size][seed.floor_div(7).floor_mod(3)]
-  var cluster = Cluster.new(count, seed, part_size)
+  var cluster = Cluster.new(count, seed, some_part_size(seed))
   var model = Model.new(count)
   var events = List<Event>()
   cluster.run(steps, entry => {

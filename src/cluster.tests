@@ -222,6 +222,8 @@ fn crash_among_scans() -> List<Step> {
 }
 
 test "a crash fails writes before pages, each by number" {
+  expect setbacks(events_of(crash_among_scans())) == ["scan 1", "scan 2"]
+
   // The first write has ended by then.
   writes = [0ms, 10ms, 11ms].map(delay => Step.after(delay, write_needing(1, [0])))
   expect setbacks(events_of(crash_among_scans() + writes))
@@ -230,8 +232,4 @@ test "a crash fails writes before pages, each by number" {
   query = Query { span: all_keys, limit: 1 }
   later_scan = Step.after(1s, :scan(Scan { query, replicas: [0], need: 1 }))
   expect setbacks(events_of(crash_among_scans() + [later_scan])) == ["scan 1", "scan 2", "scan 3"]
-}
-
-test "with no `need` anywhere, a crash fails pages by number too" {
-  expect setbacks(events_of(crash_among_scans())) == ["scan 1", "scan 2"]
 }

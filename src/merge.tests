@@ -1,17 +1,11 @@
-import ./answers { Shelf }
-import ./samples { delete, keys_of, put, put_each, span, store_of }
+import ./samples { delete, first_answer, keys_of, put, put_each, span, store_of }
 
 fn merge_of_two(limit: Int) -> Merge { Merge.new(Query { span: span(0, 99), limit }, 2) }
-
-fn Store.answer(self, query: Query) -> Answer {
-  var shelf = Shelf.new(1)
-  shelf.answer(self, query)
-}
 
 // Answers the fetch that the merge wants from this replica next.
 fn Merge.hear(edit self, source: Size, replica: Store) {
   query = @next_fetches()[source] else panic("nothing is wanted from this replica")
-  expect @add(source, replica.answer(query))
+  expect @add(source, first_answer(replica, query))
 }
 
 test "there's no page until every replica has answered" {
@@ -54,9 +48,9 @@ test "a page is short only once every replica has reached the end" {
 
 test "an answer that repeats, leaves a gap or overshoots is ignored" {
   var merge = merge_of_two(2)
-  expect merge.add(0, Store.new().answer(Query { span: span(0, 5), limit: 2 }))
+  expect merge.add(0, first_answer(Store.new(), Query { span: span(0, 5), limit: 2 }))
   wrong = each(span(0, 5), span(0, 9), span(7, 9), span(6, 100))
-  expect not merge.add(0, Store.new().answer(Query { span: wrong, limit: 2 }))
+  expect not merge.add(0, first_answer(Store.new(), Query { span: wrong, limit: 2 }))
 }
 
 test "each replica's correction has just what it missed" {

@@ -1,8 +1,8 @@
 // Short ways to write test data.
-import ./answers { Answer }
+import ./answers { Answer, Shelf }
 import ./records { Changes, Deletion, Key, Row, Span, Timestamp }
 import ./replica { Replica }
-import ./store { Excerpt, Store }
+import ./store { Excerpt, Limit, Query, Store }
 
 pub fn span(first: Key, last: Key) -> Span { Span { first, last } }
 
@@ -28,6 +28,12 @@ pub fn replica_of(writes: [Changes]) -> Replica {
   var replica = Replica.new()
   for changes in writes { replica.accept(Frozen.of(changes), none) }
   replica
+}
+
+// Returns the answer of a replica that holds `store`, and has answered nothing before.
+pub fn first_answer(store: Store, query: Query, part_size: Limit = 1) -> Answer {
+  var shelf = Shelf.new(part_size)
+  shelf.answer(store, query)
 }
 
 // Puts an answer's parts together.
