@@ -1,6 +1,7 @@
 #!/bin/sh
 # Checks that the built program, $PROGRAM, doesn't go through the same rows again for each resend or
-# page. It compares the processor time of each large job with that of one that has no reason to.
+# page. It compares the processor time of a large job with that of one that has no reason to, or
+# else gives a job that takes a second or two a time limit.
 
 failed=0
 
@@ -24,6 +25,18 @@ expect_cost() {
     failed=1
   elif [ "$cost" -gt $((3 * $2 + 500)) ]; then
     echo "$1: took ${cost}ms, against ${2}ms"
+    failed=1
+  fi
+}
+
+# Fails unless the script in `in` ends within 40 s, with a summary that starts as given.
+expect_quick() {
+  timeout 40 "$PROGRAM" in > out
+  if [ $? = 124 ]; then
+    echo "$1: too slow"
+    failed=1
+  elif ! tail -n 1 out | grep -q "^$2"; then
+    echo "$1: expected \"$2\", but got \"$(tail -n 1 out)\""
     failed=1
   fi
 }
@@ -132,5 +145,34 @@ find_stuck 'c missed them all, and rows ahead of the scan keep changing' <<END
 put 1..6000 stuck on a b
 $(seq 1 280 | awk '{ print "after " 40 * $1 "ms put " 300000 - 1000 * $1 " closed" }')
 END
+
+# Each page only crosses the rows up to its next match.
+{
+  echo 'replicas a b c'
+  echo 'put 1..500000 open'
+  seq -f 'put %.0f stuck' 25 25 500000
+  echo 'scan by 1 where stuck'
+} > in
+expect_quick 'matches among many other rows' \
+  '20,000 pages, 0 failures, 0 extra fetches, 0 repairs'
+
+cat > in <<END
+replicas a b c
+crash c
+after 120s restart c
+timeout 180s
+put 1..1000000 x need 3
+END
+expect_quick 'a large write that waits for a replica' \
+  '0 pages, 0 failures, 0 extra fetches, 0 repairs, 1,200 resends, 1,200 lost messages'
+
+cat > in <<END
+replicas a b c
+put 1..1000000 open
+put 1..10000 stuck on a b
+scan where stuck
+END
+expect_quick 'matches that a replica has missed' \
+  '500 pages, 0 failures, 0 extra fetches, 500 repairs'
 
 exit $failed

@@ -96,31 +96,4 @@ check 'scans that start over' '20,000 pages, 0 failures, 0 extra fetches, 20,000
 } > in
 check 'a quorum of many replicas' '1 page, 0 failures'
 
-# Each page only crosses the rows up to its next match.
-{
-  echo 'replicas a b c'
-  echo 'put 1..500000 open'
-  seq -f 'put %.0f stuck' 25 25 500000
-  echo 'scan by 1 where stuck'
-} > in
-check 'matches among many other rows' '20,000 pages, 0 failures, 0 extra fetches, 0 repairs'
-
-cat > in <<END
-replicas a b c
-crash c
-after 120s restart c
-timeout 180s
-put 1..1000000 x need 3
-END
-check 'a large write that waits for a replica' \
-  '0 pages, 0 failures, 0 extra fetches, 0 repairs, 1,200 resends, 1,200 lost messages'
-
-cat > in <<END
-replicas a b c
-put 1..1000000 open
-put 1..10000 stuck on a b
-scan where stuck
-END
-check 'matches that a replica has missed' '500 pages, 0 failures, 0 extra fetches, 500 repairs'
-
 exit $failed

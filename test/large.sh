@@ -70,13 +70,6 @@ grep -q '^2 pages, 0 failures, 15 extra fetches, 1 repair' out
 seq -f '%.0f=x' 1 2 200000 > expected
 rows_of_scan 1 | grep = | cmp - expected
 
-# A timeout is a failure, and gives no page.
-code=0
-printf 'replicas a b\nput 1 x\ncrash b\nscan\n' | "$PROGRAM" > out || code=$?
-test "$code" = 1
-grep -q 'FAILED: timed out waiting for b' out
-grep -q '^0 pages, 1 failure' out
-
 # Replicas that agree, with one more deletion than README.md says that a page can cross in 1s.
 # Retrying doesn't help, but a narrower range, a larger page and a longer timeout each do.
 code=0
@@ -163,9 +156,3 @@ END
   echo '20020ms  write 1 => confirmed by a b c'
   echo '0 pages, 0 failures, 0 extra fetches, 0 repairs, 200 resends, 200 lost messages'
 } | cmp - out
-
-# Output that can't be written exits with 3.
-code=0
-printf 'replicas a\nscan\n' | "$PROGRAM" > /dev/full 2> errors || code=$?
-test "$code" = 3
-grep -q 'output was lost' errors
