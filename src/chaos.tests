@@ -3,7 +3,7 @@ import random { Rng }
 import ./answers
 import ./cluster { Action, Cluster, Step }
 import ./events { Event, Node }
-import ./messages { Scan, Write }
+import ./messages { QuorumWrite, Scan }
 import ./model { Model, key_count }
 import ./network { Delay }
 import ./records { Changes, Row, Span, all_keys }
@@ -30,7 +30,7 @@ fn some_write(edit rng: Rng, count: ReplicaCount) -> Action {
   value = if rng.chance(0.5) { "x" } else { "y" }
   rows = List.filled_by(last - first + 1, offset => Row { key: first + offset, time, value })
   changes = if rng.chance(0.4) { delete(first, last, time) } else { Changes { rows } }
-  :write(changes, some_replicas(edit rng, count))
+  :plain_write(changes, some_replicas(edit rng, count))
 }
 
 fn some_scan(edit rng: Rng, count: ReplicaCount) -> Action {
@@ -50,7 +50,7 @@ fn some_steps(seed: Int, count: ReplicaCount, has_outages: Bool) -> List<Step> {
   // An extra fetch takes rows that only some replicas know to be deleted, so often start with rows.
   old_rows = put_each(List.filled_by(key_count, key => key), 0)
   var steps: List<Step> = [
-    :run(:write(if rng.chance(0.5) { old_rows } else { Changes {} }, all_replicas(count))),
+    :run(:plain_write(if rng.chance(0.5) { old_rows } else { Changes {} }, all_replicas(count))),
     :run(:inject(:delay(some_delay(edit rng)))),
     :run(:inject(:duplicates(30))),
     :run(:inject(:loss(rng.below(30)))),
@@ -80,7 +80,7 @@ fn some_steps(seed: Int, count: ReplicaCount, has_outages: Bool) -> List<Step> {
 // Replicas that disagree, and a timeout that allows just a few round trips, or parts of them.
 fn hurried_start(edit rng: Rng, count: ReplicaCount) -> List<Step> {
   old_rows = put_each(List.filled_by(key_count, key => key), 0)
-  var steps: List<Step> = [:run(:write(old_rows, all_replicas(count)))]
+  var steps: List<Step> = [:run(:plain_write(old_rows, all_replicas(count)))]
   for _ in 0..rng.between(1, 6) { steps.push(:run(some_write(edit rng, count))) }
   steps + [:run(:set_timeout(10ms * rng.between(2, 7)))]
 }
@@ -102,8 +102,8 @@ fn with_needs(steps: [Step], seed: Int) -> List<Step> {
 fn with_need(edit rng: Rng, action: Action) -> Action {
   if rng.chance(0.2) { return action }
   match action {
-    :write(changes, replicas) => {
-      :quorum_write(Write {
+    :plain_write(changes, replicas) => {
+      :quorum_write(QuorumWrite {
         changes: Frozen.of(changes),
         replicas,
         need: rng.between(1, replicas.size),
@@ -143,8 +143,8 @@ fn overlapping_quorums(seed: Int, count: ReplicaCount) -> List<Step> {
     replicas = rng.sample(all_replicas(count), count)
     asked = if rng.chance(0.5) { some_write(edit rng, count) } else { some_scan(edit rng, count) }
     action: Action = match asked {
-      :write(changes, _) =>
-        :quorum_write(Write { changes: Frozen.of(changes), replicas, need: write_need })
+      :plain_write(changes, _) =>
+        :quorum_write(QuorumWrite { changes: Frozen.of(changes), replicas, need: write_need })
       :scan(scan) => :scan(Scan { ..scan, replicas, need: count + 1 - write_need })
       else => asked
     }
@@ -178,9 +178,9 @@ fn actions_of(steps: [Step]) -> List<Action> {
 // The model learns what was asked for from the events, so they have to repeat the steps exactly.
 fn expect_steps_were_taken(steps: [Step], events: [Event]) {
   asked = actions_of(steps)
-    .filter(action => action is :write(_, _) | :quorum_write(_) | :scan(_) | :set_timeout(_))
+    .filter(action => action is :plain_write(_, _) | :quorum_write(_) | :scan(_) | :set_timeout(_))
   taken = events.filter_map(event => match event {
-    :wrote(changes, replicas) => Action.write(changes, replicas)
+    :plain_write(changes, replicas) => Action.plain_write(changes, replicas)
     :write_started(_, write) => Action.quorum_write(write)
     :scan_started(_, scan) => Action.scan(scan)
     :timeout_set(timeout) => Action.set_timeout(timeout)
@@ -196,7 +196,7 @@ fn expect_steps_were_taken(steps: [Step], events: [Event]) {
 // A replica only misses a write if that was reported as lost.
 fn expect_writes_arrived(events: [Event], replica: Size) {
   missed = events.count(event => {
-    event is :wrote(changes, to)
+    event is :plain_write(changes, to)
       and to.has(replica)
       and not events.has(:stored(replica, Frozen.of(changes)))
   })
@@ -391,11 +391,11 @@ fn time_to_cross(seed: Int, count: ReplicaCount, chance: F64) -> Duration {
   var rng = random.new(seed), cluster = Cluster.new(count, seed), steps = List<Step>()
   for replica in all_replicas(count) {
     keys = List.filled_by(1000, key => key).filter(_ => not rng.chance(chance))
-    steps.push(:run(:write(put_each(keys, 1), [replica])))
+    steps.push(:run(:plain_write(put_each(keys, 1), [replica])))
   }
 
   scan = Scan { query: Query { span: all_keys, limit: 20 }, replicas: all_replicas(count) }
-  steps.extend([:run(:write(delete(0, 999, 2), [0])), :run(:scan(scan))])
+  steps.extend([:run(:plain_write(delete(0, 999, 2), [0])), :run(:scan(scan))])
 
   var started = 0ms, shown: Duration? = none
   cluster.run(steps, entry => {

@@ -5,7 +5,7 @@ import sorted { SortedMap }
 import ./answers
 import ./coordinator { PageRead, Send }
 import ./events { Entry, Event, Failure, Node }
-import ./messages { Message, Origin, ReadId, Reply, Scan, Write, can_meet }
+import ./messages { Message, Origin, QuorumWrite, ReadId, Reply, Scan, can_meet }
 import ./network { Fault, Network }
 import ./promises { Confirmed, Promise, Promises, has_taken, is_drawn_from }
 import ./records { Changes, all_keys }
@@ -15,8 +15,8 @@ import ./timers { Timers }
 import ./writer { OpenWrite }
 
 pub type Action =
-  | write(Changes, replicas: List<Size>)
-  | quorum_write(Write)
+  | plain_write(Changes, replicas: List<Size>)
+  | quorum_write(QuorumWrite)
   | scan(Scan)
   | crash(Node)
   | restart(Node)
@@ -44,16 +44,18 @@ pub type Cluster {
   now: Duration = 0ms,
   timeout: Timeout = 1s,
   down: Set<Node> = Set(),
-  // This is all the coordinator's state, and a crash loses it.
+  // The coordinator's state. Its crash fails every open read and write, which empties these.
   reads: Map<ReadId, OpenRead> = Map(),
   read_timers: Timers<ReadId> = Timers.new(),
-  writes: Map<Int, OpenWrite> = Map(),
+  writes: Map<Int, OpenWrite> = Map(),  // Only a quorum write has a number, or is ever open.
   write_timers: Timers<Int> = Timers.new(),
-  open_scans: Set<Int> = Set(),  // The numbers of the scans that haven't ended.
+  // The clients' state, which outlives any crash. So no number is ever used again.
   scan_count: Int = 0,
   write_count: Int = 0,
+  open_scans: Set<Int> = Set(),                   // The numbers of the scans that haven't ended.
   scheduled: SortedMap<(Duration, Int), Action>,  // By time, and then by order scheduled.
   scheduled_count: Int = 0,
+  // What has been reported, and what that leaves owing.
   log: List<Entry> = [],
   promises: ProofOnly<Promises> = proof_only(Promises.new()),
 }
@@ -72,7 +74,7 @@ pub type Cluster {
     }
   }
 
-  // What a read has heard is true of the replicas, and so is any answer that's on its way.
+  // What a read has heard is true of the replicas, and so is every answer that was ever sent to it.
   claim every id: ReadId {
     if @reads.get(id) is some(open) and @promises.of_page(id) is some(promise) {
       is_faithful(open.page_read.merge, open.consulted, promise.at_start, @stores())
@@ -158,7 +160,7 @@ pub fn Cluster.run<E>(edit self, steps: [Step], observe: fn(Entry) fails E) {
     match step {
       :run(action) => {
         @start(action)
-        if action is :write(_, _) { until += @network.longest_delay() }
+        if action is :plain_write(_, _) { until += @network.longest_delay() }
         if action is :quorum_write(_) { awaited_write = @write_count }
         if action is :scan(_) { awaited_scan = @scan_count }
       }
@@ -263,7 +265,7 @@ fn Cluster.advance(edit self, time: Duration) {
     @deliver(message)
   } else {
     while @write_timers.first() is some(timer) and timer.time == time { @poll_write(timer.id) }
-    while @read_timers.first() is some(timer) and timer.time == time { @poll(timer.id) }
+    while @read_timers.first() is some(timer) and timer.time == time { @poll_read(timer.id) }
   }
 }
 
@@ -290,10 +292,10 @@ fn Cluster.start(edit self, action: Action) {
   claim if action is :crash(_) { identical(@network, old @network) }
 
   match action {
-    :write(changes, replicas) => {
-      @record(:wrote(changes, replicas))
+    :plain_write(changes, replicas) => {
+      @record(:plain_write(changes, replicas))
       frozen = Frozen.of(changes)
-      for replica in replicas { @send(Message { replica, body: :write(frozen) }) }
+      for replica in replicas { @send(Message { replica, body: :plain_write(frozen) }) }
     }
     :quorum_write(write) => {
       @write_count += 1
@@ -331,7 +333,7 @@ fn Cluster.start(edit self, action: Action) {
 }
 
 fn Cluster.send(edit self, message: Message) {
-  proved require @may_carry(message)
+  proved require @is_sound_message(message)
   proved require is_alone(message, @network)
 
   // What's promised of a request that's reported also holds of the one that's really sent.
@@ -352,7 +354,7 @@ fn Cluster.deliver(edit self, message: Message) {
   proved require @network.was_sent(message)
 
   // A replica that's up takes just what a write or a repair carries.
-  claim if message.body is :write(changes)
+  claim if message.body is :plain_write(changes)
         | :quorum_write(_, changes)
         | :request(_, :repair(changes))
       and not (old @down).has(:replica(message.replica)) {
@@ -364,7 +366,7 @@ fn Cluster.deliver(edit self, message: Message) {
   if @down.has(receiver) { return @record(:lost(body.kind(), at, receiver)) }
 
   match body {
-    :write(changes) | :quorum_write(_, changes) => {
+    :plain_write(changes) | :quorum_write(_, changes) => {
       @replicas[at].accept(changes, body.origin())
       prove all_follow(@stores(), (old self).stores())
       @record(:stored(at, changes))
@@ -394,7 +396,7 @@ fn Cluster.deliver(edit self, message: Message) {
   }
 }
 
-fn Cluster.start_write(edit self, number: Int, write: Write) {
+fn Cluster.start_write(edit self, number: Int, write: QuorumWrite) {
   proved require @promises.of_write(number) is some(promise)
     and promise.write == write
     and promise.deadline == @now + @timeout
@@ -421,7 +423,7 @@ fn Cluster.poll_write(edit self, number: Int, is_resend: Bool = true) {
 }
 
 fn Cluster.take_write_ack(edit self, number: Int, replica: Size) {
-  proved require @may_carry(Message { replica, body: :write_ack(number) })
+  proved require @is_sound_message(Message { replica, body: :write_ack(number) })
 
   edit open = @writes.get(number) else return  // That write is over.
   if not open.receive_ack(replica) { return }
@@ -482,12 +484,12 @@ fn Cluster.start_read(edit self, id: ReadId, scan: Scan, deadline: Duration, pat
   page_read = PageRead.new(scan.query, scan.replicas.size, deadline, scan.need, patience)
   @read_timers.set(id, page_read.deadline)
   @reads[id] = OpenRead { scan, consulted: scan.replicas, page_read }
-  if @down.has(:coordinator) { @fail_read(id, :coordinator_down) } else { @poll(id) }
+  if @down.has(:coordinator) { @fail_read(id, :coordinator_down) } else { @poll_read(id) }
 }
 
 fn Cluster.take_reply(edit self, id: ReadId, replica: Size, reply: Reply) {
   proved require @is_settled()
-  proved require @may_carry(Message { replica, body: :reply(id, reply) })
+  proved require @is_sound_message(Message { replica, body: :reply(id, reply) })
 
   edit open = @reads.get(id) else return             // That read is over.
   source = open.consulted.find(replica) else return  // Others answered first.
@@ -511,11 +513,11 @@ fn Cluster.take_reply(edit self, id: ReadId, replica: Size, reply: Reply) {
   should_poll = open.page_read.is_over() or @now < open.page_read.cutoff
   @record(:accepted(id, replica, reply))
   if chosen is some(replicas) { @record(:chose(id, replicas)) }
-  if should_poll { @poll(id) }
+  if should_poll { @poll_read(id) }
 }
 
 // Sends what a read has to send. If it's over, reports that, and starts the scan's next read.
-fn Cluster.poll(edit self, id: ReadId) {
+fn Cluster.poll_read(edit self, id: ReadId) {
   proved require @is_settled()
 
   edit open = @reads.get(id) else panic("only an open read is polled")

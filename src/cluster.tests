@@ -28,9 +28,9 @@ fn scan_by(limit: Int) -> Action {
 // Replica 0 misses an insert, and replica 1 misses a deletion.
 fn disagreement() -> List<Step> {
   [
-    :run(:write(put_each([1, 2, 3, 4, 5, 6, 8], 1), [0, 1])),
-    :run(:write(delete(2, 5, 2), [0])),
-    :run(:write(put(7, 3), [1])),
+    :run(:plain_write(put_each([1, 2, 3, 4, 5, 6, 8], 1), [0, 1])),
+    :run(:plain_write(delete(2, 5, 2), [0])),
+    :run(:plain_write(put(7, 3), [1])),
   ]
 }
 
@@ -69,7 +69,7 @@ test "a crash of the coordinator fails its scans, and their late answers reach n
     :run(scan_by(2)),
     :run(:restart(:coordinator)),
     :run(:inject(:delay(network.Delay { min_ms: 25, max_ms: 25 }))),
-    :run(:write(put(1, 1), [0, 1])),
+    :run(:plain_write(put(1, 1), [0, 1])),
     :run(scan_by(2)),  // It runs from 66ms to 116ms.
   ])
   expect failures(events) == [:coordinator_down, :coordinator_down]
@@ -85,12 +85,12 @@ test "every reply that arrives just at the deadline counts" {
   expect pages(late).is_empty() and failures(late) == [:timed_out([0, 1])]
 
   // Here each page takes one round trip.
-  agreed = Step.run(:write(put_each([1, 2, 3], 1), [0, 1]))
+  agreed = Step.run(:plain_write(put_each([1, 2, 3], 1), [0, 1]))
   expect pages(events_of([agreed, :run(:set_timeout(20ms)), :run(scan_by(1))])) == [[1], [2], [3]]
 }
 
 test "only repairs are sent at the deadline, and the timeout names who was still needed" {
-  stale = Step.run(:write(put(1, 1), [0]))
+  stale = Step.run(:plain_write(put(1, 1), [0]))
   events = events_of([stale, :run(:set_timeout(20ms)), :run(scan_by(2))])
   expect repair_count(events) == 1 and failures(events) == [:timed_out([1])]
 
@@ -112,14 +112,14 @@ test "a crash of the coordinator just at the deadline sends no repair" {
 
 test "a failed page's repair can't undo the writes that overtake it" {
   events = events_of([
-    :run(:write(put_each([1, 2], 1), [0])),
-    :run(:write(delete(3, 4, 2), [0])),
+    :run(:plain_write(put_each([1, 2], 1), [0])),
+    :run(:plain_write(delete(3, 4, 2), [0])),
     :run(:set_timeout(20ms)),
     :after(15ms, :inject(:delay(network.Delay { min_ms: 5000, max_ms: 5000 }))),
     :run(scan_by(9)),
     :run(:inject(:delay(network.Delay { min_ms: 10, max_ms: 10 }))),
-    :run(:write(put_each([1, 3], 3), [1])),
-    :run(:write(delete(2, 2, 3), [1])),
+    :run(:plain_write(put_each([1, 3], 3), [1])),
+    :run(:plain_write(delete(2, 2, 3), [1])),
     :wait(5s),
     :run(:show),
   ])
@@ -132,7 +132,7 @@ test "a later page has a whole timeout of its own, and no more" {
   timeout = each(70ms, 5s)
   entries = entries_of([
     :run(:set_timeout(timeout)),
-    :run(:write(put_each([1, 2, 3], 1), [0, 1])),
+    :run(:plain_write(put_each([1, 2, 3], 1), [0, 1])),
     :after(45ms, :crash(:replica(1))),
     :run(scan_by(1)),  // Its pages start at 10ms, 30ms and 50ms.
   ])
@@ -152,7 +152,7 @@ test "a page whose repairs aren't all confirmed fails at its first deadline" {
 test "each step starts when the one above it has ended, and an `after` holds up nothing" {
   entries = entries_of([
     :run(:inject(:delay(network.Delay { min_ms: 1, max_ms: 30 }))),
-    :run(:write(put_each([1, 2], 1), [0, 1])),  // It takes the longest delay.
+    :run(:plain_write(put_each([1, 2], 1), [0, 1])),  // It takes the longest delay.
     :after(7ms, :restart(:replica(0))),
     :after(1h, :restart(:replica(1))),
     :wait(100ms),
@@ -166,7 +166,7 @@ test "each step starts when the one above it has ended, and an `after` holds up 
 
 test "a step waits for its own scan, and for no other" {
   entries = entries_of([
-    :run(:write(put_each([1, 2, 3], 1), [0, 1])),
+    :run(:plain_write(put_each([1, 2, 3], 1), [0, 1])),
     :after(5ms, scan_by(1)),  // This is the second to start, and it ends at 75ms.
     :run(scan_by(2)),         // It runs from 10ms to 50ms.
     :run(:restart(:coordinator)),
@@ -186,7 +186,7 @@ test "scans that time out together all do so before the next step" {
 }
 
 fn write_needing(need: Int, replicas: List<Size>) -> Action {
-  :quorum_write(Write { changes: Frozen.of(put(1, 1)), replicas, need })
+  :quorum_write(QuorumWrite { changes: Frozen.of(put(1, 1)), replicas, need })
 }
 
 // Names the writes and scans that fail or resend, in the order that they do.
@@ -214,7 +214,7 @@ test "when timers tie, writes come before pages, each by number" {
 // Scan 1 begins its second page after scan 2 has begun its first, and then the coordinator crashes.
 fn crash_among_scans() -> List<Step> {
   [
-    :run(:write(put_each([1, 2, 3], 1), [0, 1])),
+    :run(:plain_write(put_each([1, 2, 3], 1), [0, 1])),
     :after(0ms, scan_by(1)),
     :after(5ms, scan_by(1)),
     :after(22ms, :crash(:coordinator)),

@@ -1,7 +1,7 @@
 // What can be seen to happen in a simulated cluster.
 import ./coordinator { Reason }
 import ./merge { Page }
-import ./messages { Kind, ReadId, Reply, Request, Scan, Write }
+import ./messages { Kind, QuorumWrite, ReadId, Reply, Request, Scan }
 import ./records { Changes, Span }
 
 pub type Node = coordinator | replica(Size)
@@ -9,8 +9,9 @@ pub type Node = coordinator | replica(Size)
 pub type Failure = timed_out(awaited: List<Size>) | coordinator_down
 
 pub type Event =
-  | wrote(Changes, replicas: List<Size>)
-  | write_started(number: Int, Write)
+  | plain_write(Changes, replicas: List<Size>)
+  // The next five are of quorum writes, since nothing follows up on a plain one.
+  | write_started(number: Int, QuorumWrite)
   | write_resent(number: Int, replica: Size)
   | write_acked(number: Int, replica: Size)
   | write_confirmed(number: Int, replicas: List<Size>)

@@ -28,8 +28,9 @@ pub fn can_meet(replicas: [Size], need: Need) -> Bool {
   need <= replicas.size
 }
 
-// A write that goes through the coordinator, and ends once `need` of these replicas confirm it.
-pub data Write { changes: Frozen<Changes>, replicas: List<Size>, need: Need }
+// A write with `need`. It goes through the coordinator, and ends once that many of these replicas
+// confirm it. A write without `need` is a plain write.
+pub data QuorumWrite { changes: Frozen<Changes>, replicas: List<Size>, need: Need }
 
 // Reads the query's span from these replicas, a page at a time. The query's limit is a page's size.
 // With `need`, each page consults just that many of them: the first to answer.
@@ -44,12 +45,12 @@ ReadId is Ordered
 
 // What a write with `need` or a repair has in common with its resends, and with nothing else that
 // the same replica is sent. A read has just one repair for each replica.
-pub type Origin = write(number: Int) | repair(ReadId)
+pub type Origin = quorum_write(number: Int) | repair(ReadId)
 
 // A plain write comes straight from a client. It's sent once and isn't confirmed, which is how
 // replicas come to disagree. A quorum write's number, like a ReadId, is never used again.
 pub type Body =
-  | write(Frozen<Changes>)
+  | plain_write(Frozen<Changes>)
   | quorum_write(number: Int, Frozen<Changes>)
   | write_ack(number: Int)
   | request(ReadId, Request)
@@ -62,7 +63,7 @@ pub type Kind = write | fetch | answer | repair | ack
 
 pub fn Body.kind(self) -> Kind {
   match self {
-    :write(_) | :quorum_write(_, _) => :write
+    :plain_write(_) | :quorum_write(_, _) => :write
     :request(_, :fetch(_)) => :fetch
     :request(_, :repair(_)) => :repair
     :reply(_, :answer(_)) => :answer
@@ -72,7 +73,7 @@ pub fn Body.kind(self) -> Kind {
 
 pub fn Body.origin(self) -> Origin? {
   match self {
-    :quorum_write(number, _) => :write(number)
+    :quorum_write(number, _) => :quorum_write(number)
     :request(id, :repair(_)) => :repair(id)
     else => none
   }

@@ -4,7 +4,7 @@
 import ./coordinator { Reason }
 import ./events { Entry, Event, Failure, Node }
 import ./merge { Page }
-import ./messages { ReadId, Reply, Request, Scan, Write }
+import ./messages { QuorumWrite, ReadId, Reply, Request, Scan }
 import ./records { Changes, Key, Row, Span }
 import ./samples { whole }
 import ./store { Excerpt, Query }
@@ -145,7 +145,7 @@ fn Reading.expect_right_repair(self, repair: Changes) {
 
 // A write with `need` that hasn't ended.
 data Writing {
-  write: Write,
+  write: QuorumWrite,
   started_at: List<Size>,  // How long each replica's history was.
   deadline: Duration,
   resend_at: Map<Size, Duration>,  // It has just the replicas that haven't been heard from.
@@ -182,7 +182,7 @@ pub fn Model.observe(edit self, entry: Entry) {
   if entry.time != @now { @pass_time(entry.time) }
   if @failing is some(id) { expect is_part_of_timeout(entry.event, id) }
   match entry.event {
-    :wrote(changes, replicas) => {
+    :plain_write(changes, replicas) => {
       @written.push(changes)
       for replica in replicas { @addressed.push((replica, changes)) }
     }
@@ -250,7 +250,7 @@ fn Model.pass_time(edit self, time: Duration) {
   @now = time
 }
 
-fn Model.start_write(edit self, number: Int, write: Write) {
+fn Model.start_write(edit self, number: Int, write: QuorumWrite) {
   @write_count += 1
   expect number == @write_count
   @writings[number] = Writing {

@@ -1,7 +1,9 @@
 import ./messages { ReadId }
 import ./records { Changes }
 
-fn write_to(replica: Size) -> Message { Message { replica, body: :write(Frozen.of(Changes {})) } }
+fn write_to(replica: Size) -> Message {
+  Message { replica, body: :plain_write(Frozen.of(Changes {})) }
+}
 
 // Sends a write to each of replicas 0 to 99, and returns them in the order that they arrive.
 fn arrivals(fault: Fault, seed: Int = 1) -> List<Size> {

@@ -5,7 +5,7 @@
 // It never looks at the coordinator's state, so it can't share a mistake with that.
 import ./events { Event }
 import ./merge { Page }
-import ./messages { ReadId, Request, Scan, Write }
+import ./messages { QuorumWrite, ReadId, Request, Scan }
 import ./records { Changes, Row, Span, in_key_order }
 import ./store { Store }
 
@@ -25,7 +25,7 @@ pub spec data Promise {
 }
 
 // What a write with `need` that hasn't ended is owed.
-pub data WritePromise { write: Write, deadline: Duration }
+pub data WritePromise { write: QuorumWrite, deadline: Duration }
 
 // The promises, by the numbers of their scans and writes.
 pub spec type Promises {

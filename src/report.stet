@@ -57,7 +57,7 @@ fn is_routine(event: Event) -> Bool {
 fn Report.describe(self, event: Event) -> Text? {
   match event {
     :scan_started(_, _) | :chose(_, _) | :timeout_set(_) => none
-    :wrote(changes, replicas) => "write to {@list(replicas)}: {changes_text(changes)}"
+    :plain_write(changes, replicas) => "write to {@list(replicas)}: {changes_text(changes)}"
     :write_started(number, write) => {
       "write {number} to {@list(write.replicas)}: {changes_text(write.changes)}"
     }

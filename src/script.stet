@@ -1,7 +1,7 @@
 // Reads a script, which has a step on each line. README.md describes them.
 import ./cluster { Action, Step }
 import ./events { Node }
-import ./messages { Kind, Need, Scan, Write }
+import ./messages { Kind, Need, QuorumWrite, Scan }
 import ./network { Delay, Fault, Percent }
 import ./records { Changes, Deletion, Key, Row, Span, Timestamp, all_keys }
 import ./store { Limit, Query }
@@ -90,8 +90,9 @@ fn Parser.action(edit self) -> Action {
 
 fn Parser.write(edit self, take changes: Changes) -> Action {
   match take @quorum() {
-    (some(need), replicas) => :quorum_write(Write { changes: Frozen.of(changes), replicas, need })
-    (none, replicas) => :write(changes, replicas)
+    (some(need), replicas) =>
+      :quorum_write(QuorumWrite { changes: Frozen.of(changes), replicas, need })
+    (none, replicas) => :plain_write(changes, replicas)
   }
 }
 

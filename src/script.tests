@@ -20,18 +20,26 @@ test parse_span {
 
 test "a write is newer than those above it, unless it says otherwise" {
   expect steps_of("put 1..2 x\ndelete 2..9 at 7 on b\n\nput 3 y at 2 # late\nput 4 on on a") == [
-    :run(:write(put_each([1, 2], 1), [0, 1])),
-    :run(:write(delete(2, 9, 7), [1])),
-    :run(:write(put(3, 2, "y"), [0, 1])),
-    :run(:write(put(4, 8, "on"), [0])),
+    :run(:plain_write(put_each([1, 2], 1), [0, 1])),
+    :run(:plain_write(delete(2, 9, 7), [1])),
+    :run(:plain_write(put(3, 2, "y"), [0, 1])),
+    :run(:plain_write(put(4, 8, "on"), [0])),
   ]
 }
 
 test "`need` goes just before `on`, and is an ordinary word anywhere else" {
   expect steps_of("put 1 need need 2\ndelete 2 at 7 need 1 on b\nput 3 need") == [
-    :run(:quorum_write(Write { changes: Frozen.of(put(1, 1, "need")), replicas: [0, 1], need: 2 })),
-    :run(:quorum_write(Write { changes: Frozen.of(delete(2, 2, 7)), replicas: [1], need: 1 })),
-    :run(:write(put(3, 8, "need"), [0, 1])),
+    :run(:quorum_write(QuorumWrite {
+      changes: Frozen.of(put(1, 1, "need")),
+      replicas: [0, 1],
+      need: 2,
+    })),
+    :run(:quorum_write(QuorumWrite {
+      changes: Frozen.of(delete(2, 2, 7)),
+      replicas: [1],
+      need: 1,
+    })),
+    :run(:plain_write(put(3, 8, "need"), [0, 1])),
   ]
 }
 
@@ -69,7 +77,7 @@ test "`where` takes the next word, whatever it is, and isn't taken for a scan's 
 }
 
 test "only a word that begins with # starts a comment" {
-  expect steps_of("put 1 x#1 #on b") == [:run(:write(put(1, 1, "x#1"), [0, 1]))]
+  expect steps_of("put 1 x#1 #on b") == [:run(:plain_write(put(1, 1, "x#1"), [0, 1]))]
 }
 
 test "faults and times" {

@@ -1,11 +1,11 @@
 // The rules that the coordinator follows for a write with `need`: send it until enough replicas
 // have confirmed it, or time runs out. Its caller carries the messages and keeps the time.
 import ./coordinator { resend_interval }
-import ./messages { Write, can_meet }
+import ./messages { QuorumWrite, can_meet }
 import ./promises { is_drawn_from }
 
 pub type OpenWrite {
-  pub readonly write: Write,
+  pub readonly write: QuorumWrite,
   pub readonly deadline: Duration,
   pub readonly acked: Set<Size>,
 }
@@ -13,7 +13,7 @@ pub type OpenWrite {
   claim every replica in @acked { @write.replicas.has(replica) }
   claim every method { @write == old @write and @deadline == old @deadline }
 
-pub fn OpenWrite.new(write: Write, deadline: Duration) -> OpenWrite {
+pub fn OpenWrite.new(write: QuorumWrite, deadline: Duration) -> OpenWrite {
   require can_meet(write.replicas, write.need)
   claim result.write == write and result.deadline == deadline and result.acked.is_empty()
 

@@ -1,7 +1,7 @@
 import ./samples { put }
 
 fn write_to(replicas: List<Size>) -> OpenWrite {
-  OpenWrite.new(Write { changes: Frozen.of(put(1, 1)), replicas, need: 2 }, 250ms)
+  OpenWrite.new(QuorumWrite { changes: Frozen.of(put(1, 1)), replicas, need: 2 }, 250ms)
 }
 
 test "a write takes acks from different replicas, and names them in the order listed" {

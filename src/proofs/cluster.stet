@@ -1,4 +1,5 @@
-// Why the cluster keeps its promises: what's true of its open reads and of the messages in flight.
+// Why the cluster keeps its promises: what's true of its open reads, and of every message that was
+// ever sent, even one that has arrived or was lost.
 part of cluster
 
 import ../answers { Answer }
@@ -106,7 +107,7 @@ spec fn is_faithful(merge: Merge, consulted: [Size], at_start: [Store], stores: 
 
 spec fn read_of(message: Message) -> ReadId? {
   match message.body {
-    :write(_) | :quorum_write(_, _) | :write_ack(_) => none
+    :plain_write(_) | :quorum_write(_, _) | :write_ack(_) => none
     :request(id, _) | :reply(id, _) => id
   }
 }
@@ -179,7 +180,7 @@ spec fn OpenRead.is_passed_on(self, id: ReadId, network: Network, stores: [Store
 
 // Whether no open read has given up, each has reported the replicas that it chose, and each repair
 // that one is waiting on was really sent. This can't be one of Cluster's own claims, since it's
-// false in the middle of `poll` and `take_reply`.
+// false in the middle of `poll_read` and `take_reply`.
 pub spec fn Cluster.is_settled(self) -> Bool {
   every id: ReadId {
     if @reads.get(id) is some(open) { open.is_settled(id, @promises, @network) }
@@ -215,7 +216,7 @@ spec fn OpenRead.has_true_acks(self, stores: [Store]) -> Bool {
   }
 }
 
-// A repair or an ack is only in flight once its read's merge is final.
+// An open read has only ever sent a repair, or been sent an ack, if its merge is final.
 spec fn is_sound_repair(message: Message, reads: Map<ReadId, OpenRead>, stores: [Store]) -> Bool {
   at = message.replica
   if read_of(message) is some(id) and reads.get(id) is some(open) {
@@ -237,8 +238,8 @@ spec fn write_of(message: Message) -> Int? {
   if message.body is :quorum_write(number, _) | :write_ack(number) { number } else { none }
 }
 
-// A write carries what was asked for, to a replica that it lists, and an ack is only in flight once
-// that replica has taken that very write.
+// A quorum write carries what was asked for, to a replica that it lists, and that replica has only
+// ever sent an ack if it has taken that very write.
 spec fn is_sound_write(
   message: Message,
   promises: Promises,
@@ -271,7 +272,7 @@ spec fn took_what_was_sent(taker: Replica, replica: Size, network: Network) -> B
   every origin: Origin {
     if taker.taken_from(origin) is some(changes) {
       match origin {
-        :write(number) =>
+        :quorum_write(number) =>
           network.was_sent(Message { replica, body: :quorum_write(number, changes) })
         :repair(id) => network.was_sent(Message { replica, body: :request(id, :repair(changes)) })
       }
@@ -279,7 +280,8 @@ spec fn took_what_was_sent(taker: Replica, replica: Size, network: Network) -> B
   }
 }
 
-spec fn Cluster.may_carry(self, message: Message) -> Bool {
+// What a message has to meet when it's sent, and still meets whenever it arrives.
+spec fn Cluster.is_sound_message(self, message: Message) -> Bool {
   is_started(message, @promises, @scan_count)
     and is_honest(message, @reads, @promises, @stores())
     and is_sound_repair(message, @reads, @stores())
