@@ -7,7 +7,7 @@ import sorted { SortedMap }
 import ./answers
 import ./coordinator { PageRead, Send }
 import ./events { Entry, Event, Failure, Node }
-import ./messages { Message, Origin, QuorumWrite, ReadId, Reply, Scan, can_meet }
+import ./messages { Message, Need, Origin, QuorumWrite, ReadId, Reply, Scan }
 import ./network { Fault, Network }
 import ./promises { Confirmed, Promise, Promises, has_taken, is_drawn_from }
 import ./records { Changes, all_keys }
@@ -66,6 +66,13 @@ pub type Cluster {
   claim every id: ReadId {
     if @reads.get(id) is some(open) {
       @promises.of_page(id) is some(promise) and open.serves(promise, @now)
+    }
+  }
+
+  // What was checked of a scan's list when it started is still true.
+  claim every id: ReadId {
+    if @reads.get(id) is some(open) {
+      is_valid_list(open.scan.replicas, open.scan.need, @replicas.size)
     }
   }
 

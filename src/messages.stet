@@ -17,6 +17,12 @@ pub fn can_meet(replicas: [Size], need: Need) -> Bool {
     need <= replicas.size and replicas.all_distinct(replica => replica)
   }
 
+  need <= replicas.size and are_distinct(replicas)
+}
+
+fn are_distinct(replicas: [Size]) -> Bool {
+  claim if result { replicas.all_distinct(replica => replica) }
+
   var seen = Set<Size>()
   for at, replica in replicas {
     invariant every i in 0..at { seen.has(replicas[i]) }
@@ -25,7 +31,7 @@ pub fn can_meet(replicas: [Size], need: Need) -> Bool {
     seen.add(replica)
   }
 
-  need <= replicas.size
+  true
 }
 
 // A write with `need`. It goes through the coordinator, and ends once that many of these replicas
@@ -35,6 +41,14 @@ pub data QuorumWrite { changes: Frozen<Changes>, replicas: List<Size>, need: Nee
 // Reads the query's span from these replicas, a page at a time. The query's limit is a page's size.
 // With `need`, each page consults just that many of them: the first to answer.
 pub data Scan { query: Query, replicas: List<Size>, is_one_page: Bool = false, need: Need? = none }
+
+// Whether it lists some of the replicas that exist, each once, and no fewer than it needs.
+pub fn Scan.has_valid_list(self, replica_count: Size) -> Bool {
+  if @need is some(need) and need > @replicas.size { return false }
+  not @replicas.is_empty()
+    and @replicas.all(replica => replica < replica_count)
+    and are_distinct(@replicas)
+}
 
 // The client numbers its scans and their pages, so an id isn't used again even if the coordinator
 // crashes, and a page that starts over is a new attempt. Otherwise a late reply could be taken for

@@ -1,6 +1,21 @@
-// The life of a page, from its start until it's shown or fails. A read is one attempt at a page, so
-// a page that starts over has a second read.
+// The life of each page of a scan, from its start until it's shown or fails. A read is one attempt
+// at a page, so a page that starts over has a second read.
 part of cluster
+
+// A scan's list is only checked here. Its later pages, and starting over, at most reorder it.
+// allow(slow-guard): starting a scan goes through its replicas anyway.
+fn Cluster.start_scan(edit self, scan: Scan) {
+  proved require @is_settled()
+  require scan.has_valid_list(@replicas.size)
+  claim any Cluster.record(_, event) returned _ {
+    event is :scan_started(_, started) and started == scan
+  }
+
+  @scan_count += 1
+  @open_scans.add(@scan_count)
+  @record(:scan_started(@scan_count, scan))
+  @start_page(ReadId { scan: @scan_count, page: 1 }, scan)
+}
 
 fn Cluster.start_page(edit self, id: ReadId, scan: Scan) {
   proved require @is_settled()
@@ -9,7 +24,7 @@ fn Cluster.start_page(edit self, id: ReadId, scan: Scan) {
     and promise.consulted == scan.replicas
     and promise.deadline == @now + @timeout
     and identical(promise.at_start, @stores())
-  proved require if scan.need is none { scan.replicas.all_distinct(replica => replica) }
+  proved require is_valid_list(scan.replicas, scan.need, @replicas.size)
   proved require every message: Message {
     if @network.was_sent(message) { read_of(message) != id }
   }
@@ -17,7 +32,6 @@ fn Cluster.start_page(edit self, id: ReadId, scan: Scan) {
   @start_read(id, scan, @now + @timeout, coordinator.patience(scan, @timeout))
 }
 
-// allow(slow-guard): starting a read goes through its replicas anyway.
 fn Cluster.start_read(edit self, id: ReadId, scan: Scan, deadline: Duration, patience: Duration?) {
   proved require @is_settled()
   proved require @promises.of_page(id) is some(promise)
@@ -26,14 +40,11 @@ fn Cluster.start_read(edit self, id: ReadId, scan: Scan, deadline: Duration, pat
     and promise.deadline == deadline
     and all_follow(@stores(), promise.at_start)
   proved require @now <= deadline
-  proved require if scan.need is none { scan.replicas.all_distinct(replica => replica) }
+  proved require is_valid_list(scan.replicas, scan.need, @replicas.size)
   proved require if patience is not none { scan.need is some(need) and need < scan.replicas.size }
   proved require every message: Message {
     if @network.was_sent(message) { read_of(message) != id }
   }
-
-  require scan.replicas.all(replica => replica < @replicas.size)
-  require if scan.need is some(need) { can_meet(scan.replicas, need) }
 
   page_read = PageRead.new(scan.query, scan.replicas.size, deadline, scan.need, patience)
   @read_timers.set(id, page_read.deadline)

@@ -86,10 +86,8 @@ fn Cluster.advance(edit self, time: Duration) {
   }
 }
 
-// allow(slow-guard): starting a scan goes through its replicas anyway.
 fn Cluster.start(edit self, action: Action) {
   proved require @is_settled()
-  require if action is :scan(scan) and scan.need is none { can_meet(scan.replicas, 1) }
 
   // The scan that's promised is the one that was asked for.
   claim if action is :scan(scan) {
@@ -114,17 +112,8 @@ fn Cluster.start(edit self, action: Action) {
       frozen = Frozen.of(changes)
       for replica in replicas { @send(Message { replica, body: :plain_write(frozen) }) }
     }
-    :quorum_write(write) => {
-      @write_count += 1
-      @record(:write_started(@write_count, write))
-      @start_write(@write_count, write)
-    }
-    :scan(scan) => {
-      @scan_count += 1
-      @open_scans.add(@scan_count)
-      @record(:scan_started(@scan_count, scan))
-      @start_page(ReadId { scan: @scan_count, page: 1 }, scan)
-    }
+    :quorum_write(write) => @start_write(write)
+    :scan(scan) => @start_scan(scan)
     :crash(node) => {
       @down.add(node)
       @record(:crashed(node))

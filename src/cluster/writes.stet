@@ -1,11 +1,14 @@
 // The life of a quorum write, from its start until it's confirmed or fails.
 part of cluster
 
-fn Cluster.start_write(edit self, number: Int, write: QuorumWrite) {
-  proved require @promises.of_write(number) is some(promise)
-    and promise.write == write
-    and promise.deadline == @now + @timeout
+fn Cluster.start_write(edit self, write: QuorumWrite) {
+  claim any Cluster.record(_, event) returned _ {
+    event is :write_started(_, started) and started == write
+  }
 
+  @write_count += 1
+  number = @write_count
+  @record(:write_started(number, write))
   @write_timers.set(number, @now + @timeout)
   @writes[number] = OpenWrite.new(write, @now + @timeout)
   if @down.has(:coordinator) {

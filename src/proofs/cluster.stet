@@ -29,6 +29,14 @@ spec fn is_promised(scan: Scan, promise: Promise) -> Bool {
     and scan.query.span.last == promise.scan.query.span.last
 }
 
+spec fn is_valid_list(replicas: [Size], need: Need?, replica_count: Size) -> Bool {
+  opaque
+  not replicas.is_empty()
+    and replicas.all_distinct(replica => replica)
+    and (every replica in replicas { replica < replica_count })
+    and if need is some(count) { count <= replicas.size }
+}
+
 spec fn OpenRead.serves(self, promise: Promise, now: Duration) -> Bool {
   is_promised(@scan, promise)
     and @page_read.merge.query == @scan.query
