@@ -1,6 +1,5 @@
 // Random writes, overlapping scans and faults, with every event checked against the model.
 import random { Rng }
-import ./answers
 import ./cluster { Action, Cluster, Step }
 import ./events { Event, Node }
 import ./messages { QuorumWrite, Scan }
@@ -8,6 +7,7 @@ import ./model { Model, key_count }
 import ./network { Delay }
 import ./records { Changes, Row, Span, all_keys }
 import ./samples { delete, put_each, whole }
+import ./shelf { default_part_size }
 import ./store { Limit, Query }
 
 type ReplicaCount = Int where 1 <= it <= 6
@@ -220,7 +220,7 @@ fn expect_repairs_arrived(events: [Event], replica: Size) {
 // seed.
 fn some_part_size(seed: Int) -> Limit {
   var rng = random.new(seed ^ 2)
-  [1, 2, answers.default_part_size][rng.below(3)]
+  [1, 2, default_part_size][rng.below(3)]
 }
 
 fn checked_events(steps: [Step], seed: Int, count: ReplicaCount) -> List<Event> {

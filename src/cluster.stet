@@ -4,7 +4,6 @@
 part cluster/steps, cluster/delivery, cluster/writes, cluster/reads, proofs/cluster
 
 import sorted { SortedMap }
-import ./answers
 import ./coordinator { PageRead, Send }
 import ./events { Entry, Event, Failure, Node }
 import ./messages { Message, Need, Origin, QuorumWrite, ReadId, Reply, Scan }
@@ -12,6 +11,7 @@ import ./network { Fault, Network }
 import ./promises { Confirmed, Promise, Promises, has_taken, is_drawn_from }
 import ./records { Changes, all_keys }
 import ./replica { Replica }
+import ./shelf { default_part_size }
 import ./store { Limit, Query, Store }
 import ./timers { Timers }
 import ./writer { OpenWrite }
@@ -150,7 +150,7 @@ pub type Cluster {
 pub fn Cluster.new(
   replica_count: Size,
   seed: Int,
-  part_size: Limit = answers.default_part_size,
+  part_size: Limit = default_part_size,
 ) -> Cluster {
   claim result.is_settled()
 

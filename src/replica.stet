@@ -1,7 +1,7 @@
 // The rules that a replica follows. It keeps all of its state through a crash.
-import ./answers { Shelf }
 import ./messages { Origin, ReadId, Reply, Request }
 import ./records { Changes, Row }
+import ./shelf { Shelf, default_part_size }
 import ./store { Limit, Store }
 
 pub type Replica {
@@ -17,7 +17,7 @@ pub type Replica {
 
 pub spec fn Replica.taken_from(self, origin: Origin) -> Frozen<Changes>? { @taken.get(origin) }
 
-pub fn Replica.new(part_size: Limit = answers.default_part_size) -> Replica {
+pub fn Replica.new(part_size: Limit = default_part_size) -> Replica {
   claim every origin: Origin { result.taken_from(origin) is none }
 
   Replica { store: Store.new(), shelf: Shelf.new(part_size) }

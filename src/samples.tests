@@ -1,7 +1,8 @@
 // Short ways to write test data.
-import ./answers { Answer, Shelf }
+import ./answers { Answer }
 import ./records { Changes, Deletion, Key, Row, Span, Timestamp }
 import ./replica { Replica }
+import ./shelf { Shelf }
 import ./store { Excerpt, Limit, Query, Store }
 
 pub fn span(first: Key, last: Key) -> Span { Span { first, last } }

@@ -1,5 +1,6 @@
 import random
 import ./samples { delete, first_answer, keys_of, put, put_each, span, store_of, whole }
+import ./store { Excerpt }
 
 // The size of an answer's parts makes no difference to what it has, so this tries two.
 fn whole_answer(store: Store, query: Query) -> Excerpt {
