@@ -67,7 +67,8 @@ pub spec fn Merge.justifies(self, page: Page) -> Bool {
     and @is_answered(page.span.last)
     and in_key_order(page.rows)
     and (every row: Row {
-      page.rows.has(row) == (page.span.has(row.key) and @is_current(row) and @query.matches(row))
+      page.rows.has(row)
+        == (page.span.has(row.key) and @is_current(row) and row.matches(@query.value))
     })
     and page.rows.size <= @query.limit
     and (page.rows.size == @query.limit or page.span == @query.span)
@@ -155,7 +156,7 @@ pub fn Merge.add(edit self, source: Size, answer: Answer) -> Bool {
   if answer.span.first != rest.first or answer.span.last > rest.last { return false }
 
   @views[source].add(answer)
-  merge_answered(edit @views, edit @merged, @query)
+  merge_answered(edit @views, edit @merged, @query.value)
   true
 }
 
@@ -182,7 +183,7 @@ pub fn Merge.narrow(edit self, sources: [Size]) {
   claim @is_narrowing_of(old self, sources)
 
   @views = sources.map(source => @views[source])
-  merge_answered(edit @views, edit @merged, @query)
+  merge_answered(edit @views, edit @merged, @query.value)
 }
 
 // Returns the page, or none if it takes more answers to fill it or to be sure that the data has
@@ -194,17 +195,18 @@ pub fn Merge.page(self) -> Page? {
   // The next key is a matching row's, or else the first that some replica hasn't answered for.
   claim if result is some(page) and page.span != @query.span and @was_read(page.span.last + 1) {
     any row: Row {
-      row.key == page.span.last + 1 and @is_current(row) and @query.matches(row)
+      row.key == page.span.last + 1 and @is_current(row) and row.matches(@query.value)
     }
   }
 
   // Rows beyond this span wait, since a replica may yet delete them or have others before them.
   answered = try @answered()
-  var newest = @merged.excerpt(Query { ..@query, span: answered })
+  found = @merged.read(answered, @query.value, @query.limit) else panic("the first row always fits")
+  if found.match_count < @query.limit and answered != @query.span { return none }
 
   // Other values are only dropped after the merge, where they've replaced any stale matches.
-  newest.changes.rows.retain(row => @query.matches(row))
-  if newest.changes.rows.size < @query.limit and answered != @query.span { return none }
+  var newest = found.excerpt
+  newest.changes.rows.retain(row => row.matches(@query.value))
   Page { span: newest.span, rows: newest.changes.rows }
 }
 
@@ -254,7 +256,7 @@ fn least_through(views: [View]) -> Key? {
 }
 
 // Merges the parts that begin within the keys that every replica has answered for.
-fn merge_answered(edit views: List<View>, edit merged: Store, query: Query) {
+fn merge_answered(edit views: List<View>, edit merged: Store, value: Text?) {
   proved require is_union(merged, views)
   claim is_union(merged, views)
   claim views.size == (old views).size
@@ -268,7 +270,7 @@ fn merge_answered(edit views: List<View>, edit merged: Store, query: Query) {
     invariant every at in 0..views.size { views[at].is_like((old views)[at]) }
     invariant every at in 0..source { views[at].is_merged_through(last) }
 
-    views[source].merge_through(last, query, edit merged)
+    views[source].merge_through(last, value, edit merged)
   }
 }
 

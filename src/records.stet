@@ -32,6 +32,9 @@ pub fn Row.replaces(self, other: Row) -> Bool {
   @key == other.key and (@time > other.time or (@time == other.time and @value > other.value))
 }
 
+// Whether it has the value that `where` asks for. Without `where`, every row matches.
+pub fn Row.matches(self, wanted: Text?) -> Bool { wanted is none or wanted == @value }
+
 pub fn Deletion.removes(self, row: Row) -> Bool { @span.has(row.key) and row.time < @time }
 
 pub fn Changes.is_empty(self) -> Bool { @rows.is_empty() and @deletions.is_empty() }

@@ -18,8 +18,8 @@ pub const default_part_size = 128
 // The ceiling keeps a small write cheap, since all of the part that it touches is read again.
 const most_growth = 64
 
-spec fn matches_in(parts: [Part], query: Query) -> Int {
-  parts.sum(part => part.changes.rows.count(row => query.matches(row)))
+spec fn matches_in(parts: [Part], value: Text?) -> Int {
+  parts.sum(part => part.changes.rows.count(row => row.matches(value)))
 }
 
 // A part, and how many of its rows have each value that has been asked for.
@@ -56,16 +56,17 @@ pub fn Shelf.new(part_size: Limit) -> Shelf {
 }
 
 // Answers up to just before the first matching row that doesn't fit. The limit applies to deletions
-// too, or a replica with few rows would send all its later deletions again for every page.
+// too, or a replica with few rows would send all its later deletions again for every page. The rows
+// that don't match come along, since one may replace a matching row that another replica holds.
 pub fn Shelf.answer(edit self, store: Store, query: Query) -> Answer {
   proved require @describes(store)
   claim @describes(store) and result.describes(store)
   claim result.span.first == query.span.first and result.span.last <= query.span.last
-  claim result.match_count == matches_in(result.parts, query) <= query.limit
+  claim result.match_count == matches_in(result.parts, query.value) <= query.limit
 
   // Unless its deletions stop it, it only stops early if it's full, and the next key has a match.
   claim if store.cut_to_deletions(query.span, query.limit) returns cut and result.span != cut {
-    result.match_count == query.limit and store.has_match_at(result.span.last + 1, query)
+    result.match_count == query.limit and store.has_match_at(result.span.last + 1, query.value)
   }
 
   whole = store.cut_to_deletions(query.span, query.limit)
@@ -75,14 +76,14 @@ pub fn Shelf.answer(edit self, store: Store, query: Query) -> Answer {
     invariant make_up(parts, store, whole.first, rest.first - 1)
 
     part_size = size.clamp(@part_size, @part_size * most_growth)
-    next = @next_part(store, rest, query, query.limit - match_count, part_size)
+    next = @next_part(store, rest, query.value, query.limit - match_count, part_size)
       else return Answer(Span { ..whole, last: rest.first - 1 }, parts, match_count)
 
     last = next.part.span.last
     match_count += next.match_count
     size += next.part.size()
     parts.push(next.part)
-    if next.is_last or last == whole.last {
+    if next.is_full or last == whole.last {
       return Answer(Span { ..whole, last }, parts, match_count)
     }
 
@@ -103,29 +104,29 @@ pub fn Shelf.forget(edit self, changes: Changes) {
   if not @parts.is_empty() and changes.bounds() is some(span) { @remove(span) }
 }
 
-// The next part of an answer. `is_last` is true if it's known that nothing more would fit.
-data Next { part: Part, match_count: Int, is_last: Bool = false }
+// The next part of an answer. `is_full` is true if a match that doesn't fit is known to follow it.
+data Next { part: Part, match_count: Int, is_full: Bool = false }
 
-// Returns a part for the start of `span` that has at most `room` matching rows. It's none if
-// there's no room for the row at the span's first key.
+// Returns a part for the start of `span` that has at most `room` rows that match `value`. It's none
+// if there's no room for the row at the span's first key.
 fn Shelf.next_part(
   edit self,
   store: Store,
   span: Span,
-  query: Query,
+  value: Text?,
   room: Int,
   part_size: Limit,
 ) -> Next? {
   proved require @describes(store) and room >= 0
   claim @describes(store)
-  claim if result is none { room == 0 and store.has_match_at(span.first, query) }
-  claim if result is some(Next { part, match_count, is_last }) {
+  claim if result is none { room == 0 and store.has_match_at(span.first, value) }
+  claim if result is some(Next { part, match_count, is_full }) {
     store.is_described_by(part)
       and part.span.first == span.first
       and part.span.last <= span.last
-      and match_count == part.changes.rows.count(row => query.matches(row)) <= room
-      and if is_last {
-        match_count == room and store.has_match_at(part.span.last + 1, query)
+      and match_count == part.changes.rows.count(row => row.matches(value)) <= room
+      and if is_full {
+        match_count == room and store.has_match_at(part.span.last + 1, value)
       }
   }
 
@@ -134,7 +135,7 @@ fn Shelf.next_part(
     if kept.first == span.first
         and kept.last <= span.last
         and edit @parts.get(kept.last) is some(shelved) {
-      match_count = shelved.match_count(query)
+      match_count = shelved.match_count(value)
       if match_count <= room { return Next { part: shelved.part, match_count } }
     }
 
@@ -143,12 +144,10 @@ fn Shelf.next_part(
   }
 
   keys = store.cut_to_deletions(Span { first: span.first, last }, part_size)
-  part = Frozen.of(try store.read(keys, query, room, part_size))
+  found = try store.read(keys, value, room, part_size)
+  part = Frozen.of(found.excerpt)
   if part.size() >= @part_size { @keep(part) }
-
-  rows = part.changes.rows
-  is_last = part.span != keys and rows.size < part_size
-  Next { part, match_count: query.match_count(rows), is_last }
+  Next { part, match_count: found.match_count, is_full: found.is_full }
 }
 
 fn Shelf.keep(edit self, part: Part) {
@@ -160,12 +159,12 @@ fn Shelf.keep(edit self, part: Part) {
   _ = @parts.put(part.span.last, Shelved { part })
 }
 
-fn Shelved.match_count(edit self, query: Query) -> Int {
-  claim @part == old @part and result == @part.changes.rows.count(row => query.matches(row))
+fn Shelved.match_count(edit self, value: Text?) -> Int {
+  claim @part == old @part and result == @part.changes.rows.count(row => row.matches(value))
 
   rows = @part.changes.rows
-  value = query.value else return rows.size
-  @match_counts.get_or_insert_by(value, () => query.match_count(rows))
+  wanted = value else return rows.size
+  @match_counts.get_or_insert_by(wanted, () => rows.count(row => row.matches(value)))
 }
 
 // Removes the parts that overlap `span`.

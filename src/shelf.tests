@@ -77,9 +77,10 @@ test "whatever was written and asked before, an answer is what reading the store
     } else {
       query = Query { span: keys, limit: rng.between(1, 12), value: values[rng.below(4)] }
       answer = shelf.answer(store, query)
-      afresh = store.excerpt(Query { ..query, span: store.cut_to_deletions(keys, query.limit) })
+      cut = store.cut_to_deletions(keys, query.limit)
+      afresh = store.read(cut, query.value, query.limit)?.excerpt else panic("a row fits")
       expect whole(answer) == afresh
-      expect answer.match_count == afresh.changes.rows.count(row => query.matches(row))
+      expect answer.match_count == afresh.changes.rows.count(row => row.matches(query.value))
     }
   }
 }

@@ -15,10 +15,6 @@ pub type Limit = Int where it >= 1
 // Asks for the first `limit` rows of a span. With `value`, only the rows that have it count.
 pub data Query { span: Span, limit: Limit, value: Text? = none }
 
-pub fn Query.matches(self, row: Row) -> Bool { @value is none or @value == row.value }
-
-pub fn Query.match_count(self, rows: [Row]) -> Size { rows.count(row => @matches(row)) }
-
 // All that a store has within a span. A key in the span that has no row here has none in the store.
 pub data Excerpt { span: Span, changes: Changes }
 
@@ -29,6 +25,9 @@ pub spec fn Excerpt.stays_in_span(self) -> Bool {
     if @changes.rows.has(row) or @changes.outdates(row) { @span.has(row.key) }
   }
 }
+
+// What a read of a store found. `is_full` is true if it stopped at a match that it had no room for.
+pub data Found { excerpt: Excerpt, match_count: Int, is_full: Bool }
 
 pub fn Store.new() -> Store {
   claim every row: Row { not result.holds(row) and not result.outdates(row) }
@@ -47,8 +46,8 @@ pub fn Store.outdates(self, row: Row) -> Bool {
 // Whether this store has `row`, or has moved past it.
 pub spec fn Store.is_up_to(self, row: Row) -> Bool { @holds(row) or @outdates(row) }
 
-pub spec fn Store.has_match_at(self, key: Int, query: Query) -> Bool {
-  Int.min_value() <= key <= Int.max_value() and @rows.get(key) is some(row) and query.matches(row)
+pub spec fn Store.has_match_at(self, key: Int, value: Text?) -> Bool {
+  Int.min_value() <= key <= Int.max_value() and @rows.get(key) is some(row) and row.matches(value)
 }
 
 // Whether this store has all that `changes` carry, or has moved past it.
@@ -125,48 +124,39 @@ pub fn Store.cut_to_deletions(self, span: Span, limit: Limit) -> Span {
 }
 
 pub fn Store.everything_in(self, span: Span) -> Excerpt {
-  @excerpt(Query { span, limit: Int.max_value() })
+  (@read(span, none, Int.max_value()) else panic("the first row always fits")).excerpt
 }
 
-// Returns the start of the query's span, up to just before the first matching row that doesn't fit.
-// It has the other rows there too, since one may replace a matching row that another store holds.
-pub fn Store.excerpt(self, query: Query) -> Excerpt {
-  claim result.span.first == query.span.first and result.span.last <= query.span.last
-  claim result.changes.rows.count(row => query.matches(row)) <= query.limit
-  claim in_key_order(result.changes.rows)
-  claim @is_described_by(result)
-
-  // It only stops early if it's full, and the very next key has a matching row.
-  claim if result.span != query.span {
-    result.changes.rows.count(row => query.matches(row)) == query.limit
-      and @rows.get(result.span.last + 1) is some(next)
-      and query.matches(next)
-  }
-
-  @read(query.span, query, query.limit, Int.max_value()) else panic("the first row always fits")
-}
-
-// Like `excerpt`, but it reads `keys`, and has room for `match_limit` rows that match the query and
-// `row_limit` rows in all. It's none if there's no room for the row at the very first key.
-pub fn Store.read(self, keys: Span, query: Query, match_limit: Int, row_limit: Limit) -> Excerpt? {
+// Reads the start of `keys`, up to just before the first row that doesn't fit. There's room for
+// `match_limit` rows that match `value`, and for `row_limit` rows in all, matching or not. It's
+// none if there's no room for the row at the very first key.
+pub fn Store.read(
+  self,
+  keys: Span,
+  value: Text?,
+  match_limit: Int,
+  row_limit: Limit = Int.max_value(),
+) -> Found? {
   require match_limit >= 0
-  claim if result is none { match_limit == 0 and @has_match_at(keys.first, query) }
-  claim if result is some(excerpt) {
+  claim if result is none { match_limit == 0 and @has_match_at(keys.first, value) }
+  claim if result is some(Found { excerpt, match_count, .. }) {
     excerpt.span.first == keys.first
       and excerpt.span.last <= keys.last
-      and excerpt.changes.rows.count(row => query.matches(row)) <= match_limit
+      and match_count == excerpt.changes.rows.count(row => row.matches(value)) <= match_limit
       and in_key_order(excerpt.changes.rows)
       and @is_described_by(excerpt)
   }
 
-  claim if result is some(excerpt)
-      and excerpt.span != keys
-      and excerpt.changes.rows.size < row_limit {
-    excerpt.changes.rows.count(row => query.matches(row)) == match_limit
-      and @has_match_at(excerpt.span.last + 1, query)
+  // It only stops early at one of its limits. If it's full, the very next key has a matching row.
+  claim if result is some(Found { excerpt, match_count, is_full }) {
+    if is_full {
+      match_count == match_limit and @has_match_at(excerpt.span.last + 1, value)
+    } else {
+      excerpt.span == keys or excerpt.changes.rows.size == row_limit
+    }
   }
 
-  var rows = List<Row>(), match_count = 0, span = keys
+  var rows = List<Row>(), match_count = 0, span = keys, is_full = false
   for entry in @rows.iter().at_least(keys.first) {
     invariant every left in _rest.entries() {
       left.key >= span.first and @rows.get(left.key) == left.value
@@ -185,9 +175,11 @@ pub fn Store.read(self, keys: Span, query: Query, match_limit: Int, row_limit: L
 
     next = entry.value
     if next.key > keys.last { break }
-    is_match = query.matches(next)
-    if rows.size == row_limit or (is_match and match_count == match_limit) {
+    is_match = next.matches(value)
+    has_no_room = is_match and match_count == match_limit
+    if has_no_room or rows.size == row_limit {
       if next.key == keys.first { return none }
+      is_full = has_no_room
       span = Span { first: span.first, last: next.key - 1 }
       break
     }
@@ -200,7 +192,8 @@ pub fn Store.read(self, keys: Span, query: Query, match_limit: Int, row_limit: L
     if span.has(key) and @rows.get(key) is some(row) { rows.has(row) }
   }
 
-  Excerpt { span, changes: Changes { rows, deletions: @tombstones.within(span) } }
+  changes = Changes { rows, deletions: @tombstones.within(span) }
+  Found { excerpt: Excerpt { span, changes }, match_count, is_full }
 }
 
 // Returns the part of `changes` that this store doesn't have yet.

@@ -5,7 +5,7 @@
 // ever needed.
 import ./answers { Answer, Part }
 import ./records { Key, Row }
-import ./store { Query, Store }
+import ./store { Store }
 
 pub type View {
   pub readonly through: Key? = none,  // Its answers cover each key from the page's first to this.
@@ -76,7 +76,7 @@ pub fn View.is_mostly_within(self, last: Key) -> Bool {
 }
 
 // Has `known` and `merged` take the parts that begin by `last`.
-pub fn View.merge_through(edit self, last: Key, query: Query, edit merged: Store) {
+pub fn View.merge_through(edit self, last: Key, value: Text?, edit merged: Store) {
   claim @is_like(old self) and @is_merged_through(last)
 
   // The two stores take the same parts.
@@ -90,7 +90,7 @@ pub fn View.merge_through(edit self, last: Key, query: Query, edit merged: Store
   apply_all(edit merged, due)
   for part in due {
     for row in part.changes.rows {
-      if query.matches(row) { @beginnings.push(row.key) }
+      if row.matches(value) { @beginnings.push(row.key) }
     }
   }
 
