@@ -6,6 +6,7 @@ import ./merge { Merge, Page }
 import ./messages { Need, Reply, Request, Scan }
 import ./records { Changes }
 import ./store { Query }
+import ./view { View }
 
 pub const resend_interval = 100ms
 
@@ -17,8 +18,18 @@ pub type Reason = first | extra_fetch | resend
 // `to` is the replica's position among those consulted.
 pub data Send { to: Size, request: Request, reason: Reason }
 
-// The read waits for at most one reply from each replica at a time.
-pub type Peer = idle | waiting(Request) | repaired
+// The read waits for at most one reply from each replica at a time. `sent_at` is when the request
+// was last sent, or none if `poll` has yet to give it out.
+pub type Peer = idle | waiting(Request, sent_at: Duration?) | repaired
+
+// Whether the two are the same, apart from when a request was sent.
+pub spec fn Peer.is_like(self, other: Peer) -> Bool {
+  if self is :waiting(request, _) {
+    other is :waiting(same, _) and same == request
+  } else {
+    self == other
+  }
+}
 
 pub type PageRead {
   pub readonly status: Status,
@@ -30,9 +41,8 @@ pub type PageRead {
   pub readonly patience: Duration?,
   pub readonly merge: Merge,
   pub readonly peers: List<Peer>,
-  sent_at: List<Duration?>,  // When each peer's request was last sent, or none if it wasn't yet.
 }
-  claim @peers.size == @merge.views.size and @sent_at.size == @peers.size
+  claim @peers.size == @merge.views.size
   claim @cutoff <= @deadline
 
   // It only stalls if it was given a patience, and has chosen its replicas.
@@ -42,14 +52,14 @@ pub type PageRead {
 
   // No repair is awaited until the page is certain, and each is just the replica's correction.
   claim if @status is :fetching {
-    every peer in @peers { peer is :idle | :waiting(:fetch(_)) }
+    every peer in @peers { peer is :idle | :waiting(:fetch(_), _) }
   }
 
   claim if @status is :repairing(_) | :done(_) {
     every source in 0..@peers.size {
       match @peers[source] {
         :idle => @merge.is_correction(source, Changes {})
-        :waiting(request) => {
+        :waiting(request, _) => {
           request is :repair(changes)
             and @merge.is_correction(source, changes)
             and @merge.yields(source, changes)
@@ -61,7 +71,7 @@ pub type PageRead {
 
   // A page is returned only once every stale replica has confirmed its repair.
   claim if @status is :done(_) {
-    every peer in @peers { peer is not :waiting(_) }
+    every peer in @peers { peer is not :waiting(_, _) }
   }
 
   // The deadline is for the whole page, with its extra fetches and repairs, so nothing moves it.
@@ -72,8 +82,8 @@ pub spec fn PageRead.has_given_up(self) -> Bool { @status is :timed_out | :stall
 
 // Returns the repair that `poll` has given out for a replica, if that's yet to be confirmed.
 pub spec fn PageRead.unconfirmed(self, source: Size) -> Frozen<Changes>? {
-  some(:waiting(:repair(changes))) = @peers.get(source) else return none
-  if @sent_at[source] is none { none } else { changes }
+  some(:waiting(:repair(changes), some(_))) = @peers.get(source) else return none
+  changes
 }
 
 // Whether each replica has been sent its correction, or gets one of `sends`, or lacks nothing.
@@ -126,8 +136,7 @@ pub fn PageRead.new(
     need,
     patience,
     merge: Merge.new(query, replica_count),
-    peers: List.filled(replica_count, Peer.waiting(:fetch(query))),
-    sent_at: List.filled(replica_count, none),
+    peers: List.filled(replica_count, Peer.waiting(:fetch(query), none)),
   }
 }
 
@@ -177,7 +186,7 @@ pub fn PageRead.receive(edit self, source: Size, reply: Reply) -> Bool {
       @peers[source] = :idle
       @repair_or_fetch()
     }
-    (:repairing(page), :ack) if @peers[source] is :waiting(_) => {
+    (:repairing(page), :ack) if @peers[source] is :waiting(_, _) => {
       @peers[source] = :repaired
       if @awaited().is_empty() { @status = :done(page) }
     }
@@ -219,7 +228,6 @@ pub fn PageRead.choose(edit self) -> List<Size>? {
 
   @merge.narrow(chosen)
   @peers = List.filled(chosen.size, Peer.idle)
-  @sent_at = List.filled(chosen.size, none)
   @repair_or_fetch()
   chosen
 }
@@ -237,17 +245,14 @@ pub fn PageRead.poll(edit self, now: Duration) -> List<Send> {
       :stalled
     }
 
-  claim identical(self, PageRead {
-    ..old self,
-    status: @status,
-    cutoff: @cutoff,
-    sent_at: @sent_at,
-  })
+  claim identical(self, PageRead { ..old self, status: @status, cutoff: @cutoff, peers: @peers })
+  claim @peers.size == (old @peers).size
+    and every source, peer in @peers { peer.is_like((old @peers)[source]) }
 
   claim every send in result {
     send.to < @peers.size
       and if now < old @cutoff {
-        @peers[send.to] == :waiting(send.request)
+        @peers[send.to] is :waiting(request, _) and request == send.request
       } else {
         send.request is :repair(changes)
           and @merge.is_correction(send.to, changes)
@@ -279,11 +284,13 @@ pub fn PageRead.poll(edit self, now: Duration) -> List<Send> {
   }
 
   var sends = List<Send>()
-  for source, peer in @peers {
-    :waiting(request) = peer else continue
-    if @sent_at[source] is some(time) and now < time + resend_interval { continue }
-    sends.push(Send { to: source, request, reason: @reason_to_send(source) })
-    @sent_at[source] = now
+  for source in 0..@peers.size {
+    if edit @peers[source] is :waiting(request, sent_at) {
+      if sent_at is some(time) and now < time + resend_interval { continue }
+      reason = reason_to_send(request, sent_at, @merge.views[source])
+      sends.push(Send { to: source, request, reason })
+      sent_at = now
+    }
   }
 
   if @patience is some(wait) and not @is_choosing() and sends.any(send => send.reason != :resend) {
@@ -298,10 +305,8 @@ pub fn PageRead.next_poll(self) -> Duration {
   claim result <= @deadline
 
   var next = @cutoff
-  for source, peer in @peers {
-    if peer is :waiting(_) and @sent_at[source] is some(time) {
-      next = min(next, time + resend_interval)
-    }
+  for peer in @peers {
+    if peer is :waiting(_, some(time)) { next = min(next, time + resend_interval) }
   }
 
   next
@@ -314,35 +319,28 @@ pub fn PageRead.is_choosing(self) -> Bool { @need is some(need) and need < @peer
 
 // Returns the replicas that haven't replied to their latest request.
 pub fn PageRead.awaited(self) -> List<Size> {
-  claim result.is_empty() == every peer in @peers { peer is not :waiting(_) }
+  claim result.is_empty() == every peer in @peers { peer is not :waiting(_, _) }
 
   var sources = List<Size>()
   for source, peer in @peers {
-    if peer is :waiting(_) { sources.push(source) }
+    if peer is :waiting(_, _) { sources.push(source) }
   }
 
   sources
 }
 
-fn PageRead.reason_to_send(self, source: Size) -> Reason {
-  if @sent_at[source] is not none { return :resend }
-  has_answered = @merge.views[source].through is not none
-  if @status is :fetching and has_answered { :extra_fetch } else { :first }
+fn reason_to_send(request: Request, sent_at: Duration?, view: View) -> Reason {
+  if sent_at is not none { return :resend }
+  if request is :fetch(_) and view.through is not none { :extra_fetch } else { :first }
 }
 
-fn PageRead.has_sent_repair(self, source: Size) -> Bool {
-  match @peers[source] {
-    :repaired => true
-    :waiting(:repair(_)) => @sent_at[source] is not none
-    :idle | :waiting(:fetch(_)) => false
-  }
-}
+fn Peer.was_sent_repair(self) -> Bool { self is :repaired | :waiting(:repair(_), some(_)) }
 
 // Returns a repair for each stale replica that hasn't been sent one, even if there's no page yet.
 fn PageRead.unsent_repairs(self) -> List<Send> {
   var sends = List<Send>()
   for source in 0..@peers.size {
-    if @has_sent_repair(source) { continue }
+    if @peers[source].was_sent_repair() { continue }
     correction = @merge.correction(source)
     if correction.is_empty() { continue }
     sends.push(Send { to: source, request: :repair(Frozen.of(correction)), reason: :first })
@@ -367,8 +365,7 @@ fn PageRead.start_round(edit self) {
 
   for source, fetch in @merge.next_fetches() {
     if fetch is some(query) {
-      @peers[source] = :waiting(:fetch(query))
-      @sent_at[source] = none
+      @peers[source] = :waiting(:fetch(query), none)
       @cutoff = @deadline
     }
   }
@@ -376,18 +373,15 @@ fn PageRead.start_round(edit self) {
 
 fn PageRead.start_repairs(edit self, take page: Page) {
   proved require @merge.justifies(page)
-  claim every peer in @peers { peer is not :repaired }
-  claim every time in @sent_at { time is none }
+  claim every peer in @peers { peer is :idle | :waiting(_, none) }
 
   for source in 0..@peers.size {
     correction = @merge.correction(source)
     @peers[source] = if correction.is_empty() {
       :idle
     } else {
-      :waiting(:repair(Frozen.of(correction)))
+      :waiting(:repair(Frozen.of(correction)), none)
     }
-
-    @sent_at[source] = none
   }
 
   @cutoff = @deadline
