@@ -218,7 +218,7 @@ pub fn Merge.next_fetches(self) -> List<Query?> {
     if view.through != least_far and not view.is_mostly_within(try least_far) { return none }
 
     // Asking for as much as it has sent so far crosses a long run of deleted rows in few trips.
-    Query { ..@query, span: try @unanswered(source), limit: max(@query.limit, view.received) }
+    Query { ..@query, span: try @unanswered(source), limit: max(@query.limit, view.sent_count()) }
   })
 }
 

@@ -117,10 +117,10 @@ test "an answer that's far ahead is merged as the others catch up, and counts in
   var merge = merge_of_two_wanting_x(2)
   merge.hear(0, ahead)
   merge.hear(1, behind)
-  expect merge.views[0].received == 2 and not merge.views[0].unmerged.is_empty()
+  expect merge.views[0].sent_count() == 2 and not merge.views[0].unmerged.is_empty()
   expect merge.page() is none
 
   merge.hear(1, behind)
-  expect merge.views[0].unmerged.is_empty()
+  expect merge.views[0].sent_count() == 2 and merge.views[0].unmerged.is_empty()
   expect merge.page() == Page { span: span(0, 8), rows: put(5, 3).rows + put(8, 0).rows }
 }

@@ -11,8 +11,10 @@ pub type View {
   pub readonly through: Key? = none,  // Its answers cover each key from the page's first to this.
   pub readonly known: Store,          // The parts that have been merged.
   pub readonly unmerged: List<Part> = [],
-  pub readonly received: Int = 0,  // How many matching rows and deletions its answers had.
-  beginnings: List<Key> = [],      // The first key of each of those, apart from rows in `unmerged`.
+  // Each matching row and each deletion that it has sent is in just one of these two. A row moves
+  // to the second when its part is merged, since finding its key means going through that part.
+  unmerged_matches: Int = 0,
+  first_keys: List<Key> = [],
 }
   claim every part in @unmerged { part.stays_in_span() }
   claim if @through is none {
@@ -63,16 +65,18 @@ pub fn View.new() -> View {
 pub fn View.add(edit self, answer: Answer) {
   claim @extends(old self, answer) and identical(@known, old @known)
 
-  deletions = answer.deletions()
   @through = answer.span.last
   @unmerged.extend(answer.parts)
-  @received += answer.match_count + deletions.size
-  for deletion in deletions { @beginnings.push(deletion.span.first) }
+  @unmerged_matches += answer.match_count
+  for deletion in answer.deletions() { @first_keys.push(deletion.span.first) }
 }
 
-// Whether more than half of the matching rows and deletions that it has sent begin by `last`.
+// How many matching rows and deletions it has sent.
+pub fn View.sent_count(self) -> Int { @unmerged_matches + @first_keys.size }
+
+// Whether more than half of those begin by `last`, which it has to have been merged through.
 pub fn View.is_mostly_within(self, last: Key) -> Bool {
-  @beginnings.count(key => key <= last) > @received / 2
+  @first_keys.count(key => key <= last) > @sent_count() / 2
 }
 
 // Has `known` and `merged` take the parts that begin by `last`.
@@ -90,7 +94,10 @@ pub fn View.merge_through(edit self, last: Key, value: Text?, edit merged: Store
   apply_all(edit merged, due)
   for part in due {
     for row in part.changes.rows {
-      if row.matches(value) { @beginnings.push(row.key) }
+      if row.matches(value) {
+        @unmerged_matches -= 1
+        @first_keys.push(row.key)
+      }
     }
   }
 
