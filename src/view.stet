@@ -88,8 +88,8 @@ pub fn View.merge_through(edit self, last: Key, value: Text?, edit merged: Store
     is_merge_of_all(@known, old @known, parts) and is_merge_of_all(merged, old merged, parts)
   }
 
-  due_count = 1 + (@unmerged.find_last_where(part => part.span.first <= last) else -1)
-  due = @unmerged[..due_count]
+  last_due = @unmerged.find_last_where(part => part.span.first <= last) else return
+  due = @unmerged[..last_due + 1]
   apply_all(edit @known, due)
   apply_all(edit merged, due)
   for part in due {
@@ -101,7 +101,7 @@ pub fn View.merge_through(edit self, last: Key, value: Text?, edit merged: Store
     }
   }
 
-  @unmerged.remove_range(0, due_count)
+  @unmerged.remove_range(0, last_due + 1)
 }
 
 pub spec fn is_merge_of_all(store: Store, before: Store, parts: [Part]) -> Bool {
