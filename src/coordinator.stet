@@ -62,7 +62,7 @@ pub type PageRead {
         :waiting(request, _) => {
           request is :repair(changes)
             and @merge.is_correction(source, changes)
-            and @merge.yields(source, changes)
+            and @merge.is_computed_correction(source, changes)
         }
         :repaired => true
       }
@@ -148,17 +148,8 @@ pub fn PageRead.receive(edit self, source: Size, reply: Reply) -> Bool {
   claim if @has_given_up() { @status == old @status }
   claim @merge.answer_count() <= (old @merge).answer_count() + 1
 
-  // An answer counts for the replica that sent it, and for no other.
-  claim if result and reply is :answer(answer) {
-    @merge.views[source].extends((old @merge).views[source], answer)
-  }
-
-  claim every other in 0..@peers.size {
-    (other == source and reply is :answer(_))
-      or @merge.views[other].is_like((old @merge).views[other])
-  }
-
-  // No key is passed over, and only an answer changes what the read knows.
+  // Only an answer changes what the read knows. It counts for the replica that sent it and for no
+  // other, and no key is passed over.
   claim if result and reply is :answer(answer) {
     @merge.is_extension_of(old @merge, source, answer)
   } else {
@@ -256,7 +247,7 @@ pub fn PageRead.poll(edit self, now: Duration) -> List<Send> {
       } else {
         send.request is :repair(changes)
           and @merge.is_correction(send.to, changes)
-          and @merge.yields(send.to, changes)
+          and @merge.is_computed_correction(send.to, changes)
       }
   }
 

@@ -91,8 +91,10 @@ pub spec fn Merge.is_correction(self, source: Size, repair: Changes) -> Bool {
   }
 }
 
-// Whether this is the very repair that `correction` works out. So a replica's repairs can't differ.
-pub spec fn Merge.yields(self, source: Size, repair: Changes) -> Bool {
+// Whether this is the very repair that `correction` works out. Many could meet `is_correction`,
+// such as the same rows in another order, but only one meets this. So a replica's repairs can't
+// differ.
+pub spec fn Merge.is_computed_correction(self, source: Size, repair: Changes) -> Bool {
   source < @views.size and @correction(source) returns _ and @correction(source) == repair
 }
 

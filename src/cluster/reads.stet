@@ -136,7 +136,7 @@ fn Cluster.send_requests(edit self, id: ReadId, consulted: [Size], sends: [Send]
           open.page_read.status is not :fetching
             and not open.page_read.is_choosing()
             and open.page_read.merge.is_correction(send.to, changes)
-            and open.page_read.merge.yields(send.to, changes)
+            and open.page_read.merge.is_computed_correction(send.to, changes)
         }
     }
 

@@ -233,7 +233,7 @@ spec fn is_sound_repair(message: Message, reads: Map<ReadId, OpenRead>, stores: 
       :request(_, :repair(changes)) => is_ready
         and will_catch_up(stores[at], changes, open.page_read.merge)
         and open.consulted.find(at) is some(source)
-        and open.page_read.merge.yields(source, changes)
+        and open.page_read.merge.is_computed_correction(source, changes)
       :reply(_, :ack) => is_ready and has_caught_up(stores[at], open.page_read.merge)
       else => true
     }
