@@ -1,16 +1,24 @@
 # pagescan
 
-Paged scans that repair. A coordinator reads pages from simulated replicas that disagree, merges
-their row versions and range deletions, and asks again wherever its knowledge runs out. Then it
-sends the stale replicas corrections. A script says what's written, read, lost and crashed.
+pagescan shows how to list a table a page at a time when the replicas that hold it disagree. One may
+have missed a deletion, and another an insert. A coordinator reads from each of them, merges their
+row versions and range deletions, and asks again wherever its knowledge runs out. Then it sends the
+stale replicas corrections.
+
+The replicas and the network are simulated. You write a script that says what's written, read, lost
+and crashed, and pagescan prints the pages, extra fetches and repairs that follow. It's proved that a
+page is true to the replicas that it was read from, whatever fails. That a scan gets to its end, and
+how fast, is only tested.
+
+## Running a script
+Build the program, and give it a script:
 
     stet build
     tmp/main examples/short-page.txt
-    tmp/main examples/faults.txt --verbose
-    tmp/main examples/storm.txt --seed 7
 
-The first of those runs this script:
+That file has these lines:
 
+    # One replica misses a deletion, and another misses an insert.
     replicas a b c
     put 1..12 old
     delete 2..8 on a c
@@ -18,22 +26,55 @@ The first of those runs this script:
     scan by 4 on a b
     show
 
-b's first four rows are nearly all ones that a knows to be deleted. The coordinator can't fill the
-page with a's rows 9 and 10 yet, since b may have a row before them, and it does:
+The program prints what happens, with its simulated time, and then a summary:
 
-     50ms  scan 1 page 1 extra fetch from b: up to 4 rows of 5..
-     70ms  scan 1 page 1 extra fetch from b: up to 8 rows of 9..
-     90ms  scan 1 page 1 repairs a: put 5 new at 3
-     90ms  scan 1 page 1 repairs b: delete 2..8 at 2
-    110ms  scan 1 page 1 => 1=old 5=new 9=old 10=old (next key 11)
-    130ms  scan 1 page 2 => 11=old 12=old (end)
+        0ms  write to a b c: put 1..12 old at 1
+       10ms  write to a c: delete 2..8 at 2
+       20ms  write to b c: put 5 new at 3
+       50ms  scan 1 page 1 extra fetch from b: up to 4 rows of 5..
+       70ms  scan 1 page 1 extra fetch from b: up to 8 rows of 9..
+       90ms  scan 1 page 1 repairs a: put 5 new at 3
+       90ms  scan 1 page 1 repairs b: delete 2..8 at 2
+      110ms  scan 1 page 1 => 1=old 5=new 9=old 10=old (next key 11)
+      130ms  scan 1 page 2 => 11=old 12=old (end)
+      130ms  a holds: put 1 old at 1, put 5 new at 3, put 9..12 old at 1, delete 2..8 at 2
+      130ms  b holds: put 1 old at 1, put 5 new at 3, put 9..12 old at 1, delete 2..8 at 2
+      130ms  c holds: put 1 old at 1, put 5 new at 3, put 9..12 old at 1, delete 2..8 at 2
+    2 pages, 0 failures, 2 extra fetches, 2 repairs, 0 resends, 0 lost messages
+
+b's first four rows are nearly all ones that a knows to be deleted. The coordinator can't fill the
+page with a's rows 9 and 10 yet, since b may have a row before them. So it asks b for more, and finds
+row 5. It repairs both replicas before it shows the page.
 
 A page that runs out of time fails, but first sends the stale replicas what it has read so far. So
-scanning again gets further.
+scanning again gets further. examples/faults.txt shows lost messages, crashes and failed pages.
 
-With no file, the script is read from standard input. The same script and seed give the same run.
-It exits with 1 if a page or a write failed, 2 if the script or the options are wrong, and 3 if
-output was lost.
+With no file, the script is read from standard input. `--verbose` prints the routine messages too.
+`--seed N` decides the random faults, such as those in examples/storm.txt, and the same script and
+seed give the same run. The program exits with 1 if a page or a write failed, 2 if the script or the
+options are wrong, and 3 if output was lost.
+
+## Scripts
+A line has one step. A word that begins with `#` starts a comment, so `x#1` is an ordinary word.
+Keys are 64-bit integers, and a value is one word.
+KEYS is `5`, `3..7` (which includes both ends), `3..`, `..7` or `..`. TIME is like `50ms` or `2s`.
+Without `on`, a step uses every replica. `need` takes from 1 to as many as the step uses.
+
+| Step | What it does |
+|-|-|
+| `replicas a b c` | Names the replicas. This comes first. |
+| `put KEYS VALUE [at N] [need N] [on a b]` | Writes a row at each key, with timestamp N. The default is newer than any line above. |
+| `delete KEYS [at N] [need N] [on a b]` | Deletes the rows in that range that are older than N. |
+| `scan [KEYS] [by N] [where VALUE] [need N] [on a b]` | Reads pages of N matching rows (20 by default), until the end or a failure. |
+| `page [KEYS] [by N] [where VALUE] [need N] [on a b]` | Reads just the first page. |
+| `show` | Prints what each replica holds, even if it's down. |
+| `crash NODE`, `restart NODE` | Stops or starts a replica, or `coordinator`. |
+| `drop N KIND a` | Loses the next N messages of a kind to or from a: `write`, `fetch`, `answer`, `repair` or `ack`. |
+| `loss 20%`, `duplicates 10%` | Loses or repeats messages at random from now on. |
+| `delay TIME [TIME]` | Sets how long a message takes, or the shortest and longest (10ms at first). |
+| `timeout TIME` | Sets how long a page may take, with its repairs, or a write with `need` (1s at first). |
+| `wait TIME` | Lets time pass. |
+| `after TIME STEP` | Takes a step that much later, in the middle of the lines below. It can't be `wait` or `after`. |
 
 ## Quorums
 `need N` says how many replicas are enough. A write with it goes through the coordinator, which
@@ -94,28 +135,6 @@ a still has 500 as `stuck`, but only a row's newest version can match:
 For that, an answer carries the rows with other values too, though they don't count toward its
 limit. A replica that lacks one is repaired, as for any scan.
 
-## Scripts
-A line has one step. A word that begins with `#` starts a comment, so `x#1` is an ordinary word.
-Keys are 64-bit integers, and a value is one word.
-KEYS is `5`, `3..7` (which includes both ends), `3..`, `..7` or `..`. TIME is like `50ms` or `2s`.
-Without `on`, a step uses every replica. `need` takes from 1 to as many as the step uses.
-
-| Step | What it does |
-|-|-|
-| `replicas a b c` | Names the replicas. This comes first. |
-| `put KEYS VALUE [at N] [need N] [on a b]` | Writes a row at each key, with timestamp N. The default is newer than any line above. |
-| `delete KEYS [at N] [need N] [on a b]` | Deletes the rows in that range that are older than N. |
-| `scan [KEYS] [by N] [where VALUE] [need N] [on a b]` | Reads pages of N matching rows (20 by default), until the end or a failure. |
-| `page [KEYS] [by N] [where VALUE] [need N] [on a b]` | Reads just the first page. |
-| `show` | Prints what each replica holds, even if it's down. |
-| `crash NODE`, `restart NODE` | Stops or starts a replica, or `coordinator`. |
-| `drop N KIND a` | Loses the next N messages of a kind to or from a: `write`, `fetch`, `answer`, `repair` or `ack`. |
-| `loss 20%`, `duplicates 10%` | Loses or repeats messages at random from now on. |
-| `delay TIME [TIME]` | Sets how long a message takes, or the shortest and longest (10ms at first). |
-| `timeout TIME` | Sets how long a page may take, with its repairs, or a write with `need` (1s at first). |
-| `wait TIME` | Lets time pass. |
-| `after TIME STEP` | Takes a step that much later, in the middle of the lines below. It can't be `wait` or `after`. |
-
 ## Limits
 - **Retrying can't help if the replicas agree and a page has too many deletions to cross in time.**
   Deletions are never forgotten, so there's nothing to repair, and each try fails in the same way.
@@ -123,6 +142,11 @@ Without `on`, a step uses every replica. `need` takes from 1 to as many as the s
   `delay 40ms` and the other defaults, it can cross 40,960. Each stretch of a deletion that newer ones
   leave counts separately, so after `delete ..` it can only cross 20,479 narrow ones with gaps between
   them. Raise the `timeout`, ask for larger pages with `by`, or scan a narrower range at a time.
+- **A page with `where` must cross every deletion up to its matches.** So it can time out on every
+  try where a plain scan works.
+- **A table that's used as a queue is slow,** since each page crosses all the deletions before it.
+  `page by 1` and `delete K` for each of 10,000 keys take about two minutes. With `delete ..K`, 100,000
+  take a second.
 - **Thousands of wide deletions over newer rows are slow.** A deletion visits each row and earlier
   deletion in its range, even those that it spares. 20,000 of them over 20,000 newer rows take about
   50 s on three replicas.
@@ -132,10 +156,23 @@ Without `on`, a step uses every replica. `need` takes from 1 to as many as the s
   but those answers share their rows, so 500 such pages take about as long as one.
 - **Large answers stay in memory.** A replica keeps up to one more copy of the rows that it has sent
   in them, until they're written again. That's about 45 MB for a million.
+- **Every `put` in a script is held in memory from the start.** 100 lines of a million rows each take
+  5.7 GB.
+- **A replica remembers each repair and each write with `need` forever.** 300,000 such writes on three
+  replicas take about 90 MB for that.
+- **Lines must end in LF or CRLF,** and the printed `all keys` is typed `..` in a script.
 
 ## What's proved
-These hold for any number of replicas and any writes, overlapping scans, crashes, and lost, late or
-repeated messages, given that a replica keeps its data through a crash. Most are in
+In short, it's proved that what a page shows is right. It has no row that its replicas knew to be
+replaced or deleted when it started. It skips no matching row that they held then and that's still
+current, and it's only short at the end of its range. A timeout is never shown as a page. A range
+deletion removes exactly the older rows within its bounds, a repair never undoes a newer write, and a
+page reflects each write that was confirmed before it by a quorum that must overlap its own. It isn't
+proved that a page ever comes, or that the script is read and the lines are printed correctly. Those
+are only tested.
+
+The details follow. They hold for any number of replicas and any writes, overlapping scans, crashes,
+and lost, late or repeated messages, given that a replica keeps its data through a crash. Most are in
 src/promises.stet.
 
 A page *consults* the replicas that it's read from, and *covers* the keys from where it starts to
@@ -206,6 +243,7 @@ that exist, each once. A step with `need` lists at least that many, and none twi
 on these checks, which stop the program if they fail.
 
 ## What's only tested
+Tests check the rest, and no proof covers it:
 - That a scan goes on to its end when its messages get through, that a reply just at the deadline
   counts, and that replicas which agree get no repairs.
 - That a timeout's repairs go out in the scan's order, and only to the replicas that lack something
@@ -235,8 +273,14 @@ takes. Memory is only measured by hand.
 
 ## The code
 The nodes' rules use no clock or network of their own. They're in src/: `records`, `tombstones` and
-`store` hold data, `replica` responds, and `answers` lets its answers share rows. `view` holds what
-one replica has sent, `merge` decides pages, extra fetches and corrections, `coordinator` runs one
-page's read, and `writer` one write with `need`. `network`, `timers` and `cluster` simulate, and
-`script`, `report` and `main` are the command. `promises` and `proofs/cluster` are only for the
-prover, and never run.
+`store` hold data, and `messages` and `answers` are what the nodes send. `replica` responds, and its
+`shelf` lets its answers share rows. `view` holds what one replica has sent, `merge` decides pages,
+extra fetches and corrections, `coordinator` runs one page's read, and `writer` one write with `need`.
+
+`network`, `timers` and `cluster` simulate. The parts in src/cluster/ have the loop that takes the
+steps, the delivery of messages, the life of a write and the life of a page. `script`, `report` and
+`main` are the command. `promises` and `proofs/cluster` are only for the prover, and never run.
+
+A module's tests are beside it. src/end_to_end/ runs whole scripts, with a file for each subject, and
+src/chaos.tests checks random runs against src/model.tests. The scripts in test/ run the built program.
+`stet prove` checks the proofs, and `stet test --scripts` runs all the tests.

@@ -6,7 +6,7 @@ const short_page: Str = embed "../examples/short-page.txt"
 const storm: Str = embed "../examples/storm.txt"
 
 pub fn with_tool(scene: fn()) {
-  scenarios.run(main, autostart: false, files: [("short-page.txt", short_page)], scene)
+  scenarios.run(main, autostart: false, files: [("examples/short-page.txt", short_page)], scene)
 }
 
 fn expect_result(input: Str, args: Str, expected: CommandResult) {
@@ -122,7 +122,7 @@ test "a script that can't be read runs nothing, and exits with 2" with scenarios
     write_file("latin-1.txt", concat(["replicas caf", [0xe9]]))
     expect run_command("latin-1.txt")
       == CommandResult { exit_code: 2, stderr: "pagescan: the script isn't UTF-8\n" }
-    expect run_command("--seed many short-page.txt")
+    expect run_command("--seed many examples/short-page.txt")
       is CommandResult { exit_code: 2, stdout: "", .. }
   })
 }

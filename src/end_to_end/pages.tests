@@ -19,7 +19,7 @@ test "a short page is filled by extra fetches, and both replicas are repaired" w
     2 pages, 0 failures, 2 extra fetches, 2 repairs, 0 resends, 0 lost messages
 
     """
-  expect_success("", stdout, args: "short-page.txt")
+  expect_success("", stdout, args: "examples/short-page.txt")
 }
 
 test "a scan reaches the first and last keys" with scenarios {
