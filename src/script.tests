@@ -80,6 +80,11 @@ test "only a word that begins with # starts a comment" {
   expect steps_of("put 1 x#1 #on b") == [:run(:plain_write(put(1, 1, "x#1"), [0, 1]))]
 }
 
+test "a line ends in LF or CRLF, and not in CR alone" {
+  expect steps_of("show\r\nshow\nshow").size == 3
+  expect parse("replicas a\rshow\r") == Script { replicas: ["a", "show"], steps: [] }
+}
+
 test "faults and times" {
   expect steps_of("loss 5%\nduplicates 100%\ndelay 1ms 2s\ndrop 2 ack b\ntimeout 3s") == [
     :run(:inject(:loss(5))),
@@ -106,6 +111,7 @@ test problem_with {
   "delete 1 need 2 on a"                     => "`need 2` is more than the 1 replica listed"
   "delete 1 need 1 at 5"                     => "expected the end of the line, but found `at`"
   "delete 1 on a need 1"                     => "expected the name of a replica, but found `need`"
+  "scan all keys"                            => "expected a key, or a rising range such as 3..7, but found `all`"
   "scan by 0"                                => "expected a page size of 1 or more, but found `0`"
   "scan where #x"                            => "expected a value, but found nothing"
   "scan where x by 2"                        => "expected the end of the line, but found `by`"

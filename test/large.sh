@@ -127,6 +127,18 @@ check 'narrow deletions within a wide one' 1
 expect_line 'scan 1 page 1 => no rows (end)'
 expect_line 'scan 2 page 1 => FAILED'
 
+# README.md says that a page with `where` can time out on every try where a plain scan works.
+{
+  printf 'replicas a b c\nput 1..100000 open\nput 99999 stuck\n'
+  seq -f 'delete %.0f' 2 2 100000
+  printf 'delay 40ms\nscan where stuck\nscan where stuck\nscan\n'
+} > in
+{ seq -f '%.0f=open' 1 2 99997; echo '99999=stuck'; } > expected
+check 'too many deletions before a match' 1
+expect_line 'scan 1 page 1 => FAILED'
+expect_line 'scan 2 page 1 => FAILED'
+expect_rows 3
+
 # The third scan gives the page, as it does if no write was lost.
 {
   printf 'replicas a b c\nloss 1%%\n'
