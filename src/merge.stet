@@ -267,9 +267,6 @@ fn merge_answered(edit views: List<View>, edit merged: Store, value: Text?) {
 
   last = least_through(views) else return
   for source in 0..views.size {
-    invariant is_union(merged, views)
-    invariant views.size == (old views).size
-    invariant every at in 0..views.size { views[at].is_like((old views)[at]) }
     invariant every at in 0..source { views[at].is_merged_through(last) }
 
     views[source].merge_through(last, value, edit merged)

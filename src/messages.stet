@@ -24,9 +24,7 @@ fn are_distinct(replicas: [Size]) -> Bool {
   claim if result { replicas.all_distinct(replica => replica) }
 
   var seen = Set<Size>()
-  for at, replica in replicas {
-    invariant every i in 0..at { seen.has(replicas[i]) }
-
+  for replica in replicas {
     if seen.has(replica) { return false }
     seen.add(replica)
   }

@@ -73,6 +73,8 @@ pub fn Shelf.answer(edit self, store: Store, query: Query) -> Answer {
   var parts = List<Part>(), match_count = 0, size = 0, rest = whole
   loop {
     invariant whole.first <= rest.first and rest.last == whole.last
+
+    // The parts so far have just what the store has before `rest`.
     invariant make_up(parts, store, whole.first, rest.first - 1)
 
     part_size = size.clamp(@part_size, @part_size * most_growth)
